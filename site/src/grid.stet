@@ -1,0 +1,30 @@
+// The shop's floor is a grid of square tiles. This file says what can be seen from where.
+
+// x counts tiles from the left, and y from the top.
+pub data Cell { x: Int, y: Int }
+
+// Whether the two tiles share an edge.
+pub fn Cell.is_beside(self, other: Cell) -> Bool {
+  (@x - other.x).abs() + (@y - other.y).abs() == 1
+}
+
+// Whether the straight line between the middles of two tiles touches this one, if only at a corner.
+pub fn Cell.is_between(self, from: Cell, to: Cell) -> Bool {
+  if @x < min(from.x, to.x) or @x > max(from.x, to.x) { return false }
+  if @y < min(from.y, to.y) or @y > max(from.y, to.y) { return false }
+
+  // This compares the tile's distance from the line with how far its corners reach toward it.
+  // Both are multiplied by the line's length, which keeps them whole numbers.
+  (across, down) = (to.x - from.x, to.y - from.y)
+  distance = (across * (@y - from.y) - down * (@x - from.x)).abs()
+  2 * distance <= across.abs() + down.abs()
+}
+
+pub fn is_clear(from: Cell, to: Cell, obstacles: [Cell]) -> Bool {
+  not obstacles.any(obstacle => obstacle.is_between(from, to))
+}
+
+// If she can see you, you can see her.
+pub proof fn sight_is_mutual(a: Cell, b: Cell, obstacle: Cell) {
+  claim obstacle.is_between(a, b) == obstacle.is_between(b, a)
+}
