@@ -1,6 +1,6 @@
-type Coordinate = Int where 0 <= it <= 8
+import ./helpers { at }
 
-fn at(x: Int, y: Int) -> Cell { Cell { x, y } }
+type Coordinate = Int where 0 <= it <= 8
 
 expect at(2, 2).is_beside(at(2, 3)) and at(2, 2).is_beside(at(1, 2))
 expect not at(2, 2).is_beside(at(3, 3)) and not at(2, 2).is_beside(at(2, 2))
