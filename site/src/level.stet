@@ -3,7 +3,8 @@ import ./grid { Cell }
 
 pub const shelf_capacity = 6
 
-pub data Shelf { cell: Cell, bags: Int }
+pub type Bags = Int where 0 <= it <= shelf_capacity
+pub data Shelf { cell: Cell, bags: Bags }
 
 // She stands on the first tile of her route on the turn that she `arrives`. `enough` is how many
 // bags she has to see to stay calm.
