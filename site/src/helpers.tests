@@ -1,5 +1,5 @@
 import ./grid { Cell }
-import ./level { Cost, Customer, Level, floor_plan }
+import ./level { Cost, Customer, Level, floor_plan, route }
 import ./shop { Shop }
 
 pub fn at(x: Int, y: Int) -> Cell { Cell { x, y } }
@@ -10,3 +10,8 @@ pub fn level_of(plan: Str, customers: List<Customer>) -> Frozen<Level> {
 }
 
 pub fn stacks(shop: Shop) -> List<Int> { shop.shelves.map(shelf => shelf.bags) }
+
+// A customer who walks along the second row, from the left.
+pub fn walker(name: Str, arrives: Int, enough: Int, steps: Str = "RRRR") -> Customer {
+  Customer { name, route: route(0, 1, steps), arrives, enough }
+}

@@ -8,8 +8,7 @@ pub data Shelf { cell: Cell, bags: Bags }
 
 // She stands on the first tile of her route on the turn that she `arrives`. `enough` is how many
 // bags she has to see to stay calm.
-pub data Customer { name: Text, route: List<Cell>, arrives: Int, enough: Int, basket_size: Int = 4 }
-  where basket_size >= 2
+pub data Customer { name: Text, route: List<Cell>, arrives: Int, enough: Int }
 
 // What a day cost the grocer. Fewer panics is better, and then fewer moves.
 pub data Cost { panics: Int, moves: Int }

@@ -1,20 +1,50 @@
 // A shop at one instant, and the few things that can happen to it. No other file can change a Shop.
-import ./grid { Cell }
+import ./grid { Cell, is_clear }
 import ./level { Level, Shelf, shelf_capacity }
+
+pub const basket_size = 4
 
 // A stack goes between two shelves, and those and the screens are named by their positions in the
 // Shop's lists.
 pub type Move = wait | stack(from: Int, to: Int) | screen(which: Int, to: Cell)
 
+// What frightened a shopper: all the shelves that she could see, or someone else's basket.
+pub type Cause = few_bags(shelves: List<Shelf>) | hoard(owner: Int)
+
+// `cell` is none while she's outside. Her bags go from `basket` to `bought` when she leaves.
+pub data Shopper { cell: Cell?, basket: Int = 0, bought: Int = 0, is_worried: Bool = false }
+
+pub fn Shopper.has_sugar(self) -> Bool { @basket + @bought > 0 }
+
+// One bag looks like anyone's shopping, however worried its owner is.
+pub fn Shopper.is_hoarding(self) -> Bool { @basket > 1 }
+
+// The shoppers are in the same order as the level's customers, and `who` is a position in both.
 pub type Shop {
   pub readonly level: Frozen<Level>,
   pub readonly shelves: List<Shelf>,
   pub readonly screens: List<Cell>,
+  pub readonly shoppers: List<Shopper>,
+  pub readonly turn: Int = 0,
 }
-  claim @shelves.sum(shelf => shelf.bags) == @level.floor.stock()
+  // Bags on shelves, in baskets and sold always add up to the starting stock.
+  claim @shelves.sum(shelf => shelf.bags)
+      + @shoppers.sum(shopper => shopper.basket)
+      + @shoppers.sum(shopper => shopper.bought)
+    == @level.floor.shelves.sum(shelf => shelf.bags)
+  claim every shopper in @shoppers { 0 <= shopper.basket <= basket_size and shopper.bought >= 0 }
+  // A calm shopper never has more than one bag.
+  claim every shopper in @shoppers { shopper.is_worried or shopper.basket + shopper.bought <= 1 }
+
+pub fn on_shelves(shelves: [Shelf]) -> Int { shelves.sum(shelf => shelf.bags) }
+pub fn in_baskets(shoppers: [Shopper]) -> Int { shoppers.sum(shopper => shopper.basket) }
+pub fn sold(shoppers: [Shopper]) -> Int { shoppers.sum(shopper => shopper.bought) }
 
 pub fn Shop.new(level: Frozen<Level>) -> Shop {
-  Shop { level, shelves: level.floor.shelves, screens: level.floor.screens }
+  claim every shopper in result.shoppers { not shopper.is_worried }
+
+  shoppers = level.customers.map(customer => Shopper { cell: customer.cell_on(0) })
+  Shop { level, shelves: level.floor.shelves, screens: level.floor.screens, shoppers }
 }
 
 pub fn Shop.allows(self, move: Move) -> Bool {
@@ -33,6 +63,7 @@ pub fn Shop.allows(self, move: Move) -> Bool {
 // Makes the grocer's move. If a stack is too big for its new shelf, the rest of it stays behind.
 pub fn Shop.rearrange(edit self, move: Move) {
   require @allows(move)
+  claim @shoppers == old @shoppers
 
   match move {
     :wait => {}
@@ -43,4 +74,102 @@ pub fn Shop.rearrange(edit self, move: Move) {
     }
     :screen(which, to) => @screens[which] = to
   }
+}
+
+// Everyone takes a step along her route.
+pub fn Shop.walk(edit self) {
+  @turn += 1
+  for who in 0..@shoppers.size { @step(who) }
+}
+
+// A shopper who steps out of the door has bought what's in her basket.
+fn Shop.step(edit self, who: Int) {
+  edit shopper = @shoppers[who]
+  shopper.cell = @level.customers[who].cell_on(@turn)
+  if shopper.cell is none {
+    shopper.bought += shopper.basket
+    shopper.basket = 0
+  }
+}
+
+// Shoppers look all around them, and over shelves and each other, but not past a rack or a screen.
+pub fn Shop.is_in_sight(self, from: Cell, to: Cell) -> Bool {
+  claim result
+    == ((every rack in @level.floor.racks { not rack.is_between(from, to) })
+      and (every screen in @screens { not screen.is_between(from, to) }))
+
+  is_clear(from, to, @level.floor.racks) and is_clear(from, to, @screens)
+}
+
+pub fn Shop.shelves_in_sight(self, from: Cell) -> List<Shelf> {
+  @shelves.filter(shelf => @is_in_sight(from, shelf.cell))
+}
+
+fn Shop.hoarder_in_sight(self, from: Cell) -> Int? {
+  @shoppers.find_where(
+    other => other.is_hoarding() and other.cell is some(cell) and @is_in_sight(from, cell)
+  )
+}
+
+pub fn Shop.shelf_beside(self, cell: Cell) -> Int? {
+  @shelves.find_where(shelf => shelf.cell.is_beside(cell))
+}
+
+// A shopper counts the bags whenever she's beside a shelf and has no sugar yet.
+pub fn Shop.is_counting(self, who: Int) -> Bool {
+  shopper = @shoppers[who]
+  shopper.cell is some(cell) and not shopper.has_sugar() and @shelf_beside(cell) is not none
+}
+
+// Whether she can see this from where she stands, and it's enough to frighten her.
+pub spec fn Shop.shows(self, who: Int, cause: Cause) -> Bool {
+  eye = @shoppers[who].cell else return false
+  match cause {
+    :few_bags(shelves) => @is_counting(who)
+      and shelves == @shelves.filter(shelf => @is_in_sight(eye, shelf.cell))
+      and shelves.sum(shelf => shelf.bags) < @level.customers[who].enough
+    :hoard(owner) => owner != who
+      and @shoppers.get(owner) is some(other)
+      and other.basket >= 2
+      and other.cell is some(cell)
+      and @is_in_sight(eye, cell)
+  }
+}
+
+fn Shop.cause_for_alarm(self, who: Int) -> Cause? {
+  eye = try @shoppers[who].cell
+  if @hoarder_in_sight(eye) is some(owner) { return :hoard(owner) }
+  if not @is_counting(who) { return none }
+  shelves = @shelves_in_sight(eye)
+  if on_shelves(shelves) < @level.customers[who].enough { :few_bags(shelves) } else { none }
+}
+
+// She looks around. If that makes her panic, this returns what she saw.
+pub fn Shop.look(edit self, who: Int) -> Cause? {
+  claim if result is some(cause) { @shoppers[who].is_worried and @shows(who, cause) }
+  claim if result is none { identical(self, old self) }
+
+  // Nothing that should frighten her is overlooked.
+  claim every cause: Cause { @shoppers[who].is_worried or not @shows(who, cause) }
+
+  if @shoppers[who].is_worried { return none }
+  cause = try @cause_for_alarm(who)
+  @shoppers[who].is_worried = true
+  cause
+}
+
+// She takes what she wants from the shelf beside her, and this returns how many bags that was.
+pub fn Shop.grab(edit self, who: Int) -> Int {
+  cell = @shoppers[who].cell else return 0
+  shelf = @shelf_beside(cell) else return 0
+  bags = min(@bags_wanted(who), @shelves[shelf].bags)
+  @shelves[shelf].bags -= bags
+  @shoppers[who].basket += bags
+  bags
+}
+
+fn Shop.bags_wanted(self, who: Int) -> Int {
+  shopper = @shoppers[who]
+  if shopper.is_worried { return basket_size - shopper.basket }
+  if shopper.has_sugar() { 0 } else { 1 }
 }
