@@ -19,6 +19,11 @@ pub fn Shopper.has_sugar(self) -> Bool { @basket + @bought > 0 }
 // One bag looks like anyone's shopping, however worried its owner is.
 pub fn Shopper.is_hoarding(self) -> Bool { @basket > 1 }
 
+pub spec fn have_same_worries(these: [Shopper], those: [Shopper]) -> Bool {
+  these.size == those.size
+    and every who in 0..these.size { these[who].is_worried == those[who].is_worried }
+}
+
 // The shoppers are in the same order as the level's customers, and `who` is a position in both.
 pub type Shop {
   pub readonly level: Frozen<Level>,
@@ -33,6 +38,7 @@ pub type Shop {
       + @shoppers.sum(shopper => shopper.bought)
     == @level.floor.shelves.sum(shelf => shelf.bags)
   claim every shopper in @shoppers { 0 <= shopper.basket <= basket_size and shopper.bought >= 0 }
+  claim @shoppers.size == @level.customers.size
   // A calm shopper never has more than one bag.
   claim every shopper in @shoppers { shopper.is_worried or shopper.basket + shopper.bought <= 1 }
 
@@ -78,8 +84,14 @@ pub fn Shop.rearrange(edit self, move: Move) {
 
 // Everyone takes a step along her route.
 pub fn Shop.walk(edit self) {
+  claim have_same_worries(@shoppers, old @shoppers)
+
   @turn += 1
-  for who in 0..@shoppers.size { @step(who) }
+  for who in 0..@shoppers.size {
+    invariant have_same_worries(@shoppers, old @shoppers)
+
+    @step(who)
+  }
 }
 
 // A shopper who steps out of the door has bought what's in her basket.
@@ -123,11 +135,13 @@ pub fn Shop.is_counting(self, who: Int) -> Bool {
 
 // Whether she can see this from where she stands, and it's enough to frighten her.
 pub spec fn Shop.shows(self, who: Int, cause: Cause) -> Bool {
-  eye = @shoppers[who].cell else return false
+  shopper = @shoppers.get(who) else return false
+  customer = @level.customers.get(who) else return false
+  eye = shopper.cell else return false
   match cause {
     :few_bags(shelves) => @is_counting(who)
       and shelves == @shelves.filter(shelf => @is_in_sight(eye, shelf.cell))
-      and shelves.sum(shelf => shelf.bags) < @level.customers[who].enough
+      and shelves.sum(shelf => shelf.bags) < customer.enough
     :hoard(owner) => owner != who
       and @shoppers.get(owner) is some(other)
       and other.basket >= 2
