@@ -15,3 +15,8 @@ pub fn stacks(shop: Shop) -> List<Int> { shop.shelves.map(shelf => shelf.bags) }
 pub fn walker(name: Str, arrives: Int, enough: Int, steps: Str = "RRRR") -> Customer {
   Customer { name, route: route(0, 1, steps), arrives, enough }
 }
+
+// Ada passes a single bag on the second turn, and Bea on the fourth. Three more are out of sight.
+pub fn hidden_stock() -> Frozen<Level> {
+  level_of("..1.##3\n.....#.", [walker("Ada", 0, 3), walker("Bea", 2, 3)])
+}

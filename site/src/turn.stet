@@ -16,12 +16,12 @@ pub data Scene { event: Event, shop: Shop }
 pub fn Scene.is_panic_of(self, who: Int) -> Bool { @event is :panicked(her, _) and her == who }
 
 // If the scene is a panic, its cause is there in the scene, where the shopper can see it.
-spec fn Scene.is_truthful(self) -> Bool {
+pub spec fn Scene.is_truthful(self) -> Bool {
   if @event is :panicked(who, cause) { @shop.shows(who, cause) } else { true }
 }
 
 // Everyone who has become worried has a scene that says why.
-spec fn explains(scenes: [Scene], before: Shop, after: Shop) -> Bool {
+pub spec fn explains(scenes: [Scene], before: Shop, after: Shop) -> Bool {
   after.shoppers.size == before.shoppers.size and every who in 0..after.shoppers.size {
     before.shoppers[who].is_worried
       or not after.shoppers[who].is_worried

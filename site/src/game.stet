@@ -1,0 +1,79 @@
+// One attempt at a level: the moves so far, all that has happened, and how it has turned out.
+import ./level { Cost, Level }
+import ./shop { Move, Shop }
+import ./turn { Scene }
+
+pub type Outcome = open | won | lost
+
+pub type Game {
+  pub readonly shop: Shop,
+  pub readonly moves: List<Move> = [],
+  pub readonly scenes: List<Scene>,
+}
+  // Every worried shopper has a scene where she panicked, and in it she can see the cause.
+  claim every who in 0..@shop.shoppers.size {
+    not @shop.shoppers[who].is_worried or @scenes.any(scene => scene.is_panic_of(who))
+  }
+  claim every scene in @scenes { scene.is_truthful() }
+
+pub fn Game.new(level: Frozen<Level>) -> Game {
+  shop = Shop(level)
+  Game { shop, scenes: [Scene { event: :opened, shop }] }
+}
+
+pub fn has_left_empty_handed(shop: Shop, who: Int) -> Bool {
+  shop.level.customers[who].has_left_by(shop.turn) and shop.shoppers[who].bought == 0
+}
+
+pub fn outcome(shop: Shop) -> Outcome {
+  claim (result == :won) == every shopper in shop.shoppers { shopper.bought >= 1 }
+
+  if shop.shoppers.all(shopper => shopper.bought > 0) { return :won }
+  for who in 0..shop.shoppers.size {
+    if has_left_empty_handed(shop, who) { return :lost }
+  }
+
+  :open
+}
+
+pub fn panics(shop: Shop) -> Int { shop.shoppers.count(shopper => shopper.is_worried) }
+
+// Whether everyone has sugar, and will now walk out without any more panic.
+pub fn is_settled(shop: Shop) -> Bool {
+  if not shop.shoppers.all(shopper => shopper.has_sugar()) { return false }
+  var later = copy shop
+  while outcome(later) == :open { _ = turn.play(edit later, :wait) }
+  panics(later) == panics(shop)
+}
+
+// This does nothing if the move isn't allowed, or the day is over.
+pub fn Game.play(edit self, move: Move) {
+  if outcome(@shop) != :open or not @shop.allows(move) { return }
+  scenes = turn.play(edit @shop, move)
+  @scenes.append(scenes)
+  @moves.push(move)
+}
+
+// Goes back to the last turn on which the grocer had something to decide.
+pub fn Game.undo(edit self) {
+  var earlier = Game(@shop.level)
+  var ahead = copy earlier
+  for move in @moves {
+    if is_settled(ahead.shop) { break }
+    earlier = ahead
+    ahead.play(move)
+  }
+
+  self = earlier
+}
+
+pub fn Game.cost(self) -> Cost {
+  Cost { panics: panics(@shop), moves: @moves.count(move => move != :wait) }
+}
+
+// A win earns a star, one with as few panics as par earns two, and one that matches par three.
+pub fn Game.stars(self) -> Int {
+  if outcome(@shop) != :won { return 0 }
+  (cost, par) = (@cost(), @shop.level.par)
+  if cost <= par { 3 } else if cost.panics <= par.panics { 2 } else { 1 }
+}
