@@ -66,6 +66,19 @@ pub fn Shop.allows(self, move: Move) -> Bool {
   }
 }
 
+pub fn Shop.legal_moves(self) -> List<Move> {
+  var moves: List<Move> = [:wait]
+  for from in 0..@shelves.size {
+    for to in 0..@shelves.size { moves.push(:stack(from, to)) }
+  }
+
+  for which in 0..@screens.size {
+    for stand in @level.floor.stands { moves.push(:screen(which, stand)) }
+  }
+
+  moves.filter(move => @allows(move))
+}
+
 // Makes the grocer's move. If a stack is too big for its new shelf, the rest of it stays behind.
 pub fn Shop.rearrange(edit self, move: Move) {
   require @allows(move)
