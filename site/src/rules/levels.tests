@@ -1,6 +1,5 @@
 import ./game { Game, outcome }
 import ./grid { Cell }
-import ./shop { Shop }
 import ./solver { best_play }
 
 test "every level can be won, and its par is the best play" {

@@ -195,7 +195,7 @@ pub fn Shop.grab(edit self, who: Int) -> Int {
   bags
 }
 
-fn Shop.bags_wanted(self, who: Int) -> Int {
+pub fn Shop.bags_wanted(self, who: Int) -> Int {
   shopper = @shoppers[who]
   if shopper.is_worried { return basket_size - shopper.basket }
   if shopper.has_sugar() { 0 } else { 1 }

@@ -1,0 +1,5 @@
+#board { display: block; width: 100%; overflow: visible; user-select: none; -webkit-user-select: none; }
+
+.screen, .walker { transition: translate 340ms ease-in-out, opacity 340ms, scale 340ms; }
+.walker.outside { opacity: 0; scale: 0.6; }
+.walker.next-in { opacity: 1; }

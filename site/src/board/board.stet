@@ -1,0 +1,50 @@
+// The shop, seen from above.
+import ../rules/shop { Shop }
+import ./figures { DisplayScreen, Lady, SugarShelf, Thought }
+import ./layout { frame, middle, place_of }
+import ./routes { Routes, Stops }
+import ./scenery { At, Scenery }
+
+pub view Board(shop: Shop) {
+  outer = frame(shop.level.floor)
+
+  <svg
+    id="board"
+    viewBox="{outer.left} {outer.top} {outer.width} {outer.height}"
+    role="group"
+    aria-label="The shop"
+  >
+    <Scenery level={shop.level.value}/>
+    <g aria-hidden="true">
+      <Routes shop={shop}/>
+      <Stock shop={shop}/>
+      for who in 0..shop.shoppers.size { <Walker shop={shop} who={who}/> }
+      <Stops shop={shop}/>
+    </g>
+  </svg>
+}
+
+view Stock(shop: Shop) {
+  for shelf in shop.shelves key shelf.cell {
+    <At point={middle(shelf.cell)} class="shelf"><SugarShelf bags={shelf.bags}/></At>
+  }
+  for which, cell in shop.screens key which {
+    point = middle(cell)
+    <g class="screen" style.translate="{point.x}px {point.y}px"><DisplayScreen/></g>
+  }
+}
+
+view Walker(shop: Shop, who: Int) {
+  (customer, shopper) = (shop.level.customers[who], shop.shoppers[who])
+  point = place_of(shop, who)
+
+  <g
+    class="walker who-{who}"
+    class.outside={shopper.cell is none}
+    class.next-in={customer.arrives == shop.turn + 1}
+    style.translate="{point.x}px {point.y}px"
+  >
+    <Lady who={who} shopper={shopper}/>
+    <Thought enough={customer.enough} shopper={shopper}/>
+  </g>
+}

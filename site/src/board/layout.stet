@@ -1,0 +1,41 @@
+// Where things go in the drawing, whose origin is the middle of the top left tile.
+import ../rules/grid { Cell }
+import ../rules/level { Floor }
+import ../rules/shop { Shop }
+
+pub const tile = 100
+
+pub data Point { x: Int, y: Int }
+pub data Frame { left: Int, top: Int, width: Int, height: Int }
+
+pub fn middle(cell: Cell) -> Point { Point { x: cell.x * tile, y: cell.y * tile } }
+
+// The floor, and the walls around it.
+pub fn frame(floor: Floor) -> Frame {
+  Frame {
+    left: -tile,
+    top: -tile,
+    width: (floor.width + 1) * tile,
+    height: (floor.height + 1) * tile,
+  }
+}
+
+pub fn tiles(floor: Floor) -> List<Cell> {
+  List.filled_by(floor.width * floor.height, i => Cell { x: i % floor.width, y: i / floor.width })
+}
+
+// The point that's this far from the middle of a tile, toward the wall that it's next to.
+pub fn toward_wall(floor: Floor, cell: Cell, distance: Int) -> Point {
+  Point { x, y } = middle(cell)
+  if cell.x == 0 { return Point { x: x - distance, y } }
+  if cell.x == floor.width - 1 { return Point { x: x + distance, y } }
+  Point { x, y: if cell.y == 0 { y - distance } else { y + distance } }
+}
+
+// A shopper who isn't in the shop is put in her doorway, so that she's seen to walk through it.
+pub fn place_of(shop: Shop, who: Int) -> Point {
+  if shop.shoppers[who].cell is some(cell) { return middle(cell) }
+  customer = shop.level.customers[who]
+  door = if customer.has_left_by(shop.turn) { customer.route.size - 1 } else { 0 }
+  toward_wall(shop.level.floor, customer.route[door], 62)
+}
