@@ -1,4 +1,5 @@
-import test_tabs { css, open_tab }
+import test_tabs { css, open_tab, wait }
+import ./steps { carry, stacks, wait_turns, win_first_day }
 
 with test_tabs
 
@@ -10,4 +11,54 @@ test "the board shows the stacks, the routes and what each shopper hopes to see"
   expect tab.texts(css(".stop")) == ["in 3", "in 5"]
   expect tab.attribute(css(".route.who-0 polyline"), "points")
     == "-4,96 96,96 196,96 296,96 396,96 496,96 496,196 496,296 496,396 496,496 496,571"
+}
+
+test "one move wins the first day, and leads on to the second" {
+  tab = open_tab("/")
+  win_first_day(tab)
+  expect tab.is_visible("Sugar for everyone!") and stacks(tab) == "4 0"
+  tab.click("Next day")
+  expect tab.is_visible("Second Helpings") and stacks(tab) == "5 0"
+}
+
+test "doing nothing starts a panic, which is told as it happens" {
+  tab = open_tab("/")
+  wait_turns(tab, 2)
+  tab.click("Wait")
+  wait(1s)
+  expect tab.is_visible("Ada sees 2 of the 4 bags she hoped for, and panics!")
+  wait(1s)
+  expect tab.is_visible("Ada snatches 2 bags.")
+  wait(1s)
+  expect tab.is_visible("Bea sees 2 bags in Ada’s basket, and panics!")
+  wait_turns(tab, 9)
+  expect tab.is_visible("Bea left without sugar.")
+  tab.click("Restart")
+  expect stacks(tab) == "2 4" and tab.is_disabled("Undo")
+}
+
+test "putting a stack back costs no turn" {
+  tab = open_tab("/")
+  tab.click("Shelf 2, 4 bags")
+  expect tab.is_visible("Choose a shelf for the stack.")
+  tab.click("Shelf 2, 4 bags")
+  expect tab.is_visible("Pick up a stack of sugar, or wait.") and tab.is_disabled("Undo")
+}
+
+test "a move can be made by the keys, and undone while it's playing out" {
+  tab = open_tab("/")
+  tab.press_in("Shelf 2, 4 bags", "enter")
+  tab.press_in("Shelf 1, 2 bags", "space")
+  expect stacks(tab) == "6 0"
+  tab.click("Undo")
+  wait(5s)
+  expect stacks(tab) == "2 4" and tab.texts(css(".stop")) == ["in 3", "in 5"]
+}
+
+test "undoing a win goes back to the last decision, and stays there" {
+  tab = open_tab("/")
+  win_first_day(tab)
+  tab.click("Undo")
+  wait(30s)
+  expect stacks(tab) == "5 0" and not tab.is_disabled("Wait")
 }

@@ -3,3 +3,6 @@
 .screen, .walker { transition: translate 340ms ease-in-out, opacity 340ms, scale 340ms; }
 .walker.outside { opacity: 0; scale: 0.6; }
 .walker.next-in { opacity: 1; }
+
+/* The handles lie under everything that moves, so that their outlines hide nothing. */
+.actors { pointer-events: none; }

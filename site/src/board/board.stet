@@ -1,6 +1,7 @@
 // The shop, seen from above.
 import ../rules/shop { Shop }
 import ./figures { DisplayScreen, Lady, SugarShelf, Thought }
+import ./handles { Handles }
 import ./layout { frame, middle, place_of }
 import ./routes { Routes, Stops }
 import ./scenery { At, Scenery }
@@ -15,7 +16,8 @@ pub view Board(shop: Shop) {
     aria-label="The shop"
   >
     <Scenery level={shop.level.value}/>
-    <g aria-hidden="true">
+    <Handles/>
+    <g class="actors" aria-hidden="true">
       <Routes shop={shop}/>
       <Stock shop={shop}/>
       for who in 0..shop.shoppers.size { <Walker shop={shop} who={who}/> }

@@ -40,7 +40,7 @@ pub view Routes(shop: Shop) {
 }
 
 pub view Stops(shop: Shop) {
-  stops = List.filled_by(shop.shoppers.size, who => who).filter_map(who => next_stop(shop, who))
+  stops = shop.everyone().filter_map(who => next_stop(shop, who))
 
   for stop in stops {
     // Tags that share a tile are piled up from its bottom edge, with the soonest lowest.

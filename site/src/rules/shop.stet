@@ -53,6 +53,8 @@ pub fn Shop.new(level: Frozen<Level>) -> Shop {
   Shop { level, shelves: level.floor.shelves, screens: level.floor.screens, shoppers }
 }
 
+pub fn Shop.everyone(self) -> List<Int> { List.filled_by(@shoppers.size, who => who) }
+
 pub fn Shop.allows(self, move: Move) -> Bool {
   match move {
     :wait => true

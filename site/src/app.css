@@ -1,0 +1,38 @@
+.awning {
+  height: 30px;
+  background: repeating-linear-gradient(90deg, var(--sugar) 0 36px, #fffcf3 36px 72px);
+  mask:
+    linear-gradient(black, black) 0 0 / 100% 13px no-repeat,
+    radial-gradient(circle at 18px 12px, black 17.5px, transparent 18px) 0 0 / 36px 30px;
+}
+
+/* The board is as large as it can be while the counter under it stays on the screen. */
+main {
+  display: grid;
+  grid-template:
+    "header header" auto
+    "stage brief" auto
+    "stage side" 1fr
+    / minmax(0, clamp(42rem, (100dvh - 12.25rem) * 10 / 7, 68rem)) 21rem;
+  justify-content: center;
+  gap: 0.6rem 1.5rem;
+  padding: 0.4rem 1rem 0.6rem;
+}
+
+header { grid-area: header; display: flex; align-items: center; gap: 0.25rem; }
+h1 { margin: 0; font-size: 1.9rem; line-height: 1.2; white-space: nowrap; color: light-dark(#173c80, #a9c6f7); }
+.motto { flex: 1; margin: 0.4rem 0 0 0.75rem; font: italic 1rem var(--font-heading); color: var(--muted-foreground); }
+
+.stage { grid-area: stage; display: grid; grid-template-columns: minmax(0, 1fr); gap: 0.6rem; align-content: start; }
+
+.brief { grid-area: brief; }
+.brief h2 { margin: 0 0 0.2rem; font-size: 1.6rem; }
+.brief p { margin: 0; line-height: 1.4; }
+.day { font-size: 0.75rem; font-weight: 700; letter-spacing: 0.1em; text-transform: uppercase; color: var(--primary-text); }
+
+@media (max-width: 60rem) {
+  main { grid-template: "header" "brief" "stage" "side" / minmax(0, 46rem); padding-inline: 0.5rem; }
+  h1 { flex: 1; font-size: 1.5rem; }
+  .brief h2 { font-size: 1.25rem; }
+  .motto { display: none; }
+}

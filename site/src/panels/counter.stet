@@ -1,0 +1,80 @@
+// The strip under the board, which says what's going on and has the buttons for it.
+import icons { Icon }
+import ../rules/game { has_left_empty_handed, outcome }
+import ../rules/levels { levels }
+import ../rules/shop { Shop }
+import ../rules/story
+import ../session
+
+live prompt: Text = if session.is_rolling {
+  story.caption(session.scene)
+} else if session.held is some(cell) {
+  if session.game.shop.screens.has(cell) {
+    "Choose a stand for the screen."
+  } else {
+    "Choose a shelf for the stack."
+  }
+} else if session.game.shop.screens.is_empty() {
+  "Pick up a stack of sugar, or wait."
+} else {
+  "Pick up a stack or a screen, or wait."
+}
+
+fn unserved_names(shop: Shop) -> Text {
+  shop.everyone()
+    .filter(who => has_left_empty_handed(shop, who))
+    .map(who => story.name(shop, who))
+    .join(" and ")
+}
+
+pub view Counter() {
+  <div class="counter">
+    if not session.is_over {
+      <Playing/>
+    } else if outcome(session.game.shop) == :won {
+      <Won/>
+    } else {
+      <Lost/>
+    }
+  </div>
+}
+
+view Playing() {
+  <div class="words" role="status"><p class="prompt">{@prompt}</p></div>
+  <div class="buttons">
+    <TakeBack/>
+    <button class="primary" disabled={not session.can_move} on.click={session.play(:wait)}>
+      <Icon name={icons.footprints}/>"Wait"
+    </button>
+  </div>
+}
+
+view Won() {
+  <div class="words" role="alert"><h2 class="success">"Sugar for everyone!"</h2></div>
+  <div class="buttons">
+    <TakeBack/>
+    if session.level_index + 1 < levels.size {
+      <button class="primary" on.click={session.open_level(session.level_index + 1)}>
+        "Next day"<Icon name={icons.arrow_right}/>
+      </button>
+    }
+  </div>
+}
+
+view Lost() {
+  <div class="words" role="alert">
+    <h2 class="danger">"{unserved_names(session.game.shop)} left without sugar."</h2>
+  </div>
+  <div class="buttons"><TakeBack/></div>
+}
+
+view TakeBack() {
+  is_fresh = session.game.moves.is_empty()
+
+  <button class="ghost" disabled={is_fresh} on.click={session.undo()}>
+    <Icon name={icons.undo_2}/>"Undo"
+  </button>
+  <button class="ghost" disabled={is_fresh} on.click={session.open_level(session.level_index)}>
+    <Icon name={icons.rotate_ccw}/>"Restart"
+  </button>
+}

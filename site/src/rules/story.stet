@@ -1,0 +1,35 @@
+// Puts scenes into words.
+import ./shop { Cause, Shop, on_shelves }
+import ./turn { Scene }
+
+pub fn name(shop: Shop, who: Int) -> Str { shop.level.customers[who].name }
+
+pub fn bags(count: Int) -> Text { count.with_noun("bag", "bags") }
+
+pub fn bags_in_sight(shop: Shop, who: Int) -> Int {
+  on_shelves(shop.shelves_in_sight(shop.shoppers[who].cell else return 0))
+}
+
+// What she saw, in words that can follow "sees" or "saw".
+pub fn sight(shop: Shop, who: Int, cause: Cause) -> Text {
+  match cause {
+    :few_bags(shelves) =>
+      "{on_shelves(shelves)} of the {shop.level.customers[who].enough} bags she hoped for"
+    :hoard(owner) => "{shop.shoppers[owner].basket} bags in {name(shop, owner)}’s basket"
+  }
+}
+
+pub fn caption(scene: Scene) -> Text {
+  shop = scene.shop
+  match scene.event {
+    :opened => "The shop opens, with {bags(shop.level.floor.stock())} in stock."
+    :moved(:screen(_, _)) => "You move a screen."
+    :moved(_) => "You move a stack."
+    :walked => "The shoppers take a step."
+    :reassured(who) => "{name(shop, who)} sees {bags(bags_in_sight(shop, who))}, which is plenty."
+    :panicked(who, cause) => "{name(shop, who)} sees {sight(shop, who, cause)}, and panics!"
+    :took(who, count) if shop.shoppers[who].is_worried =>
+      "{name(shop, who)} snatches {bags(count)}."
+    :took(who, _) => "{name(shop, who)} takes one bag."
+  }
+}

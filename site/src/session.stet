@@ -1,0 +1,88 @@
+// The game that's being played, the scene of it that's on show, and what's in the grocer's hands.
+import ./rules/game { Game, is_settled, outcome }
+import ./rules/grid { Cell }
+import ./rules/handling { can_lift, move_between }
+import ./rules/levels { levels }
+import ./rules/shop { Move }
+import ./rules/turn { Event }
+
+pub var level_index = 0
+pub var game = Game(Frozen.of(levels[@level_index]))
+
+// A move takes effect at once, and the board then catches up, a scene at a time.
+pub var shown = 0
+pub var held: Cell? = none
+
+pub live scene = @game.scenes[@shown]
+pub live last_scene = @game.scenes.size - 1
+pub live can_move = outcome(@game.shop) == :open and not is_settled(@game.shop)
+
+table time_on_show(event: Event) -> Duration {
+  :panicked(_, _) => 1500ms
+  :reassured(_)   => 650ms
+  :took(_, _)     => 450ms
+  else            => 340ms
+}
+
+pub fn open_level(index: Int) {
+  @level_index = index
+  @game = Game(Frozen.of(levels[index]))
+  catch_up()
+}
+
+pub fn undo() {
+  @game.undo()
+  catch_up()
+}
+
+pub fn play(move: Move) {
+  if not @can_move { return }
+  catch_up()
+  @game.play(move)
+  roll()
+}
+
+// Picks up what's on a tile, or puts down there what's held.
+pub fn choose(cell: Cell) {
+  if move_to(cell) is some(move) {
+    play(move)
+  } else if @held == cell {
+    put_back()
+  } else {
+    lift(cell)
+  }
+}
+
+// The move that would put what's held on this tile.
+pub fn move_to(cell: Cell) -> Move? { move_between(@game.shop, try @held, cell) }
+
+pub fn lift(cell: Cell) {
+  if not @can_move or not can_lift(@game.shop, cell) { return }
+  catch_up()
+  @held = cell
+}
+
+pub fn put_back() { @held = none }
+
+fn catch_up() {
+  roll.stop()
+  @shown = @last_scene
+  put_back()
+}
+
+// Shows the scenes that are left. Once nothing can go wrong, the shoppers leave by themselves.
+action roll() {
+  restart if running
+
+  loop {
+    if @shown == @last_scene and is_settled(@game.shop) { @game.play(:wait) }
+    if @shown == @last_scene { return }
+    @shown += 1
+    await sleep(time_on_show(@scene.event))
+  }
+}
+
+pub live is_rolling = roll.running
+
+// The ending is held back until the board has shown it.
+pub live is_over = outcome(@game.shop) != :open and not @is_rolling

@@ -1,0 +1,21 @@
+// Steps that the page tests share.
+import test_tabs { BrowserTab, css, wait }
+
+// Moves what's at one shelf or stand to another, and lets the turn play out.
+pub fn carry(tab: BrowserTab, from: Str, to: Str) {
+  tab.click(from)
+  tab.click(to)
+  wait(30s)
+}
+
+pub fn wait_turns(tab: BrowserTab, turns: Int) {
+  for _ in 0..turns { tab.click("Wait") }
+  wait(30s)
+}
+
+pub fn stacks(tab: BrowserTab) -> Text { tab.texts(css(".stack-size")).join(" ") }
+
+pub fn win_first_day(tab: BrowserTab) {
+  carry(tab, "Shelf 2, 4 bags", "Shelf 1, 2 bags")
+  wait_turns(tab, 4)
+}
