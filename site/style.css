@@ -9,11 +9,17 @@
   --sugar: #2f6bd8;
   --alarm: #d62f24;
   --calm: #17814a;
-  --paper: light-dark(#fffcf3, #262421);
-  --rule: light-dark(#e0d3b4, #433f38);
+  --backdrop: #f7eed9;
+  --paper: #fffcf3;
+  --rule: #e0d3b4;
+  --sign: #173c80;
 }
 
-body { background: light-dark(#f7eed9, #191816); }
+@media (prefers-color-scheme: dark) {
+  :root { --backdrop: #191816; --paper: #262421; --rule: #433f38; --sign: #a9c6f7; }
+}
+
+body { background: var(--backdrop); }
 
 /* Each shopper keeps her colors wherever she appears. None wears sugar's blue or panic's red. */
 .who-0 { --coat: #93459b; --skin: #f6cfae; --hair: #7a4a26; }

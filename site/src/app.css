@@ -20,7 +20,7 @@ main {
 }
 
 header { grid-area: header; display: flex; align-items: center; gap: 0.25rem; }
-h1 { margin: 0; font-size: 1.9rem; line-height: 1.2; white-space: nowrap; color: light-dark(#173c80, #a9c6f7); }
+h1 { margin: 0; font-size: 1.9rem; line-height: 1.2; white-space: nowrap; color: var(--sign); }
 .motto { flex: 1; margin: 0.4rem 0 0 0.75rem; font: italic 1rem var(--font-heading); color: var(--muted-foreground); }
 
 .stage { grid-area: stage; display: grid; grid-template-columns: minmax(0, 1fr); gap: 0.6rem; align-content: start; }

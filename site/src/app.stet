@@ -20,7 +20,7 @@ view Page() {
         <p>{level.brief}</p>
       </section>
       <section class="stage">
-        <Board key={session.level_index} shop={session.scene.shop}/>
+        <Board key={session.level_index} scene={session.scene}/>
         <Counter/>
       </section>
     </main>

@@ -1,5 +1,5 @@
 import test_tabs { css, open_tab, wait }
-import ./steps { carry, stacks, wait_turns, win_first_day }
+import ./steps { carry, line_ends, stacks, wait_turns, win_first_day }
 
 with test_tabs
 
@@ -61,4 +61,16 @@ test "undoing a win goes back to the last decision, and stays there" {
   tab.click("Undo")
   wait(30s)
   expect stacks(tab) == "5 0" and not tab.is_disabled("Wait")
+}
+
+test "the board points to the shelf or the basket that frightened a shopper" {
+  tab = open_tab("/")
+  wait_turns(tab, 2)
+  tab.click("Wait")
+  wait(1s)
+  expect line_ends(tab, ".glance.alarming") == "300,100 to 300,0"
+  expect tab.count(css(`.blind-spots [x="650"][y="-50"]`)) == 1
+  expect tab.count(css(`.blind-spots [x="250"][y="-50"]`)) == 0
+  wait(2s)
+  expect line_ends(tab, ".glance.alarming") == "100,100 to 300,100"
 }

@@ -4,7 +4,7 @@ import ./rules/grid { Cell }
 import ./rules/handling { can_lift, move_between }
 import ./rules/levels { levels }
 import ./rules/shop { Move }
-import ./rules/turn { Event }
+import ./rules/turn { Event, Scene }
 
 pub var level_index = 0
 pub var game = Game(Frozen.of(levels[@level_index]))
@@ -13,7 +13,13 @@ pub var game = Game(Frozen.of(levels[@level_index]))
 pub var shown = 0
 pub var held: Cell? = none
 
-pub live scene = @game.scenes[@shown]
+// Between turns the shop stands still, whatever happened last.
+pub live scene = if @is_rolling {
+  @game.scenes[@shown]
+} else {
+  Scene { event: :walked, shop: @game.shop }
+}
+
 pub live last_scene = @game.scenes.size - 1
 pub live can_move = outcome(@game.shop) == :open and not is_settled(@game.shop)
 
@@ -78,7 +84,7 @@ action roll() {
     if @shown == @last_scene and is_settled(@game.shop) { @game.play(:wait) }
     if @shown == @last_scene { return }
     @shown += 1
-    await sleep(time_on_show(@scene.event))
+    await sleep(time_on_show(@game.scenes[@shown].event))
   }
 }
 

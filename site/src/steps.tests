@@ -19,3 +19,9 @@ pub fn win_first_day(tab: BrowserTab) {
   carry(tab, "Shelf 2, 4 bags", "Shelf 1, 2 bags")
   wait_turns(tab, 4)
 }
+
+// The ends of the one line that matches, as in "300,100 to 300,0".
+pub fn line_ends(tab: BrowserTab, selector: Str) -> Text {
+  ends = ["x1", "y1", "x2", "y2"].map(name => tab.attribute(css("{selector} line"), name) else "?")
+  "{ends[0]},{ends[1]} to {ends[2]},{ends[3]}"
+}

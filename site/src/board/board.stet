@@ -1,12 +1,16 @@
 // The shop, seen from above.
 import ../rules/shop { Shop }
+import ../rules/turn { Scene }
 import ./figures { DisplayScreen, Lady, SugarShelf, Thought }
+import ./flight { Flight }
 import ./handles { Handles }
 import ./layout { frame, middle, place_of }
 import ./routes { Routes, Stops }
 import ./scenery { At, Scenery }
+import ./sightlines { BlindSpots, Sightlines, glance_in }
 
-pub view Board(shop: Shop) {
+pub view Board(scene: Scene) {
+  shop = scene.shop
   outer = frame(shop.level.floor)
 
   <svg
@@ -20,8 +24,13 @@ pub view Board(shop: Shop) {
     <g class="actors" aria-hidden="true">
       <Routes shop={shop}/>
       <Stock shop={shop}/>
+      if glance_in(scene) is some(glance) {
+        if glance.is_alarming { <BlindSpots shop={shop} eye={glance.eye}/> }
+        <Sightlines glance={glance}/>
+      }
       for who in 0..shop.shoppers.size { <Walker shop={shop} who={who}/> }
       <Stops shop={shop}/>
+      <Flight key={scene.event} scene={scene}/>
     </g>
   </svg>
 }

@@ -1,0 +1,50 @@
+// Points from a shopper to what she sees.
+import ../rules/grid { Cell }
+import ../rules/shop { Shop }
+import ../rules/turn { Scene }
+import ./layout { middle, tiles }
+
+// A shopper's look at some tiles, from the tile `eye`.
+pub data Glance { who: Int, eye: Cell, targets: List<Cell>, is_alarming: Bool }
+
+// This is none for a scene in which nobody looks at anything.
+pub fn glance_in(scene: Scene) -> Glance? {
+  shop = scene.shop
+  who = match scene.event {
+    :reassured(who) | :panicked(who, _) => who
+    else => return none
+  }
+
+  eye = try shop.shoppers[who].cell
+  targets: List<Cell> = match scene.event {
+    :panicked(_, :hoard(owner)) => [try shop.shoppers[owner].cell]
+    :panicked(_, :few_bags(shelves)) => shelves.map(shelf => shelf.cell)
+    else => shop.shelves_in_sight(eye).map(shelf => shelf.cell)
+  }
+
+  Glance { who, eye, targets, is_alarming: scene.is_panic_of(who) }
+}
+
+pub view Sightlines(glance: Glance) {
+  from = middle(glance.eye)
+
+  <g class="glance" class.alarming={glance.is_alarming}>
+    for target in glance.targets key target {
+      to = middle(target)
+      <line x1={from.x} y1={from.y} x2={to.x} y2={to.y}/>
+      <circle cx={to.x} cy={to.y} r="7"/>
+      <rect x={to.x - 49} y={to.y - 49} width="98" height="98" rx="14"/>
+    }
+  </g>
+}
+
+// Darkens the tiles that can't be seen from `eye`.
+pub view BlindSpots(shop: Shop, eye: Cell) {
+  <g class="blind-spots">
+    for cell in tiles(shop.level.floor) key cell {
+      if shop.is_in_sight(eye, cell) { continue }
+      point = middle(cell)
+      <rect x={point.x - 50} y={point.y - 50} width="100" height="100"/>
+    }
+  </g>
+}
