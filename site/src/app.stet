@@ -20,7 +20,7 @@ view Page() {
         <p>{level.brief}</p>
       </section>
       <section class="stage">
-        <Board key={session.level_index} scene={session.scene}/>
+        <Board key={session.level_index} scene={session.scene} forecast={session.forecast}/>
         <Counter/>
       </section>
     </main>

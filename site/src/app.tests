@@ -74,3 +74,18 @@ test "the board points to the shelf or the basket that frightened a shopper" {
   wait(2s)
   expect line_ends(tab, ".glance.alarming") == "100,100 to 300,100"
 }
+
+test "the forecast warns of a panic, and follows the move that's being aimed" {
+  tab = open_tab("/")
+  wait_turns(tab, 2)
+  expect tab.is_visible("If you wait, Ada and Bea will panic.")
+  expect tab.count(css(".foresight .alarming")) == 2
+
+  tab.click("Shelf 2, 4 bags")
+  tab.hover("Shelf 1, 2 bags")
+  expect tab.is_visible("If you put it there, Ada will take one bag.") and stacks(tab) == "6 0"
+  expect line_ends(tab, ".foresight") == "300,100 to 300,0"
+
+  tab.hover("Wait")
+  expect tab.is_visible("If you wait, Ada and Bea will panic.") and stacks(tab) == "2 4"
+}

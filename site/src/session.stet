@@ -1,4 +1,5 @@
 // The game that's being played, the scene of it that's on show, and what's in the grocer's hands.
+import ./rules/forecast { Forecast }
 import ./rules/game { Game, is_settled, outcome }
 import ./rules/grid { Cell }
 import ./rules/handling { can_lift, move_between }
@@ -13,6 +14,9 @@ pub var game = Game(Frozen.of(levels[@level_index]))
 pub var shown = 0
 pub var held: Cell? = none
 
+// The tile that has the pointer or the focus.
+var aim: Cell? = none
+
 // Between turns the shop stands still, whatever happened last.
 pub live scene = if @is_rolling {
   @game.scenes[@shown]
@@ -22,6 +26,13 @@ pub live scene = if @is_rolling {
 
 pub live last_scene = @game.scenes.size - 1
 pub live can_move = outcome(@game.shop) == :open and not is_settled(@game.shop)
+
+// What would come of putting down what's held where it's aimed, or else of waiting.
+pub live forecast: Forecast? = if @can_move and not @is_rolling {
+  Forecast(@game.shop, aimed_move() else :wait)
+} else {
+  none
+}
 
 table time_on_show(event: Event) -> Duration {
   :panicked(_, _) => 1500ms
@@ -61,6 +72,10 @@ pub fn choose(cell: Cell) {
 
 // The move that would put what's held on this tile.
 pub fn move_to(cell: Cell) -> Move? { move_between(@game.shop, try @held, cell) }
+
+fn aimed_move() -> Move? { move_to(try @aim) }
+
+pub fn aim_at(cell: Cell?) { @aim = cell }
 
 pub fn lift(cell: Cell) {
   if not @can_move or not can_lift(@game.shop, cell) { return }

@@ -1,4 +1,5 @@
 // The shop, seen from above.
+import ../rules/forecast { Forecast }
 import ../rules/shop { Shop }
 import ../rules/turn { Scene }
 import ./figures { DisplayScreen, Lady, SugarShelf, Thought }
@@ -7,9 +8,9 @@ import ./handles { Handles }
 import ./layout { frame, middle, place_of }
 import ./routes { Routes, Stops }
 import ./scenery { At, Scenery }
-import ./sightlines { BlindSpots, Sightlines, glance_in }
+import ./sightlines { BlindSpots, Foresight, Sightlines, glance_in }
 
-pub view Board(scene: Scene) {
+pub view Board(scene: Scene, forecast: Forecast?) {
   shop = scene.shop
   outer = frame(shop.level.floor)
 
@@ -23,13 +24,15 @@ pub view Board(scene: Scene) {
     <Handles/>
     <g class="actors" aria-hidden="true">
       <Routes shop={shop}/>
-      <Stock shop={shop}/>
+      // A move that's being aimed is drawn as if it had been made.
+      <Stock shop={if forecast is some(next) { next.scenes[0].shop } else { shop }}/>
       if glance_in(scene) is some(glance) {
         if glance.is_alarming { <BlindSpots shop={shop} eye={glance.eye}/> }
         <Sightlines glance={glance}/>
       }
       for who in 0..shop.shoppers.size { <Walker shop={shop} who={who}/> }
       <Stops shop={shop}/>
+      if forecast is some(next) { <Foresight forecast={next}/> }
       <Flight key={scene.event} scene={scene}/>
     </g>
   </svg>

@@ -37,6 +37,10 @@ view Handle(cell: Cell, label: Str) {
     aria-label={label}
     aria-pressed={session.held == cell}
     aria-disabled={not is_target and not is_liftable}
+    on.pointerenter={session.aim_at(cell)}
+    on.pointerleave={session.aim_at(none)}
+    on.focus={session.aim_at(cell)}
+    on.blur={session.aim_at(none)}
     on.click={session.choose(cell)}
     on.keydown.enter.prevent={session.choose(cell)}
     on.keydown.space.prevent={session.choose(cell)}

@@ -1,4 +1,5 @@
 // Points from a shopper to what she sees.
+import ../rules/forecast { Forecast }
 import ../rules/grid { Cell }
 import ../rules/shop { Shop }
 import ../rules/turn { Scene }
@@ -34,6 +35,19 @@ pub view Sightlines(glance: Glance) {
       <line x1={from.x} y1={from.y} x2={to.x} y2={to.y}/>
       <circle cx={to.x} cy={to.y} r="7"/>
       <rect x={to.x - 49} y={to.y - 49} width="98" height="98" rx="14"/>
+    }
+    <g class="eye" transform="translate({from.x} {from.y})">
+      <path d="M-20 0Q0 -23 20 0Q0 23 -20 0Z"/>
+      <circle r="4"/>
+    </g>
+  </g>
+}
+
+// The looks that the next turn would bring, each from the tile where she'll be standing.
+pub view Foresight(forecast: Forecast) {
+  <g class="foresight">
+    for glance in forecast.scenes.filter_map(glance_in) key glance {
+      if glance.is_alarming == forecast.will_panic(glance.who) { <Sightlines glance={glance}/> }
     }
   </g>
 }

@@ -21,10 +21,7 @@ live prompt: Text = if session.is_rolling {
 }
 
 fn unserved_names(shop: Shop) -> Text {
-  shop.everyone()
-    .filter(who => has_left_empty_handed(shop, who))
-    .map(who => story.name(shop, who))
-    .join(" and ")
+  story.names(shop, shop.everyone().filter(who => has_left_empty_handed(shop, who)))
 }
 
 pub view Counter() {
@@ -40,7 +37,12 @@ pub view Counter() {
 }
 
 view Playing() {
-  <div class="words" role="status"><p class="prompt">{@prompt}</p></div>
+  <div class="words" role="status">
+    <p class="prompt">{@prompt}</p>
+    if session.forecast is some(forecast) {
+      <p class="forecast" class.danger={forecast.is_bad()}>{forecast.summary()}</p>
+    }
+  </div>
   <div class="buttons">
     <TakeBack/>
     <button class="primary" disabled={not session.can_move} on.click={session.play(:wait)}>

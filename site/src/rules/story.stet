@@ -4,6 +4,20 @@ import ./turn { Scene }
 
 pub fn name(shop: Shop, who: Int) -> Str { shop.level.customers[who].name }
 
+// As in "Ada, Bea and Cora".
+pub fn names(shop: Shop, shoppers: [Int]) -> Text {
+  var text = ""
+  for index, who in shoppers {
+    if index > 0 {
+      text.add(if index == shoppers.size - 1 { " and " } else { ", " })
+    }
+
+    text.add(name(shop, who))
+  }
+
+  text
+}
+
 pub fn bags(count: Int) -> Text { count.with_noun("bag", "bags") }
 
 pub fn bags_in_sight(shop: Shop, who: Int) -> Int {

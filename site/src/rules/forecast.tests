@@ -1,0 +1,24 @@
+import ./game { Game }
+import ./helpers { level_of, walker }
+
+fn summaries(top_row: Str, enough: Int) -> List<Text> {
+  var game = Game(level_of("{top_row}\n.....", [walker("Ada", 0, enough), walker("Bea", 1, 1)]))
+  var found = List<Text>()
+  for _ in 0..6 {
+    found.push(Forecast(game.shop, :wait).summary().replace("If you wait, ", ""))
+    game.play(:wait)
+  }
+
+  found
+}
+
+expect summaries(".2.1.", 9) == [
+  "Ada and Bea will panic.",
+  "Bea will pass an empty shelf.",
+  "Ada will grab more sugar.",
+  "Bea will pass an empty shelf.",
+  "everyone will just walk on.",
+  "Bea will leave without sugar.",
+]
+
+expect summaries(".01..", 1)[1] == "Bea will panic; Ada will take one bag."
