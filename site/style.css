@@ -19,7 +19,8 @@
   :root { --backdrop: #191816; --paper: #262421; --rule: #433f38; --sign: #a9c6f7; }
 }
 
-body { background: var(--backdrop); }
+html, body { background: var(--backdrop); }
+h2, h3 { font-family: var(--font-heading); }
 
 /* Each shopper keeps her colors wherever she appears. None wears sugar's blue or panic's red. */
 .who-0 { --coat: #93459b; --skin: #f6cfae; --hair: #7a4a26; }

@@ -25,6 +25,8 @@ h1 { margin: 0; font-size: 1.9rem; line-height: 1.2; white-space: nowrap; color:
 
 .stage { grid-area: stage; display: grid; grid-template-columns: minmax(0, 1fr); gap: 0.6rem; align-content: start; }
 
+aside { grid-area: side; display: grid; grid-template-columns: minmax(0, 1fr); gap: 0.6rem; align-content: start; }
+
 .brief { grid-area: brief; }
 .brief h2 { margin: 0 0 0.2rem; font-size: 1.6rem; }
 .brief p { margin: 0; line-height: 1.4; }

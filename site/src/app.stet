@@ -1,6 +1,8 @@
 // Plenty of Sugar, a puzzle in which a grocer heads off a panic.
 import ./board/board { Board }
 import ./panels/counter { Counter }
+import ./panels/ledger { Ledger }
+import ./panels/roster { Roster }
 import ./rules/levels { levels }
 import ./session
 
@@ -20,9 +22,13 @@ view Page() {
         <p>{level.brief}</p>
       </section>
       <section class="stage">
-        <Board key={session.level_index} scene={session.scene} forecast={session.forecast}/>
+        <Board key={session.level_index}/>
         <Counter/>
       </section>
+      <aside>
+        <Roster shop={session.scene.shop}/>
+        <Ledger shop={session.scene.shop}/>
+      </aside>
     </main>
   </div>
 }

@@ -5,7 +5,11 @@ import ./rules/grid { Cell }
 import ./rules/handling { can_lift, move_between }
 import ./rules/levels { levels }
 import ./rules/shop { Move }
+import ./rules/stops { next_stop }
 import ./rules/turn { Event, Scene }
+
+// The player can ask what's in sight of a shopper, or of any tile on a route.
+pub type Watch = shopper(Int) | tile(Cell)
 
 pub var level_index = 0
 pub var game = Game(Frozen.of(levels[@level_index]))
@@ -13,6 +17,7 @@ pub var game = Game(Frozen.of(levels[@level_index]))
 // A move takes effect at once, and the board then catches up, a scene at a time.
 pub var shown = 0
 pub var held: Cell? = none
+pub var watched: Watch? = none
 
 // The tile that has the pointer or the focus.
 var aim: Cell? = none
@@ -32,6 +37,13 @@ pub live forecast: Forecast? = if @can_move and not @is_rolling {
   Forecast(@game.shop, aimed_move() else :wait)
 } else {
   none
+}
+
+// For a shopper, the view that matters is the one from her next shelf.
+pub live viewpoint: Cell? = match @watched {
+  some(:shopper(who)) => next_stop(@scene.shop, who)?.cell else @scene.shop.shoppers[who].cell
+  some(:tile(cell)) => cell
+  none => none
 }
 
 table time_on_show(event: Event) -> Duration {
@@ -83,7 +95,15 @@ pub fn lift(cell: Cell) {
   @held = cell
 }
 
-pub fn put_back() { @held = none }
+pub fn put_back() {
+  @held = none
+  @watched = none
+}
+
+pub fn watch(what: Watch) {
+  @held = none
+  @watched = if @watched == what { none } else { what }
+}
 
 fn catch_up() {
   roll.stop()

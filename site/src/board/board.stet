@@ -1,16 +1,16 @@
 // The shop, seen from above.
-import ../rules/forecast { Forecast }
 import ../rules/shop { Shop }
-import ../rules/turn { Scene }
+import ../session
 import ./figures { DisplayScreen, Lady, SugarShelf, Thought }
 import ./flight { Flight }
 import ./handles { Handles }
 import ./layout { frame, middle, place_of }
 import ./routes { Routes, Stops }
 import ./scenery { At, Scenery }
-import ./sightlines { BlindSpots, Foresight, Sightlines, glance_in }
+import ./sightlines { BlindSpots, Foresight, Outlook, Sightlines, glance_in }
 
-pub view Board(scene: Scene, forecast: Forecast?) {
+pub view Board() {
+  (scene, forecast) = (session.scene, session.forecast)
   shop = scene.shop
   outer = frame(shop.level.floor)
 
@@ -29,10 +29,12 @@ pub view Board(scene: Scene, forecast: Forecast?) {
       if glance_in(scene) is some(glance) {
         if glance.is_alarming { <BlindSpots shop={shop} eye={glance.eye}/> }
         <Sightlines glance={glance}/>
+      } else if session.viewpoint is some(eye) {
+        <Outlook shop={shop} eye={eye}/>
       }
       for who in 0..shop.shoppers.size { <Walker shop={shop} who={who}/> }
       <Stops shop={shop}/>
-      if forecast is some(next) { <Foresight forecast={next}/> }
+      if forecast is some(next) and session.viewpoint is none { <Foresight forecast={next}/> }
       <Flight key={scene.event} scene={scene}/>
     </g>
   </svg>

@@ -1,3 +1,5 @@
+.aisle { fill: transparent; cursor: help; -webkit-tap-highlight-color: transparent; }
+
 .handle { fill: transparent; stroke: transparent; stroke-width: 5; outline: none; opacity: 1; cursor: grab; -webkit-tap-highlight-color: transparent; }
 .handle[aria-disabled="true"] { cursor: default; }
 .handle[aria-pressed="true"] { fill: #2f6bd826; stroke: var(--sugar); }

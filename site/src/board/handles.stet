@@ -8,6 +8,18 @@ import ./layout { middle }
 pub view Handles() {
   shop = session.game.shop
 
+  for cell in Set.of(shop.level.customers.flat_map(customer => customer.route)) key cell {
+    point = middle(cell)
+    <rect
+      class="aisle"
+      x={point.x - 50}
+      y={point.y - 50}
+      width="100"
+      height="100"
+      aria-hidden="true"
+      on.click={session.watch(:tile(cell))}
+    />
+  }
   for index, shelf in shop.shelves key shelf.cell {
     <Handle cell={shelf.cell} label="Shelf {index + 1}, {bags(shelf.bags)}"/>
   }

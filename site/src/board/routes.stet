@@ -1,22 +1,9 @@
 // The lines on the floor that show where each shopper has still to go.
-import ../rules/grid { Cell }
 import ../rules/shop { Shop }
+import ../rules/stops { next_stop }
+import ../session
 import ./layout { Point, middle, toward_wall }
 import ./scenery { At }
-
-// The next shelf where a shopper will want sugar, and how many turns away that is.
-data Stop { key who: Int, cell: Cell, turns: Int }
-
-fn next_stop(shop: Shop, who: Int) -> Stop? {
-  if shop.bags_wanted(who) == 0 { return none }
-  customer = shop.level.customers[who]
-  for step, cell in customer.route {
-    turns = customer.arrives + step - shop.turn
-    if turns > 0 and shop.shelf_beside(cell) is not none { return Stop { who, cell, turns } }
-  }
-
-  none
-}
 
 // Each shopper has her own lane, so that routes down one aisle run side by side.
 fn points_ahead(shop: Shop, who: Int) -> List<Point> {
@@ -32,7 +19,11 @@ pub view Routes(shop: Shop) {
     if customer.has_left_by(shop.turn) { continue }
     points = points_ahead(shop, who)
     exit = points[points.size - 1]
-    <g class="route who-{who}" class.expected={shop.turn < customer.arrives}>
+    <g
+      class="route who-{who}"
+      class.expected={shop.turn < customer.arrives}
+      class.watched={session.watched == :shopper(who)}
+    >
       <polyline points={points.map(point => "{point.x},{point.y}").join(" ")}/>
       <circle cx={exit.x} cy={exit.y} r="6"/>
     </g>
@@ -43,11 +34,14 @@ pub view Stops(shop: Shop) {
   stops = shop.everyone().filter_map(who => next_stop(shop, who))
 
   for stop in stops {
-    // Tags that share a tile are piled up from its bottom edge, with the soonest lowest.
+    // Tags that share a tile take a corner each, which leaves its middle for the lines.
     sooner = stops.count(other => other.cell == stop.cell and other.turns < stop.turns)
     Point { x, y } = middle(stop.cell)
-    <At point={Point { x: x + 22, y: y + 30 - 25 * sooner }} class="stop who-{stop.who}">
-      <rect x="-25" y="-12" width="50" height="24" rx="12"/>
+    <At
+      point={Point { x: x - 24 + sooner % 2 * 48, y: y + 31 - sooner / 2 * 62 }}
+      class="stop who-{stop.who}"
+    >
+      <rect x="-24" y="-12" width="48" height="24" rx="12"/>
       <text y="6">"in {stop.turns}"</text>
     </At>
   }

@@ -1,5 +1,5 @@
 .wall { fill: #27463d; }
-.skirting { fill: none; stroke: #1a322b; stroke-width: 14; stroke-linejoin: round; }
+.skirting { fill: #f0e5ca; stroke: #1a322b; stroke-width: 14; stroke-linejoin: round; }
 .tile-0 { fill: #fbf4e2; }
 .tile-1 { fill: #f0e5ca; }
 .mat { fill: #d2b078; stroke: #b38f55; stroke-width: 3; stroke-dasharray: 3 3; }

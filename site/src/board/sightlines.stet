@@ -1,12 +1,15 @@
 // Points from a shopper to what she sees.
 import ../rules/forecast { Forecast }
 import ../rules/grid { Cell }
+import ../rules/level { Shelf }
 import ../rules/shop { Shop }
 import ../rules/turn { Scene }
 import ./layout { middle, tiles }
 
 // A shopper's look at some tiles, from the tile `eye`.
-pub data Glance { who: Int, eye: Cell, targets: List<Cell>, is_alarming: Bool }
+pub data Glance { eye: Cell, targets: List<Cell>, is_alarming: Bool }
+
+fn shelf_cells(shelves: [Shelf]) -> List<Cell> { shelves.map(shelf => shelf.cell) }
 
 // This is none for a scene in which nobody looks at anything.
 pub fn glance_in(scene: Scene) -> Glance? {
@@ -19,11 +22,11 @@ pub fn glance_in(scene: Scene) -> Glance? {
   eye = try shop.shoppers[who].cell
   targets: List<Cell> = match scene.event {
     :panicked(_, :hoard(owner)) => [try shop.shoppers[owner].cell]
-    :panicked(_, :few_bags(shelves)) => shelves.map(shelf => shelf.cell)
-    else => shop.shelves_in_sight(eye).map(shelf => shelf.cell)
+    :panicked(_, :few_bags(shelves)) => shelf_cells(shelves)
+    else => shelf_cells(shop.shelves_in_sight(eye))
   }
 
-  Glance { who, eye, targets, is_alarming: scene.is_panic_of(who) }
+  Glance { eye, targets, is_alarming: scene.is_panic_of(who) }
 }
 
 pub view Sightlines(glance: Glance) {
@@ -46,10 +49,19 @@ pub view Sightlines(glance: Glance) {
 // The looks that the next turn would bring, each from the tile where she'll be standing.
 pub view Foresight(forecast: Forecast) {
   <g class="foresight">
-    for glance in forecast.scenes.filter_map(glance_in) key glance {
-      if glance.is_alarming == forecast.will_panic(glance.who) { <Sightlines glance={glance}/> }
+    for scene in forecast.scenes key scene.event {
+      if scene.event is :reassured(who) and forecast.will_panic(who) { continue }
+      if glance_in(scene) is some(glance) { <Sightlines glance={glance}/> }
     }
   </g>
+}
+
+// What anyone would see who stood at `eye`.
+pub view Outlook(shop: Shop, eye: Cell) {
+  <BlindSpots shop={shop} eye={eye}/>
+  <Sightlines
+    glance={Glance { eye, targets: shelf_cells(shop.shelves_in_sight(eye)), is_alarming: false }}
+  />
 }
 
 // Darkens the tiles that can't be seen from `eye`.

@@ -2,12 +2,14 @@
 import icons { Icon }
 import ../rules/game { has_left_empty_handed, outcome }
 import ../rules/levels { levels }
-import ../rules/shop { Shop }
+import ../rules/shop { Shop, on_shelves }
 import ../rules/story
 import ../session
 
 live prompt: Text = if session.is_rolling {
   story.caption(session.scene)
+} else if session.viewpoint is some(eye) {
+  "From there, a shopper can see {story.bags(on_shelves(session.game.shop.shelves_in_sight(eye)))}."
 } else if session.held is some(cell) {
   if session.game.shop.screens.has(cell) {
     "Choose a stand for the screen."

@@ -47,3 +47,14 @@ pub fn caption(scene: Scene) -> Text {
     :took(who, _) => "{name(shop, who)} takes one bag."
   }
 }
+
+pub fn news(shop: Shop, who: Int) -> Text {
+  (customer, shopper) = (shop.level.customers[who], shop.shoppers[who])
+  if customer.has_left_by(shop.turn) {
+    if shopper.has_sugar() { "Left with {bags(shopper.bought)}" } else { "Left with nothing" }
+  } else if shopper.is_worried {
+    if shopper.has_sugar() { "Worried, has {bags(shopper.basket)}" } else { "Worried, has nothing" }
+  } else {
+    if shopper.has_sugar() { "Has her bag" } else { "Needs to see {bags(customer.enough)}" }
+  }
+}
