@@ -3,6 +3,7 @@ import ./board/board { Board }
 import ./panels/counter { Counter }
 import ./panels/ledger { Ledger }
 import ./panels/roster { Roster }
+import ./panels/trace { Trace }
 import ./rules/levels { levels }
 import ./session
 
@@ -27,6 +28,7 @@ view Page() {
       </section>
       <aside>
         <Roster shop={session.scene.shop}/>
+        <Trace/>
         <Ledger shop={session.scene.shop}/>
       </aside>
     </main>

@@ -16,6 +16,8 @@ pub var game = Game(Frozen.of(levels[@level_index]))
 
 // A move takes effect at once, and the board then catches up, a scene at a time.
 pub var shown = 0
+pub var is_replaying = false
+
 pub var held: Cell? = none
 pub var watched: Watch? = none
 
@@ -23,14 +25,16 @@ pub var watched: Watch? = none
 var aim: Cell? = none
 
 // Between turns the shop stands still, whatever happened last.
-pub live scene = if @is_rolling {
+pub live scene = if @is_rolling or @is_replaying {
   @game.scenes[@shown]
 } else {
   Scene { event: :walked, shop: @game.shop }
 }
 
 pub live last_scene = @game.scenes.size - 1
-pub live can_move = outcome(@game.shop) == :open and not is_settled(@game.shop)
+
+pub live can_move =
+  not @is_replaying and outcome(@game.shop) == :open and not is_settled(@game.shop)
 
 // What would come of putting down what's held where it's aimed, or else of waiting.
 pub live forecast: Forecast? = if @can_move and not @is_rolling {
@@ -105,8 +109,32 @@ pub fn watch(what: Watch) {
   @watched = if @watched == what { none } else { what }
 }
 
+// Pauses the replay at a scene.
+pub fn review(index: Int) {
+  catch_up()
+  @is_replaying = true
+  @shown = index.clamp(0, @last_scene)
+}
+
+pub fn replay() {
+  review(0)
+  roll()
+}
+
+pub fn play_or_pause() {
+  if @is_rolling { roll.stop() } else if @shown == @last_scene { replay() } else { roll() }
+}
+
+// The shoppers may have been on their way out when the replay began, and if so they go on.
+pub fn end_replay() {
+  catch_up()
+  roll()
+}
+
+// Brings the board back to the present.
 fn catch_up() {
   roll.stop()
+  @is_replaying = false
   @shown = @last_scene
   put_back()
 }
@@ -116,7 +144,7 @@ action roll() {
   restart if running
 
   loop {
-    if @shown == @last_scene and is_settled(@game.shop) { @game.play(:wait) }
+    if @shown == @last_scene and not @is_replaying and is_settled(@game.shop) { @game.play(:wait) }
     if @shown == @last_scene { return }
     @shown += 1
     await sleep(time_on_show(@game.scenes[@shown].event))

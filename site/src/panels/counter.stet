@@ -5,6 +5,7 @@ import ../rules/levels { levels }
 import ../rules/shop { Shop, on_shelves }
 import ../rules/story
 import ../session
+import ./replay { ReplayControls }
 
 live prompt: Text = if session.is_rolling {
   story.caption(session.scene)
@@ -28,7 +29,9 @@ fn unserved_names(shop: Shop) -> Text {
 
 pub view Counter() {
   <div class="counter">
-    if not session.is_over {
+    if session.is_replaying {
+      <Replaying/>
+    } else if not session.is_over {
       <Playing/>
     } else if outcome(session.game.shop) == :won {
       <Won/>
@@ -53,10 +56,19 @@ view Playing() {
   </div>
 }
 
+view Replaying() {
+  <div class="words" role="status">
+    <p class="muted">"Replay, turn {session.scene.turn()} of {session.game.shop.turn}"</p>
+    <p class="prompt">{story.caption(session.scene)}</p>
+  </div>
+  <div class="buttons"><ReplayControls/></div>
+}
+
 view Won() {
   <div class="words" role="alert"><h2 class="success">"Sugar for everyone!"</h2></div>
   <div class="buttons">
     <TakeBack/>
+    <button class="ghost" on.click={session.replay()}><Icon name={icons.play}/>"Replay"</button>
     if session.level_index + 1 < levels.size {
       <button class="primary" on.click={session.open_level(session.level_index + 1)}>
         "Next day"<Icon name={icons.arrow_right}/>
@@ -69,7 +81,10 @@ view Lost() {
   <div class="words" role="alert">
     <h2 class="danger">"{unserved_names(session.game.shop)} left without sugar."</h2>
   </div>
-  <div class="buttons"><TakeBack/></div>
+  <div class="buttons">
+    <TakeBack/>
+    <button class="primary" on.click={session.replay()}><Icon name={icons.play}/>"Replay"</button>
+  </div>
 }
 
 view TakeBack() {

@@ -13,6 +13,11 @@ pub type Event =
 // `shop` is how things stood just after the event.
 pub data Scene { event: Event, shop: Shop }
 
+// The grocer's move opens a turn, though the shop doesn't count that until the shoppers step.
+pub fn Scene.turn(self) -> Int {
+  if @event is :moved(_) { @shop.turn + 1 } else { @shop.turn }
+}
+
 pub fn Scene.is_panic_of(self, who: Int) -> Bool { @event is :panicked(her, _) and her == who }
 
 // If the scene is a panic, its cause is there in the scene, where the shopper can see it.

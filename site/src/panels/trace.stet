@@ -1,0 +1,42 @@
+// A family tree of the panic, in which each shopper is under the one whose basket she saw.
+import extra/tree_view { Item, Tree }
+import ../rules/spread { Panic, panics_in }
+import ../rules/story
+import ../session
+
+fn branches(panics: [Panic], source: Int?) -> List<Item> {
+  panics.filter(it => it.source() == source).map(it => {
+    shop = session.game.scenes[it.scene].shop
+    Item {
+      id: "{it.scene}",
+      label: "{story.name(shop, it.who)}, on turn {shop.turn}",
+      detail: "saw {story.sight(shop, it.who, it.cause)}",
+      children: branches(panics, it.who),
+    }
+  })
+}
+
+pub view Trace() {
+  // During play, a panic isn't listed until the board has shown it.
+  latest = if session.is_replaying { session.last_scene } else { session.shown }
+  panics = panics_in(session.game.scenes[..latest + 1])
+
+  if panics.is_empty() { return }
+
+  <section class="trace">
+    <h3>"How the panic spread"</h3>
+    <p class="muted">"Choose a line to see what she saw."</p>
+    <Tree
+      items={branches(panics, none)}
+      label="Panics"
+      open={panics.map(it => "{it.scene}")}
+      selected={if session.is_replaying { "{session.shown}" } else { "" }}
+      selects_branches={true}
+      on.select={if value.to_int() is some(scene) { session.review(scene) }}
+    >
+      view text(row) {
+        <span class="entry"><b>{row.label}</b>" "<small>{row.detail}</small></span>
+      }
+    </Tree>
+  </section>
+}
