@@ -32,6 +32,10 @@ aside { grid-area: side; display: grid; grid-template-columns: minmax(0, 1fr); g
 .brief p { margin: 0; line-height: 1.4; }
 .day { font-size: 0.75rem; font-weight: 700; letter-spacing: 0.1em; text-transform: uppercase; color: var(--primary-text); }
 
+.score { display: grid; grid-template-columns: 1fr 1fr; margin: 0.5rem 0 0; line-height: 1.3; }
+.score dt { margin: 0; font-size: 0.8rem; }
+.score dd { margin: 0; font-weight: 600; }
+
 @media (max-width: 60rem) {
   main { grid-template: "header" "brief" "stage" "side" / minmax(0, 46rem); padding-inline: 0.5rem; }
   h1 { flex: 1; font-size: 1.5rem; }

@@ -1,30 +1,32 @@
 // Plenty of Sugar, a puzzle in which a grocer heads off a panic.
+import icons { Icon }
 import ./board/board { Board }
 import ./panels/counter { Counter }
+import ./panels/days { Days }
 import ./panels/ledger { Ledger }
 import ./panels/roster { Roster }
 import ./panels/trace { Trace }
 import ./rules/levels { levels }
+import ./rules/story
 import ./session
 
-view Page() {
-  level = session.game.shop.level
+var is_choosing_day = false
 
+view Page() {
   <div class="shopfront">
     <div class="awning"></div>
     <main>
       <header>
         <h1>"Plenty of Sugar"</h1>
         <p class="motto">"There’s enough for everybody, provided that nobody thinks otherwise."</p>
+        <button class="ghost" on.click={@is_choosing_day = true}>
+          <Icon name={icons.calendar_days}/>"Days"
+        </button>
       </header>
-      <section class="brief">
-        <p class="day">"Day {session.level_index + 1} of {levels.size}"</p>
-        <h2>{level.title}</h2>
-        <p>{level.brief}</p>
-      </section>
+      <Brief/>
       <section class="stage">
         <Board key={session.level_index}/>
-        <Counter/>
+        <Counter on.choose_day={@is_choosing_day = true}/>
       </section>
       <aside>
         <Roster shop={session.scene.shop}/>
@@ -32,5 +34,20 @@ view Page() {
         <Ledger shop={session.scene.shop}/>
       </aside>
     </main>
+    if @is_choosing_day { <Days on.close={@is_choosing_day = false}/> }
   </div>
+}
+
+view Brief() {
+  level = session.game.shop.level
+
+  <section class="brief">
+    <p class="day">"Day {session.level_index + 1} of {levels.size}"</p>
+    <h2>{level.title}</h2>
+    <p>{level.brief}</p>
+    <dl class="score">
+      <div><dt>"So far"</dt><dd>{story.cost(session.game.cost())}</dd></div>
+      <div><dt>"For three stars"</dt><dd>{story.cost(level.par)}</dd></div>
+    </dl>
+  </section>
 }

@@ -1,4 +1,5 @@
 // The game that's being played, the scene of it that's on show, and what's in the grocer's hands.
+import ./progress
 import ./rules/forecast { Forecast }
 import ./rules/game { Game, is_settled, outcome }
 import ./rules/grid { Cell }
@@ -11,7 +12,7 @@ import ./rules/turn { Event, Scene }
 // The player can ask what's in sight of a shopper, or of any tile on a route.
 pub type Watch = shopper(Int) | tile(Cell)
 
-pub var level_index = 0
+pub var level_index = progress.latest_level()
 pub var game = Game(Frozen.of(levels[@level_index]))
 
 // A move takes effect at once, and the board then catches up, a scene at a time.
@@ -60,6 +61,7 @@ table time_on_show(event: Event) -> Duration {
 pub fn open_level(index: Int) {
   @level_index = index
   @game = Game(Frozen.of(levels[index]))
+  progress.record_visit(levels[index].title)
   catch_up()
 }
 
@@ -71,8 +73,13 @@ pub fn undo() {
 pub fn play(move: Move) {
   if not @can_move { return }
   catch_up()
-  @game.play(move)
+  take_turn(move)
   roll()
+}
+
+fn take_turn(move: Move) {
+  @game.play(move)
+  if outcome(@game.shop) == :won { progress.record_stars(@game.shop.level.title, @game.stars()) }
 }
 
 // Picks up what's on a tile, or puts down there what's held.
@@ -144,7 +151,7 @@ action roll() {
   restart if running
 
   loop {
-    if @shown == @last_scene and not @is_replaying and is_settled(@game.shop) { @game.play(:wait) }
+    if @shown == @last_scene and not @is_replaying and is_settled(@game.shop) { take_turn(:wait) }
     if @shown == @last_scene { return }
     @shown += 1
     await sleep(time_on_show(@game.scenes[@shown].event))

@@ -15,6 +15,11 @@ pub fn wait_turns(tab: BrowserTab, turns: Int) {
 
 pub fn stacks(tab: BrowserTab) -> Text { tab.texts(css(".stack-size")).join(" ") }
 
+pub fn open_day(tab: BrowserTab, day: Int) {
+  tab.click("Days")
+  tab.click(css(".days li:nth-child({day}) button"))
+}
+
 pub fn win_first_day(tab: BrowserTab) {
   carry(tab, "Shelf 2, 4 bags", "Shelf 1, 2 bags")
   wait_turns(tab, 4)

@@ -5,6 +5,7 @@ import ../rules/levels { levels }
 import ../rules/shop { Shop, on_shelves }
 import ../rules/story
 import ../session
+import ./days { Stars }
 import ./replay { ReplayControls }
 
 live prompt: Text = if session.is_rolling {
@@ -27,14 +28,20 @@ fn unserved_names(shop: Shop) -> Text {
   story.names(shop, shop.everyone().filter(who => has_left_empty_handed(shop, who)))
 }
 
-pub view Counter() {
+table verdict(stars: Int) -> Str {
+  1    => "It can be done with less panic."
+  2    => "It can be done in fewer moves."
+  else => "No grocer could do better."
+}
+
+pub view Counter(on.choose_day) {
   <div class="counter">
     if session.is_replaying {
       <Replaying/>
     } else if not session.is_over {
       <Playing/>
     } else if outcome(session.game.shop) == :won {
-      <Won/>
+      <Won on.choose_day={on.choose_day()}/>
     } else {
       <Lost/>
     }
@@ -64,8 +71,13 @@ view Replaying() {
   <div class="buttons"><ReplayControls/></div>
 }
 
-view Won() {
-  <div class="words" role="alert"><h2 class="success">"Sugar for everyone!"</h2></div>
+view Won(on.choose_day) {
+  <div class="words" role="alert">
+    <h2>
+      <span class="success">"Sugar for everyone!"</span>" "<Stars earned={session.game.stars()}/>
+    </h2>
+    <p>{verdict(session.game.stars())}</p>
+  </div>
   <div class="buttons">
     <TakeBack/>
     <button class="ghost" on.click={session.replay()}><Icon name={icons.play}/>"Replay"</button>
@@ -73,6 +85,8 @@ view Won() {
       <button class="primary" on.click={session.open_level(session.level_index + 1)}>
         "Next day"<Icon name={icons.arrow_right}/>
       </button>
+    } else {
+      <button class="primary" on.click={on.choose_day()}>"See your stars"</button>
     }
   </div>
 }

@@ -1,4 +1,5 @@
 // Puts scenes into words.
+import ./level { Cost }
 import ./shop { Cause, Shop, on_shelves }
 import ./turn { Scene }
 
@@ -57,4 +58,9 @@ pub fn news(shop: Shop, who: Int) -> Text {
   } else {
     if shopper.has_sugar() { "Has her bag" } else { "Needs to see {bags(customer.enough)}" }
   }
+}
+
+pub fn cost(spent: Cost) -> Text {
+  panics = if spent.panics == 0 { "no panic" } else { spent.panics.with_noun("panic", "panics") }
+  "{spent.moves.with_noun("move", "moves")}, {panics}"
 }
