@@ -13,7 +13,7 @@ import ./session
 var is_choosing_day = false
 
 view Page() {
-  <div class="shopfront">
+  <div class="shopfront" on.keydown.escape={session.put_back()}>
     <div class="awning"></div>
     <main>
       <header>

@@ -1,6 +1,7 @@
 // The shop, seen from above.
 import ../rules/shop { Shop }
 import ../session
+import ./carrying { Load }
 import ./figures { DisplayScreen, Lady, SugarShelf, Thought }
 import ./flight { Flight }
 import ./handles { Handles }
@@ -36,6 +37,7 @@ pub view Board() {
       <Stops shop={shop}/>
       if forecast is some(next) and session.viewpoint is none { <Foresight forecast={next}/> }
       <Flight key={scene.event} scene={scene}/>
+      <Load/>
     </g>
   </svg>
 }

@@ -3,6 +3,7 @@ import ../rules/grid { Cell }
 import ../rules/handling { can_lift }
 import ../rules/story { bags }
 import ../session
+import ./carrying
 import ./layout { middle }
 
 pub view Handles() {
@@ -49,6 +50,8 @@ view Handle(cell: Cell, label: Str) {
     aria-label={label}
     aria-pressed={session.held == cell}
     aria-disabled={not is_target and not is_liftable}
+    on.pointerdown={if is_liftable { carrying.begin(cell, event) }}
+    on.touchmove={if carrying.is_pressed { event.prevent_default() }}
     on.pointerenter={session.aim_at(cell)}
     on.pointerleave={session.aim_at(none)}
     on.focus={session.aim_at(cell)}

@@ -10,6 +10,10 @@ pub data Frame { left: Int, top: Int, width: Int, height: Int }
 
 pub fn middle(cell: Cell) -> Point { Point { x: cell.x * tile, y: cell.y * tile } }
 
+pub fn cell_at(point: Point) -> Cell {
+  Cell { x: (point.x + tile / 2).floor_div(tile), y: (point.y + tile / 2).floor_div(tile) }
+}
+
 // The floor, and the walls around it.
 pub fn frame(floor: Floor) -> Frame {
   Frame {
