@@ -6,11 +6,14 @@ import ./rules/grid { Cell }
 import ./rules/handling { can_lift, move_between }
 import ./rules/levels { levels }
 import ./rules/shop { Move }
+import ./rules/solver { best_play }
 import ./rules/stops { next_stop }
 import ./rules/turn { Event, Scene }
 
 // The player can ask what's in sight of a shopper, or of any tile on a route.
 pub type Watch = shopper(Int) | tile(Cell)
+
+pub type Hint = hopeless | best(Move)
 
 pub var level_index = progress.latest_level()
 pub var game = Game(Frozen.of(levels[@level_index]))
@@ -20,6 +23,7 @@ pub var shown = 0
 pub var is_replaying = false
 
 pub var held: Cell? = none
+pub var hint: Hint? = none
 pub var watched: Watch? = none
 
 // The tile that has the pointer or the focus.
@@ -102,13 +106,23 @@ pub fn aim_at(cell: Cell?) { @aim = cell }
 
 pub fn lift(cell: Cell) {
   if not @can_move or not can_lift(@game.shop, cell) { return }
+
+  // A hint stays up while it's being followed.
+  advice = @hint
   catch_up()
+  @hint = advice
   @held = cell
 }
 
 pub fn put_back() {
   @held = none
   @watched = none
+}
+
+pub fn ask_for_hint() {
+  if not @can_move { return }
+  catch_up()
+  @hint = if best_play(@game.shop) is some(moves) { :best(moves[0]) } else { :hopeless }
 }
 
 pub fn watch(what: Watch) {
@@ -142,6 +156,7 @@ pub fn end_replay() {
 fn catch_up() {
   roll.stop()
   @is_replaying = false
+  @hint = none
   @shown = @last_scene
   put_back()
 }

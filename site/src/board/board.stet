@@ -5,6 +5,7 @@ import ./carrying { Load }
 import ./figures { DisplayScreen, Lady, SugarShelf, Thought }
 import ./flight { Flight }
 import ./handles { Handles }
+import ./hint { HintArrow }
 import ./layout { frame, middle, place_of }
 import ./routes { Routes, Stops }
 import ./scenery { At, Scenery }
@@ -37,6 +38,7 @@ pub view Board() {
       <Stops shop={shop}/>
       if forecast is some(next) and session.viewpoint is none { <Foresight forecast={next}/> }
       <Flight key={scene.event} scene={scene}/>
+      if session.hint is some(:best(move)) { <HintArrow shop={shop} move={move}/> }
       <Load/>
     </g>
   </svg>

@@ -18,6 +18,8 @@ live prompt: Text = if session.is_rolling {
   } else {
     "Choose a shelf for the stack."
   }
+} else if session.hint is some(hint) {
+  advice(hint)
 } else if session.game.shop.screens.is_empty() {
   "Pick up a stack of sugar, or wait."
 } else {
@@ -26,6 +28,12 @@ live prompt: Text = if session.is_rolling {
 
 fn unserved_names(shop: Shop) -> Text {
   story.names(shop, shop.everyone().filter(who => has_left_empty_handed(shop, who)))
+}
+
+table advice(hint: session.Hint) -> Str {
+  :hopeless    => "There’s no saving the day from here. Undo, or restart."
+  :best(:wait) => "The best thing to do now is wait."
+  :best(_)     => "Try the move that’s marked in gold."
 }
 
 table verdict(stars: Int) -> Str {
@@ -57,6 +65,9 @@ view Playing() {
   </div>
   <div class="buttons">
     <TakeBack/>
+    <button class="ghost" disabled={not session.can_move} on.click={session.ask_for_hint()}>
+      <Icon name={icons.lightbulb}/>"Hint"
+    </button>
     <button class="primary" disabled={not session.can_move} on.click={session.play(:wait)}>
       <Icon name={icons.footprints}/>"Wait"
     </button>

@@ -1,0 +1,41 @@
+import test_tabs { BrowserTab, css, open_tab, wait }
+import ../steps { open_day, wait_turns }
+
+with test_tabs
+
+// Chooses the shelf or the stand that's under one end of the arrow.
+fn choose_end(tab: BrowserTab, end: Int) {
+  corner = ["x", "y"].map(axis => {
+    middle = tab.attribute(css(".hint line"), "{axis}{end}")?.to_int() else panic("no arrow")
+    middle - 49
+  })
+
+  tab.press_in(css(".handle[x='{corner[0]}'][y='{corner[1]}']"), "enter")
+}
+
+test "following the hints earns three stars" {
+  set_time_limit(120s)
+  tab = open_tab("/")
+  open_day(tab, each(4, 12))
+  while tab.is_visible("Hint") {
+    tab.click("Hint")
+    if tab.is_visible("The best thing to do now is wait.") {
+      tab.click("Wait")
+    } else {
+      choose_end(tab, 1)
+      choose_end(tab, 2)
+    }
+
+    expect tab.count(css(".hint")) == 0
+    wait(10s)
+  }
+
+  expect tab.is_visible("No grocer could do better.")
+}
+
+test "a hint says when it's too late" {
+  tab = open_tab("/")
+  wait_turns(tab, 5)
+  tab.click("Hint")
+  expect tab.is_visible("There’s no saving the day from here. Undo, or restart.")
+}
