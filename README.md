@@ -6,7 +6,8 @@ shopper takes a step. You win when they have all left with sugar.
 
 Drag a stack or a screen, or choose it and then its new place. The line under the board says what
 the next turn will bring. Choose a shopper, or a tile on a route, to see the view from there. After
-a panic, "How the panic spread" takes you back to what each shopper saw.
+a panic, "How the panic spread" takes you back to what each shopper saw. Hint shows the best
+move, and Rules has the keys.
 
     stet run --watch    # serves it at http://127.0.0.1:8080
     stet test           # some tests need Chromium
@@ -60,5 +61,5 @@ It's in site/src. rules/ has the rules and their claims, with no vars or views, 
 place to start. session.stet and progress.stet hold the state, board/ draws the shop, and panels/
 has the rest.
 
-The page uses Stet's look, icons, dialog, tree_view and sortable's dragging. It leaves out
+The page uses Stet's look, icons, dialog, shortcuts, tree_view and sortable's dragging. It leaves out
 extra/undo, since a game already keeps its moves, and sortable's lists, since nothing is put in order.

@@ -1,8 +1,10 @@
 // Plenty of Sugar, a puzzle in which a grocer heads off a panic.
 import icons { Icon }
 import ./board/board { Board }
+import ./keys
 import ./panels/counter { Counter }
 import ./panels/days { Days }
+import ./panels/help { Help }
 import ./panels/ledger { Ledger }
 import ./panels/roster { Roster }
 import ./panels/trace { Trace }
@@ -11,9 +13,10 @@ import ./rules/story
 import ./session
 
 var is_choosing_day = false
+var is_reading_help = false
 
 view Page() {
-  <div class="shopfront" on.keydown.escape={session.put_back()}>
+  <div class="shopfront" on.keydown={keys.press(event)}>
     <div class="awning"></div>
     <main>
       <header>
@@ -21,6 +24,9 @@ view Page() {
         <p class="motto">"There’s enough for everybody, provided that nobody thinks otherwise."</p>
         <button class="ghost" on.click={@is_choosing_day = true}>
           <Icon name={icons.calendar_days}/>"Days"
+        </button>
+        <button class="ghost" on.click={@is_reading_help = true}>
+          <Icon name={icons.book_open}/>"Rules"
         </button>
       </header>
       <Brief/>
@@ -34,6 +40,7 @@ view Page() {
         <Ledger shop={session.scene.shop}/>
       </aside>
     </main>
+    if @is_reading_help { <Help on.close={@is_reading_help = false}/> }
     if @is_choosing_day { <Days on.close={@is_choosing_day = false}/> }
   </div>
 }

@@ -89,3 +89,20 @@ test "the forecast warns of a panic, and follows the move that's being aimed" {
   tab.hover("Wait")
   expect tab.is_visible("If you wait, Ada and Bea will panic.") and stacks(tab) == "2 4"
 }
+
+test "the keys do what the rules say, but not while those are open" {
+  tab = open_tab("/")
+  for key in ["w", "w", "z", "h"] { tab.press(key) }
+  expect tab.texts(css(".due")) == ["in 2", "in 4"]
+  expect not tab.is_visible("Pick up a stack of sugar, or wait.")
+  tab.press("r")
+  tab.click("Rules")
+  tab.press("w")
+  tab.click("Close")
+  expect tab.is_disabled("Undo") and tab.is_visible("Pick up a stack of sugar, or wait.")
+}
+
+test "clicking at random breaks nothing" {
+  set_time_limit(120s)
+  open_tab("/").run_random_steps(80)
+}

@@ -4,7 +4,7 @@ import ./level { Cost, Customer, Level, floor_plan, route }
 pub const levels: List<Level> = [
   Level {
     title: "Opening Time",
-    brief: "Ada needs to see four bags to stay calm, and most of yours are out of sight at the back.",
+    brief: "Ada needs to see four bags to stay calm, but most of yours are hidden at the back. Drag that stack to her shelf, then wait.",
     floor: floor_plan("""
       ###2###4.
       ......#..

@@ -1,0 +1,26 @@
+// The keyboard's shortcuts.
+import widgets/shortcuts { Command, Listener }
+import ./session
+
+pub type Action = wait | undo | restart | hint | cancel
+
+pub const commands: List<Command<Action>> = [
+  Command { id: Action.wait, label: "Wait a turn", keys: "w" },
+  Command { id: Action.undo, label: "Undo", keys: "z" },
+  Command { id: Action.restart, label: "Restart the day", keys: "r" },
+  Command { id: Action.hint, label: "Get a hint", keys: "h" },
+  Command { id: Action.cancel, label: "Put it back, or leave the replay", keys: "escape" },
+]
+
+var listener = Listener()
+
+pub fn press(event: KeyEvent) {
+  chosen = @listener.press(event, commands) else return
+  match chosen {
+    :wait => session.play(:wait)
+    :undo => session.undo()
+    :restart => session.open_level(session.level_index)
+    :hint => session.ask_for_hint()
+    :cancel => if session.is_replaying { session.end_replay() } else { session.put_back() }
+  }
+}

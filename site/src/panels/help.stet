@@ -1,0 +1,44 @@
+// The rules, in pictures.
+import icons { Icon }
+import widgets/dialog { Dialog }
+import widgets/shortcuts
+import ../board/figures { DisplayScreen, Lady, SugarShelf, Thought }
+import ../keys
+import ../rules/shop { Shopper }
+
+pub view Help(on.close) {
+  <Dialog class="help" aria-label="The rules" on.close={on.close()}>
+    <header>
+      <h2>"Send everyone home with sugar"</h2>
+      <button class="ghost icon" aria-label="Close" on.click={on.close()}>
+        <Icon name={icons.x}/>
+      </button>
+    </header>
+    <Rule text="Each turn, move one stack or one screen, or wait. Then every shopper takes a step. A shelf holds six bags, and any that don’t fit stay behind.">
+      <SugarShelf bags={4}/>
+    </Rule>
+    <Rule text="At a shelf, a shopper counts every bag in sight. If she sees her number, she takes just one. A tag on her route says how many turns away that shelf is.">
+      <Example who={0} shopper={Shopper { cell: none }}/>
+    </Rule>
+    <Rule text="If she sees fewer, she panics, and grabs until she has four. Anyone who sees a basket with two or more bags panics too.">
+      <Example who={1} shopper={Shopper { cell: none, basket: 4, is_worried: true }}/>
+    </Rule>
+    <Rule text="Screens and tall racks hide both shelves and baskets. Choose a shopper, or a tile on a route, to see the view from there.">
+      <DisplayScreen/>
+    </Rule>
+    <shortcuts.Sheet class="wide-only" commands={keys.commands}/>
+  </Dialog>
+}
+
+view Rule(text: Str, children: view()) {
+  <div class="rule">
+    <svg viewBox="-55 -64 122 116" aria-hidden="true">children()</svg>
+    <p>{text}</p>
+  </div>
+}
+
+view Example(who: Int, shopper: Shopper) {
+  <g class="who-{who}">
+    <Lady who={who} shopper={shopper}/><Thought enough={4} shopper={shopper}/>
+  </g>
+}
