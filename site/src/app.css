@@ -27,6 +27,9 @@ h1 { margin: 0; font-size: 1.9rem; line-height: 1.2; white-space: nowrap; color:
 
 aside { grid-area: side; display: grid; grid-template-columns: minmax(0, 1fr); gap: 0.6rem; align-content: start; }
 
+/* Once the day is over, the story of its panic comes first. */
+aside.closed :global(.trace) { order: -1; }
+
 .brief { grid-area: brief; }
 .brief h2 { margin: 0 0 0.2rem; font-size: 1.6rem; }
 .brief p { margin: 0; line-height: 1.4; }

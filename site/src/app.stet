@@ -8,6 +8,7 @@ import ./panels/help { Help }
 import ./panels/ledger { Ledger }
 import ./panels/roster { Roster }
 import ./panels/trace { Trace }
+import ./rules/game { outcome }
 import ./rules/levels { levels }
 import ./rules/story
 import ./session
@@ -34,7 +35,7 @@ view Page() {
         <Board key={session.level_index}/>
         <Counter on.choose_day={@is_choosing_day = true}/>
       </section>
-      <aside>
+      <aside class.closed={outcome(session.game.shop) != :open}>
         <Roster shop={session.scene.shop}/>
         <Trace/>
         <Ledger shop={session.scene.shop}/>

@@ -25,7 +25,10 @@ pub view Board() {
     <Scenery level={shop.level.value}/>
     <Handles/>
     <g class="actors" aria-hidden="true">
-      <Routes shop={shop}/>
+      <g class="markings" class.faded={scene.event is :panicked(_, _)}>
+        <Routes shop={shop}/>
+        <Stops shop={shop}/>
+      </g>
       // A move that's being aimed is drawn as if it had been made.
       <Stock shop={if forecast is some(next) { next.scenes[0].shop } else { shop }}/>
       if glance_in(scene) is some(glance) {
@@ -35,7 +38,6 @@ pub view Board() {
         <Outlook shop={shop} eye={eye}/>
       }
       for who in 0..shop.shoppers.size { <Walker shop={shop} who={who}/> }
-      <Stops shop={shop}/>
       if forecast is some(next) and session.viewpoint is none { <Foresight forecast={next}/> }
       <Flight key={scene.event} scene={scene}/>
       if session.hint is some(:best(move)) { <HintArrow shop={shop} move={move}/> }

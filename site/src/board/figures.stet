@@ -41,7 +41,7 @@ pub view Lady(who: Int, shopper: Shopper) {
     <path class="legs" d="M-8 28V39M8 28V39"/>
     <path class="coat" d="M-12 -6H12Q20 8 23 31Q0 36 -23 31Q-20 8 -12 -6Z"/>
     <g transform="translate(0 -19)"><Face who={who} shopper={shopper}/></g>
-    <g transform="translate(-20 20)"><Basket bags={shopper.basket + shopper.bought}/></g>
+    <g transform="translate(-26 25)"><Basket bags={shopper.basket + shopper.bought}/></g>
   </g>
 }
 

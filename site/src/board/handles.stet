@@ -17,7 +17,7 @@ pub view Handles() {
       y={point.y - 50}
       width="100"
       height="100"
-      aria-hidden="true"
+      role="presentation"
       on.click={session.watch(:tile(cell))}
     />
   }

@@ -47,6 +47,7 @@ fn is_more_promising(a: Line, b: Line) -> Bool {
 
 // A short text that's the same for two moves just when they leave the same shop.
 fn fingerprint(take shop: Shop, move: Move) -> Text {
+  // allow(slow-guard): The check only loops over a few stands.
   shop.rearrange(move)
   var key = "{shop.turn}:"
   for shelf in shop.shelves { key.add("{shelf.bags}") }
