@@ -48,7 +48,7 @@ These hold for any level and any play, unless the program stops on a failed guar
 ## What's only tested
 
 - Which tiles a line of sight touches, against a slow walk along the line. The proofs above rely on
-  that, and on the check of whether a shopper is beside a shelf.
+  that, and on the check of when a shopper counts: that she's beside a shelf and has no sugar.
 - Walking, buying at the door, how many bags a move or a grab takes, the order of a turn, undo and stars.
 - That every level can be won, is lost by doing nothing, and has the best play as its par. The search
   that finds this is compared with trying every game, on small shops.
