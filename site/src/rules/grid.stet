@@ -1,15 +1,23 @@
 // The shop's floor is a grid of square tiles. This file says what can be seen from where.
+import ./geometry
 
 // x counts tiles from the left, and y from the top.
 pub data Cell { x: Int, y: Int }
 
 // Whether the two tiles share an edge.
 pub fn Cell.is_beside(self, other: Cell) -> Bool {
+  claim result
+    == ((@x == other.x and (@y == other.y - 1 or @y == other.y + 1))
+      or (@y == other.y and (@x == other.x - 1 or @x == other.x + 1)))
+
   (@x - other.x).abs() + (@y - other.y).abs() == 1
 }
 
 // Whether the straight line between the middles of two tiles touches this one, if only at a corner.
 pub fn Cell.is_between(self, from: Cell, to: Cell) -> Bool {
+  claim result == geometry.touches(to.x - from.x, to.y - from.y, @x - from.x, @y - from.y)
+
+  proof geometry.touches_just_when(to.x - from.x, to.y - from.y, @x - from.x, @y - from.y)
   if @x < min(from.x, to.x) or @x > max(from.x, to.x) { return false }
   if @y < min(from.y, to.y) or @y > max(from.y, to.y) { return false }
 
