@@ -36,7 +36,9 @@ pub proof fn touches_just_when(across: Int, down: Int, x: Int, y: Int) {
   if is_close(across, down, x, y) { crosses_a_diagonal(across, down, x, y) }
   prove every part: Fraction {
     if is_on_tile(across, down, x, y, part) { is_close(across, down, x, y) }
-  } by { is_close_if_on_tile(across, down, x, y, part) }
+  } by {
+    is_close_if_on_tile(across, down, x, y, part)
+  }
 }
 
 // A line that comes close is on the tile where it crosses the tile's diagonal.

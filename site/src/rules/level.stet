@@ -77,6 +77,11 @@ pub fn route(x: Int, y: Int, steps: Str) -> List<Cell> {
 }
 
 // This is none before she comes in, and after she has left.
-pub fn Customer.cell_on(self, turn: Int) -> Cell? { @route.get(turn - @arrives) }
+pub fn Customer.cell_on(self, turn: Int) -> Cell? {
+  claim (result is none) == (turn < @arrives or turn >= @arrives + @route.size)
+  claim if result is some(cell) { cell == @route[turn - @arrives] }
+
+  @route.get(turn - @arrives)
+}
 
 pub fn Customer.has_left_by(self, turn: Int) -> Bool { turn >= @arrives + @route.size }

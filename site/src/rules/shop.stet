@@ -19,11 +19,6 @@ pub fn Shopper.has_sugar(self) -> Bool { @basket + @bought > 0 }
 // One bag looks like anyone's shopping, however worried its owner is.
 pub fn Shopper.is_hoarding(self) -> Bool { @basket > 1 }
 
-pub spec fn have_same_worries(these: [Shopper], those: [Shopper]) -> Bool {
-  these.size == those.size
-    and every who in 0..these.size { these[who].is_worried == those[who].is_worried }
-}
-
 // The shoppers are in the same order as the level's customers, and `who` is a position in both.
 pub type Shop {
   pub readonly level: Frozen<Level>,
@@ -47,7 +42,11 @@ pub fn in_baskets(shoppers: [Shopper]) -> Int { shoppers.sum(shopper => shopper.
 pub fn sold(shoppers: [Shopper]) -> Int { shoppers.sum(shopper => shopper.bought) }
 
 pub fn Shop.new(level: Frozen<Level>) -> Shop {
-  claim every shopper in result.shoppers { not shopper.is_worried }
+  claim result.level == level and result.turn == 0
+  claim result.shelves == level.floor.shelves and result.screens == level.floor.screens
+  claim every who, shopper in result.shoppers {
+    shopper == Shopper { cell: level.customers[who].cell_on(0) }
+  }
 
   shoppers = level.customers.map(customer => Shopper { cell: customer.cell_on(0) })
   Shop { level, shelves: level.floor.shelves, screens: level.floor.screens, shoppers }
@@ -81,10 +80,30 @@ pub fn Shop.legal_moves(self) -> List<Move> {
   moves.filter(move => @allows(move))
 }
 
+// Whether the shelves stand in the same places, whatever is on them.
+pub spec fn Shop.has_same_shelves_as(self, other: Shop) -> Bool {
+  @shelves.size == other.shelves.size
+    and every at, shelf in @shelves { shelf.cell == other.shelves[at].cell }
+}
+
 // Makes the grocer's move. If a stack is too big for its new shelf, the rest of it stays behind.
 pub fn Shop.rearrange(edit self, move: Move) {
   require @allows(move)
-  claim @shoppers == old @shoppers
+  claim @shoppers == old @shoppers and @turn == old @turn and @level == old @level
+  claim @has_same_shelves_as(old self)
+  claim match move {
+    :wait => identical(self, old self)
+    :stack(from, to) => @screens == old @screens
+      and @shelves[to].bags > old @shelves[to].bags
+      and (@shelves[from].bags == 0 or @shelves[to].bags == 6)
+      and every at, shelf in @shelves { at == from or at == to or shelf == old @shelves[at] }
+    :screen(which, to) => @shelves == old @shelves
+      and @screens.size == old @screens.size
+      and @screens[which] == to
+      and @level.floor.stands.has(to)
+      and not (old @screens).has(to)
+      and every at, screen in @screens { at == which or screen == old @screens[at] }
+  }
 
   match move {
     :wait => {}
@@ -97,16 +116,24 @@ pub fn Shop.rearrange(edit self, move: Move) {
   }
 }
 
+// Whether she has gone to `cell` with all that she had, and has bought it if that's outside.
+pub spec fn Shopper.has_stepped(self, before: Shopper, cell: Cell?) -> Bool {
+  @cell == cell
+    and @is_worried == before.is_worried
+    and @basket + @bought == before.basket + before.bought
+    and @basket == if cell is none { 0 } else { before.basket }
+}
+
 // Everyone takes a step along her route.
 pub fn Shop.walk(edit self) {
-  claim have_same_worries(@shoppers, old @shoppers)
+  claim @turn == old @turn + 1 and @level == old @level
+  claim @shelves == old @shelves and @screens == old @screens
+  claim every who, shopper in @shoppers {
+    shopper.has_stepped(old @shoppers[who], @level.customers[who].cell_on(@turn))
+  }
 
   @turn += 1
-  for who in 0..@shoppers.size {
-    invariant have_same_worries(@shoppers, old @shoppers)
-
-    @step(who)
-  }
+  for who in 0..@shoppers.size { @step(who) }
 }
 
 // A shopper who steps out of the door has bought what's in her basket.
@@ -138,12 +165,22 @@ fn Shop.hoarder_in_sight(self, from: Cell) -> Int? {
   )
 }
 
+// No day has a route that passes two shelves at once, but if one did, this would be the first.
 pub fn Shop.shelf_beside(self, cell: Cell) -> Int? {
+  claim (result is none) == every shelf in @shelves { not shelf.cell.is_beside(cell) }
+  claim if result is some(at) { @shelves[at].cell.is_beside(cell) }
+
   @shelves.find_where(shelf => shelf.cell.is_beside(cell))
 }
 
 // A shopper counts the bags whenever she's beside a shelf and has no sugar yet.
 pub fn Shop.is_counting(self, who: Int) -> Bool {
+  claim result
+    == (@shoppers[who].basket == 0
+      and @shoppers[who].bought == 0
+      and @shoppers[who].cell is some(here)
+      and any shelf in @shelves { shelf.cell.is_beside(here) })
+
   shopper = @shoppers[who]
   shopper.cell is some(cell) and not shopper.has_sugar() and @shelf_beside(cell) is not none
 }
@@ -187,8 +224,31 @@ pub fn Shop.look(edit self, who: Int) -> Cause? {
   cause
 }
 
+// Whether she's at a shelf that still has a bag for her. A worried shopper wants four in her
+// basket, and a calm one wants just one in all.
+pub spec fn Shop.has_more_for(self, who: Int) -> Bool {
+  shopper = @shoppers.get(who) else return false
+  cell = shopper.cell else return false
+  at = @shelf_beside(cell) else return false
+  @shelves[at].bags > 0
+    and if shopper.is_worried { shopper.basket < 4 } else { shopper.basket + shopper.bought == 0 }
+}
+
 // She takes what she wants from the shelf beside her, and this returns how many bags that was.
 pub fn Shop.grab(edit self, who: Int) -> Int {
+  // She doesn't stop until she has all that she wants, or the shelf is empty.
+  claim not @has_more_for(who)
+  claim (result > 0) == (old self).has_more_for(who)
+  claim result >= 0 and @shoppers[who].basket == old @shoppers[who].basket + result
+  claim @shoppers[who].basket <= 4
+
+  // The bags come from beside her, and not from another shelf or another basket.
+  claim every at, shelf in @shelves {
+    shelf == old @shelves[at] or (@shoppers[who].cell is some(here) and shelf.cell.is_beside(here))
+  }
+
+  claim every other, shopper in @shoppers { other == who or shopper == old @shoppers[other] }
+
   cell = @shoppers[who].cell else return 0
   shelf = @shelf_beside(cell) else return 0
   bags = min(@bags_wanted(who), @shelves[shelf].bags)
