@@ -4,18 +4,25 @@ import ./geometry
 // x counts tiles from the left, and y from the top.
 pub data Cell { x: Int, y: Int }
 
-// Whether the two tiles share an edge.
+pub spec fn Cell.shares_an_edge_with(self, other: Cell) -> Bool {
+  (@x == other.x and (@y == other.y - 1 or @y == other.y + 1))
+    or (@y == other.y and (@x == other.x - 1 or @x == other.x + 1))
+}
+
+pub spec fn Cell.touches_line(self, from: Cell, to: Cell) -> Bool {
+  opaque
+  geometry.touches(to.x - from.x, to.y - from.y, @x - from.x, @y - from.y)
+}
+
 pub fn Cell.is_beside(self, other: Cell) -> Bool {
-  claim result
-    == ((@x == other.x and (@y == other.y - 1 or @y == other.y + 1))
-      or (@y == other.y and (@x == other.x - 1 or @x == other.x + 1)))
+  claim result == @shares_an_edge_with(other)
 
   (@x - other.x).abs() + (@y - other.y).abs() == 1
 }
 
 // Whether the straight line between the middles of two tiles touches this one, if only at a corner.
 pub fn Cell.is_between(self, from: Cell, to: Cell) -> Bool {
-  claim result == geometry.touches(to.x - from.x, to.y - from.y, @x - from.x, @y - from.y)
+  claim result == @touches_line(from, to)
 
   proof geometry.touches_just_when(to.x - from.x, to.y - from.y, @x - from.x, @y - from.y)
   if @x < min(from.x, to.x) or @x > max(from.x, to.x) { return false }

@@ -124,6 +124,10 @@ pub spec fn Shopper.has_stepped(self, before: Shopper, cell: Cell?) -> Bool {
     and @basket == if cell is none { 0 } else { before.basket }
 }
 
+pub spec fn Shop.has_everyone_on_her_route(self) -> Bool {
+  every who, shopper in @shoppers { shopper.cell == @level.customers[who].cell_on(@turn) }
+}
+
 // Everyone takes a step along her route.
 pub fn Shop.walk(edit self) {
   claim @turn == old @turn + 1 and @level == old @level
@@ -147,15 +151,20 @@ fn Shop.step(edit self, who: Int) {
 }
 
 // Shoppers look all around them, and over shelves and each other, but not past a rack or a screen.
+pub spec fn Shop.has_clear_line(self, from: Cell, to: Cell) -> Bool {
+  (every rack in @level.floor.racks { not rack.touches_line(from, to) })
+    and (every screen in @screens { not screen.touches_line(from, to) })
+}
+
 pub fn Shop.is_in_sight(self, from: Cell, to: Cell) -> Bool {
-  claim result
-    == ((every rack in @level.floor.racks { not rack.is_between(from, to) })
-      and (every screen in @screens { not screen.is_between(from, to) }))
+  claim result == @has_clear_line(from, to)
 
   is_clear(from, to, @level.floor.racks) and is_clear(from, to, @screens)
 }
 
 pub fn Shop.shelves_in_sight(self, from: Cell) -> List<Shelf> {
+  claim result == @shelves.filter(shelf => @has_clear_line(from, shelf.cell))
+
   @shelves.filter(shelf => @is_in_sight(from, shelf.cell))
 }
 
@@ -167,19 +176,22 @@ fn Shop.hoarder_in_sight(self, from: Cell) -> Int? {
 
 // No day has a route that passes two shelves at once, but if one did, this would be the first.
 pub fn Shop.shelf_beside(self, cell: Cell) -> Int? {
-  claim (result is none) == every shelf in @shelves { not shelf.cell.is_beside(cell) }
-  claim if result is some(at) { @shelves[at].cell.is_beside(cell) }
+  claim result == @shelves.find_where(shelf => shelf.cell.shares_an_edge_with(cell))
 
   @shelves.find_where(shelf => shelf.cell.is_beside(cell))
 }
 
-// A shopper counts the bags whenever she's beside a shelf and has no sugar yet.
+pub spec fn Shop.has_reason_to_count(self, who: Int) -> Bool {
+  shopper = @shoppers.get(who) else return false
+  cell = shopper.cell else return false
+  shopper.basket == 0
+    and shopper.bought == 0
+    and any shelf in @shelves { shelf.cell.shares_an_edge_with(cell) }
+}
+
+// When her turn to look comes, a shopper counts the bags if she's beside a shelf and has no sugar.
 pub fn Shop.is_counting(self, who: Int) -> Bool {
-  claim result
-    == (@shoppers[who].basket == 0
-      and @shoppers[who].bought == 0
-      and @shoppers[who].cell is some(here)
-      and any shelf in @shelves { shelf.cell.is_beside(here) })
+  claim result == @has_reason_to_count(who)
 
   shopper = @shoppers[who]
   shopper.cell is some(cell) and not shopper.has_sugar() and @shelf_beside(cell) is not none
@@ -191,15 +203,25 @@ pub spec fn Shop.shows(self, who: Int, cause: Cause) -> Bool {
   customer = @level.customers.get(who) else return false
   eye = shopper.cell else return false
   match cause {
-    :few_bags(shelves) => @is_counting(who)
-      and shelves == @shelves.filter(shelf => @is_in_sight(eye, shelf.cell))
+    :few_bags(shelves) => @has_reason_to_count(who)
+      and shelves == @shelves.filter(shelf => @has_clear_line(eye, shelf.cell))
       and shelves.sum(shelf => shelf.bags) < customer.enough
     :hoard(owner) => owner != who
       and @shoppers.get(owner) is some(other)
       and other.basket >= 2
       and other.cell is some(cell)
-      and @is_in_sight(eye, cell)
+      and @has_clear_line(eye, cell)
   }
+}
+
+pub spec fn Shop.shows_nothing_alarming(self, who: Int) -> Bool {
+  opaque
+  every cause: Cause { not @shows(who, cause) }
+}
+
+// Whether every shopper who has something frightening in sight is worried.
+pub spec fn Shop.has_nothing_overlooked(self) -> Bool {
+  every who, shopper in @shoppers { shopper.is_worried or @shows_nothing_alarming(who) }
 }
 
 fn Shop.cause_for_alarm(self, who: Int) -> Cause? {
@@ -216,7 +238,15 @@ pub fn Shop.look(edit self, who: Int) -> Cause? {
   claim if result is none { identical(self, old self) }
 
   // Nothing that should frighten her is overlooked.
-  claim every cause: Cause { @shoppers[who].is_worried or not @shows(who, cause) }
+  claim @shoppers[who].is_worried or @shows_nothing_alarming(who)
+
+  // Looking changes nothing but her own mind.
+  claim @shelves == old @shelves
+  claim @shoppers[who] == Shopper { ..old @shoppers[who], is_worried: @shoppers[who].is_worried }
+  claim every other, shopper in @shoppers { other == who or shopper == old @shoppers[other] }
+  claim every other in 0..@shoppers.size {
+    if (old self).shows_nothing_alarming(other) { @shows_nothing_alarming(other) }
+  }
 
   if @shoppers[who].is_worried { return none }
   cause = try @cause_for_alarm(who)
@@ -227,9 +257,10 @@ pub fn Shop.look(edit self, who: Int) -> Cause? {
 // Whether she's at a shelf that still has a bag for her. A worried shopper wants four in her
 // basket, and a calm one wants just one in all.
 pub spec fn Shop.has_more_for(self, who: Int) -> Bool {
+  opaque
   shopper = @shoppers.get(who) else return false
   cell = shopper.cell else return false
-  at = @shelf_beside(cell) else return false
+  at = @shelves.find_where(shelf => shelf.cell.shares_an_edge_with(cell)) else return false
   @shelves[at].bags > 0
     and if shopper.is_worried { shopper.basket < 4 } else { shopper.basket + shopper.bought == 0 }
 }
@@ -244,10 +275,14 @@ pub fn Shop.grab(edit self, who: Int) -> Int {
 
   // The bags come from beside her, and not from another shelf or another basket.
   claim every at, shelf in @shelves {
-    shelf == old @shelves[at] or (@shoppers[who].cell is some(here) and shelf.cell.is_beside(here))
+    shelf == old @shelves[at]
+      or (@shoppers[who].cell is some(here) and shelf.cell.shares_an_edge_with(here))
   }
 
   claim every other, shopper in @shoppers { other == who or shopper == old @shoppers[other] }
+  claim every other in 0..@shoppers.size {
+    if @has_more_for(other) { (old self).has_more_for(other) }
+  }
 
   cell = @shoppers[who].cell else return 0
   shelf = @shelf_beside(cell) else return 0

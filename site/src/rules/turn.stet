@@ -18,19 +18,55 @@ pub fn Scene.turn(self) -> Int {
   if @event is :moved(_) { @shop.turn + 1 } else { @shop.turn }
 }
 
-pub fn Scene.is_panic_of(self, who: Int) -> Bool { @event is :panicked(her, _) and her == who }
+pub fn Scene.is_panic_of(self, who: Int) -> Bool {
+  claim result == any cause: Cause { @event == :panicked(who, cause) }
 
-// If the scene is a panic, its cause is there in the scene, where the shopper can see it.
-pub spec fn Scene.is_truthful(self) -> Bool {
-  if @event is :panicked(who, cause) { @shop.shows(who, cause) } else { true }
+  @event is :panicked(her, _) and her == who
 }
 
-// Everyone who has become worried has a scene that says why.
+// The scene's shop bears out its event. A panic's cause is there, where the shopper can see it, and
+// a shopper who's reassured can see no such thing. One who takes bags takes all that she should.
+pub spec fn Scene.is_truthful(self) -> Bool {
+  match @event {
+    :panicked(who, cause) => @shop.shows(who, cause) and @shop.shoppers[who].is_worried
+    :reassured(who) => @shop.has_reason_to_count(who)
+      and not @shop.shoppers[who].is_worried
+      and @shop.shows_nothing_alarming(who)
+    :took(who, _) => not @shop.has_more_for(who)
+    else => true
+  }
+}
+
+// Whether the scene has everything standing where this turn's move and step left it.
+spec fn Scene.is_set_in(self, shop: Shop) -> Bool {
+  @shop.level == shop.level
+    and @shop.screens == shop.screens
+    and (@event is :moved(_) or (@shop.turn == shop.turn and @shop.has_everyone_on_her_route()))
+}
+
+// Whether these are true scenes of the turn that `shop` is in, and end with how it stands now.
+pub spec fn tells_of(scenes: [Scene], shop: Shop) -> Bool {
+  opaque
+  scenes.size > 0
+    and scenes[scenes.size - 1].shop == shop
+    and every scene in scenes { scene.is_truthful() and scene.is_set_in(shop) }
+}
+
+// Whether she has left nothing that she wanted on the shelf beside her. The exception is a shopper
+// who had her one bag, and was frightened after her chance to take more.
+spec fn has_had_her_grab(who: Int, before: Shop, after: Shop) -> Bool {
+  not after.has_more_for(who)
+    or (after.shoppers[who].is_worried
+      and not before.shoppers[who].is_worried
+      and after.shoppers[who].basket + after.shoppers[who].bought == 1)
+}
+
+// Whoever was worried still is, and the others are worried just if a scene says why.
 pub spec fn explains(scenes: [Scene], before: Shop, after: Shop) -> Bool {
+  opaque
   after.shoppers.size == before.shoppers.size and every who in 0..after.shoppers.size {
-    before.shoppers[who].is_worried
-      or not after.shoppers[who].is_worried
-      or scenes.any(scene => scene.is_panic_of(who))
+    after.shoppers[who].is_worried
+      == (before.shoppers[who].is_worried or scenes.any(scene => scene.is_panic_of(who)))
   }
 }
 
@@ -38,8 +74,14 @@ pub spec fn explains(scenes: [Scene], before: Shop, after: Shop) -> Bool {
 // listed.
 pub fn play(edit shop: Shop, move: Move) -> List<Scene> {
   require shop.allows(move)
-  claim every scene in result { scene.is_truthful() }
+  claim tells_of(result, shop)
   claim explains(result, old shop, shop)
+  claim shop.turn == old shop.turn + 1 and shop.level == old shop.level
+  claim shop.has_everyone_on_her_route()
+
+  // Everyone has had her look, and her chance to take sugar.
+  claim shop.has_nothing_overlooked()
+  claim every who in 0..shop.shoppers.size { has_had_her_grab(who, old shop, shop) }
 
   var scenes = List<Scene>()
   shop.rearrange(move)
@@ -48,8 +90,9 @@ pub fn play(edit shop: Shop, move: Move) -> List<Scene> {
   scenes.push(Scene { event: :walked, shop })
 
   for who in 0..shop.shoppers.size {
-    invariant every scene in scenes { scene.is_truthful() }
+    invariant tells_of(scenes, shop) and shop.has_everyone_on_her_route()
     invariant explains(scenes, old shop, shop)
+    invariant every earlier in 0..who { not shop.has_more_for(earlier) }
 
     look(edit shop, who, edit scenes)
     grab(edit shop, who, edit scenes)
@@ -57,8 +100,12 @@ pub fn play(edit shop: Shop, move: Move) -> List<Scene> {
 
   // Those who went first haven't yet seen what the others took.
   for who in 0..shop.shoppers.size {
-    invariant every scene in scenes { scene.is_truthful() }
+    invariant tells_of(scenes, shop) and shop.has_everyone_on_her_route()
     invariant explains(scenes, old shop, shop)
+    invariant every her in 0..shop.shoppers.size { has_had_her_grab(her, old shop, shop) }
+    invariant every earlier in 0..who {
+      shop.shoppers[earlier].is_worried or shop.shows_nothing_alarming(earlier)
+    }
 
     look(edit shop, who, edit scenes)
   }
@@ -67,10 +114,24 @@ pub fn play(edit shop: Shop, move: Move) -> List<Scene> {
 }
 
 fn look(edit shop: Shop, who: Int, edit scenes: List<Scene>) {
+  proved require tells_of(scenes, shop) and shop.has_everyone_on_her_route()
+  claim tells_of(scenes, shop) and shop.has_everyone_on_her_route()
+  claim every start: Shop {
+    if explains(old scenes, start, old shop) { explains(scenes, start, shop) }
+  }
+
   if shop.look(who) is some(cause) { scenes.push(Scene { event: :panicked(who, cause), shop }) }
 }
 
 fn grab(edit shop: Shop, who: Int, edit scenes: List<Scene>) {
+  // Nobody takes sugar before she has looked.
+  proved require shop.shoppers[who].is_worried or shop.shows_nothing_alarming(who)
+  proved require tells_of(scenes, shop) and shop.has_everyone_on_her_route()
+  claim tells_of(scenes, shop) and shop.has_everyone_on_her_route()
+  claim every start: Shop {
+    if explains(old scenes, start, old shop) { explains(scenes, start, shop) }
+  }
+
   if shop.is_counting(who) and not shop.shoppers[who].is_worried {
     scenes.push(Scene { event: :reassured(who), shop })
   }
