@@ -14,7 +14,18 @@ pub type Game {
   claim every who in 0..@shop.shoppers.size {
     not @shop.shoppers[who].is_worried or @scenes.any(scene => scene.is_panic_of(who))
   }
-  claim every scene in @scenes { scene.is_truthful() }
+  claim every scene in @scenes { scene.is_truthful() and scene.shop.level == @shop.level }
+  // The history ends with the shop as it stands, and has one move for each turn.
+  claim @scenes.size > 0 and @scenes[@scenes.size - 1].shop == @shop
+  claim @moves.size == @shop.turn
+  // Nobody looks or takes before the first step. From then on, nothing frightening is overlooked.
+  claim if @shop.turn == 0 {
+    every shopper in @shop.shoppers {
+      not shopper.is_worried and shopper.basket == 0 and shopper.bought == 0
+    }
+  } else {
+    @shop.has_nothing_overlooked()
+  }
 
 pub fn Game.new(level: Frozen<Level>) -> Game {
   shop = Shop(level)
@@ -27,6 +38,10 @@ pub fn has_left_empty_handed(shop: Shop, who: Int) -> Bool {
 
 pub fn outcome(shop: Shop) -> Outcome {
   claim (result == :won) == every shopper in shop.shoppers { shopper.bought >= 1 }
+  claim (result == :lost) == any who in 0..shop.shoppers.size {
+    shop.turn >= shop.level.customers[who].arrives + shop.level.customers[who].route.size
+      and shop.shoppers[who].bought == 0
+  }
 
   if shop.shoppers.all(shopper => shopper.bought > 0) { return :won }
   for who in 0..shop.shoppers.size {
@@ -48,6 +63,10 @@ pub fn is_settled(shop: Shop) -> Bool {
 
 // This does nothing if the move isn't allowed, or the day is over.
 pub fn Game.play(edit self, move: Move) {
+  spec is_taken = outcome(old @shop) == :open and (old @shop).allows(move)
+  claim if is_taken { @moves == old @moves + [move] } else { identical(self, old self) }
+  claim @scenes.starts_with(old @scenes)
+
   if outcome(@shop) != :open or not @shop.allows(move) { return }
   scenes = turn.play(edit @shop, move)
   @scenes.append(scenes)
@@ -73,6 +92,14 @@ pub fn Game.cost(self) -> Cost {
 
 // A win earns a star, one with as few panics as par earns two, and one that matches par three.
 pub fn Game.stars(self) -> Int {
+  spec worried = @shop.shoppers.count(shopper => shopper.is_worried)
+  spec moved = @moves.count(move => move != :wait)
+  spec best = @shop.level.par
+  claim 0 <= result <= 3
+  claim (result >= 1) == every shopper in @shop.shoppers { shopper.bought >= 1 }
+  claim (result >= 2) == (result >= 1 and worried <= best.panics)
+  claim (result == 3) == (result >= 2 and (worried < best.panics or moved <= best.moves))
+
   if outcome(@shop) != :won { return 0 }
   (cost, par) = (@cost(), @shop.level.par)
   if cost <= par { 3 } else if cost.panics <= par.panics { 2 } else { 1 }
