@@ -23,8 +23,10 @@ The brief is in SPEC.md. Where it was silent, these were decided.
   moves to any free stand.
 - Shoppers see all around them, at any distance. A rack or a screen blocks any line that touches its
   tile, even at a corner.
-- A shopper with no sugar counts all the bags in sight whenever she's beside a shelf. If there are
-  enough for her, she takes one, or walks on if that shelf is empty. Otherwise she panics.
+- Nobody looks before the first step. So a shopper who's beside a shelf at opening, as Ada is on day
+  9 and Cora on day 12, doesn't count there, while one who comes in later on the same tile does.
+- After each step, a shopper with no sugar who's beside a shelf counts all the bags in sight. If there
+  are enough for her, she takes one, or walks on if that shelf is empty. Otherwise she panics.
 - A worried shopper stays worried, and takes from each shelf she passes until she has four bags.
 - A basket with two or more bags alarms whoever sees it. One bag alarms nobody, whoever has it.
 - After the step, shoppers look and grab in the order they're listed. Then they all look again.

@@ -1,4 +1,6 @@
-import ./helpers { hidden_stock }
+import ./helpers { at, hidden_stock }
+import ./levels { levels }
+import ./shop { on_shelves }
 
 fn played(moves: [Move]) -> Game {
   var game = Game(hidden_stock())
@@ -7,6 +9,34 @@ fn played(moves: [Move]) -> Game {
 }
 
 fn played_out(moves: [Move]) -> Game { played(moves + List.filled(20, Move.wait)) }
+
+fn day(number: Int) -> Game { Game(Frozen.of(levels[number - 1])) }
+
+fn has_looked(game: Game, who: Int) -> Bool {
+  game.scenes.any(scene => scene.event == :reassured(who) or scene.is_panic_of(who))
+}
+
+test "nobody looks before the first step, even if she starts beside a shelf" {
+  // These are Ada on day 9 and Cora on day 12. Either would panic if she counted.
+  (number, who) = each((9, 0), (12, 2))
+  var game = day(number)
+  start = game.shop.shoppers[who].cell else panic("she isn't in the shop")
+  expect game.shop.shelf_beside(start) is not none
+  expect on_shelves(game.shop.shelves_in_sight(start)) < game.shop.level.customers[who].enough
+  expect game.scenes.map(scene => scene.event) == [:opened]
+
+  game.play(:wait)
+  expect not has_looked(game, who) and not game.shop.shoppers[who].is_worried
+}
+
+test "a shopper who comes in later does count on her first tile" {
+  var game = day(9)
+  expect game.shop.shoppers[0].cell == at(0, 2)
+  game.play(:wait)
+  expect not has_looked(game, 2)
+  game.play(:wait)
+  expect game.shop.shoppers[2].cell == at(0, 2) and has_looked(game, 2)
+}
 
 test "the day is lost as soon as someone leaves with nothing" {
   game = played_out([])
