@@ -1,5 +1,7 @@
-import ./helpers { at, hidden_stock }
+import random
+import ./helpers { at, days_and_variations, hidden_stock }
 import ./levels { levels }
+import ./model { Model }
 import ./shop { on_shelves }
 
 fn played(moves: [Move]) -> Game {
@@ -70,4 +72,38 @@ test "undo takes back one turn, or all of the walk to the door" {
   game = played_out([:stack(1, 0)])
   game.undo()
   expect game == played([:stack(1, 0), :wait, :wait])
+}
+
+fn expect_to_agree(game: Game, model: Model) {
+  shop = game.shop
+  expect (shop.shelves, shop.screens) == (model.shelves, model.screens)
+  expect (shop.shoppers, shop.turn) == (model.shoppers, model.turn)
+  expect game.scenes[1..].filter(scene => scene.turn() == shop.turn).map(scene => scene.event)
+    == model.events
+  expect shop.legal_moves() == model.moves()
+  expect (outcome(shop), is_settled(shop)) == (model.outcome(), model.is_settled())
+}
+
+test "a game agrees with a plain model of the rules, and undo retraces it" (seed: u32) {
+  set_time_limit(120s)
+  var rng = random.new(seed)
+  for level in days_and_variations(seed) {
+    var game = Game(Frozen.of(level)), model = Model(level)
+    var decisions = List<Game>()
+    expect_to_agree(game, model)
+    while model.outcome() == :open {
+      moves = model.moves()
+      has_choice = not model.is_settled()
+      if has_choice { decisions.push(game) }
+      move = if has_choice and rng.below(2) == 0 { moves[rng.below(moves.size)] } else { :wait }
+      game.play(move)
+      model.play(move)
+      expect_to_agree(game, model)
+    }
+
+    for earlier in decisions.reversed() {
+      game.undo()
+      expect game == earlier
+    }
+  }
 }

@@ -1,4 +1,5 @@
 import ./helpers { at }
+import ./model { is_touched_on_foot }
 
 type Coordinate = Int where 0 <= it <= 8
 
@@ -13,18 +14,6 @@ test "an obstacle hides only what's behind it" {
 test "nobody can peek past a corner" {
   expect not is_clear(at(0, 0), at(2, 2), [at(1, 0)])
   expect is_clear(at(0, 0), at(2, 2), [at(2, 0)])
-}
-
-// Walks along the line in steps so small that one lands on every edge that it crosses.
-fn is_touched_on_foot(tile: Cell, from: Cell, to: Cell) -> Bool {
-  steps = 2 * max((to.x - from.x).abs(), 1) * max((to.y - from.y).abs(), 1)
-  for step in 0..=steps {
-    x = from.x * steps + (to.x - from.x) * step
-    y = from.y * steps + (to.y - from.y) * step
-    if 2 * max((x - tile.x * steps).abs(), (y - tile.y * steps).abs()) <= steps { return true }
-  }
-
-  false
 }
 
 test "a line touches the tiles that a walk along it does" (ends: [Coordinate; 4]) {

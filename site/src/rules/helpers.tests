@@ -1,5 +1,7 @@
+import random
 import ./grid { Cell }
 import ./level { Cost, Customer, Level, floor_plan, route }
+import ./levels { levels }
 import ./shop { Shop }
 
 pub fn at(x: Int, y: Int) -> Cell { Cell { x, y } }
@@ -19,4 +21,17 @@ pub fn walker(name: Str, arrives: Int, enough: Int, steps: Str = "RRRR") -> Cust
 // Ada passes a single bag on the second turn, and Bea on the fourth. Three more are out of sight.
 pub fn hidden_stock() -> Frozen<Level> {
   level_of("..1.##3\n.....#.", [walker("Ada", 0, 3), walker("Bea", 2, 3)])
+}
+
+// The twelve days, and each again with other stacks and hopes. Random play seldom wins a real day,
+// but often wins one of those.
+pub fn days_and_variations(seed: u32) -> List<Level> {
+  var rng = random.new(seed)
+  var varied = copy levels
+  for edit level in varied {
+    for edit shelf in level.floor.shelves { shelf.bags = 2 + rng.below(5) }
+    for edit customer in level.customers { customer.enough = rng.below(7) }
+  }
+
+  levels + varied
 }
