@@ -1,5 +1,5 @@
 import test_tabs { css, open_tab, wait }
-import ./steps { carry, line_ends, stacks, wait_turns, win_first_day }
+import ./steps { carry, line_ends, open_day, stacks, wait_turns, win_first_day }
 
 with test_tabs
 
@@ -61,6 +61,21 @@ test "undoing a win goes back to the last decision, and stays there" {
   tab.click("Undo")
   wait(30s)
   expect stacks(tab) == "5 0" and not tab.is_disabled("Wait")
+}
+
+test "the grocer can still move while there's a panic left to prevent" {
+  tab = open_tab("/")
+  open_day(tab, 4)
+  wait_turns(tab, 1)
+  carry(tab, "Stand 2, screen", "Stand 1, empty")
+  carry(tab, "Shelf 4, 6 bags", "Shelf 1, 0 bags")
+  wait_turns(tab, 2)
+  expect tab.texts(css(".news")) == ["Has her bag", "Worried, has 1 bag", "Has her bag"]
+  expect tab.is_enabled("Wait")
+
+  carry(tab, "Shelf 1, 5 bags", "Shelf 4, 0 bags")
+  expect tab.is_visible("Sugar for everyone!")
+  expect tab.texts(css(".score dd"))[0] == "3 moves, 1 panic"
 }
 
 test "the board points to the shelf or the basket that frightened a shopper" {

@@ -55,6 +55,10 @@ pub fn panics(shop: Shop) -> Int { shop.shoppers.count(shopper => shopper.is_wor
 
 // Whether everyone has sugar, and will now walk out without any more panic.
 pub fn is_settled(shop: Shop) -> Bool {
+  claim if result {
+    every shopper in shop.shoppers { shopper.basket + shopper.bought >= 1 }
+  }
+
   if not shop.shoppers.all(shopper => shopper.has_sugar()) { return false }
   var later = copy shop
   while outcome(later) == :open { _ = turn.play(edit later, :wait) }

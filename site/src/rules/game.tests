@@ -53,6 +53,23 @@ test "the day isn't won until the last shopper is out of the door" {
   expect outcome(game.shop) == :won
 }
 
+test "the day isn't settled while a panic is still to come, however far off" {
+  var game = day(4)
+  for move in [Move.wait, :screen(0, at(2, 2)), :stack(3, 0), :wait, :wait] { game.play(move) }
+  expect game.shop.shoppers.all(shopper => shopper.has_sugar())
+
+  // On turn 8, Bea will fill her basket at the last shelf, where Ada can see her.
+  for _ in 0..3 {
+    expect not is_settled(game.shop) and panics(game.shop) == 1
+    var saved = copy game
+    saved.play(:stack(0, 3))
+    expect is_settled(saved.shop) and panics(saved.shop) == 1
+    game.play(:wait)
+  }
+
+  expect is_settled(game.shop) and panics(game.shop) == 2
+}
+
 test "a spare move costs one star, and a needless panic two" {
   expect played_out([:stack(1, 0)]).stars() == 3
   expect played_out([:stack(0, 1), :stack(1, 0)]).stars() == 2
