@@ -11,8 +11,37 @@ pub data Glance { eye: Cell, targets: List<Cell>, is_alarming: Bool }
 
 fn shelf_cells(shelves: [Shelf]) -> List<Cell> { shelves.map(shelf => shelf.cell) }
 
+// Whether it goes from where she stands to every shelf that she can see, and to nothing else.
+spec fn Glance.takes_in_the_shelves(self, shop: Shop, who: Int) -> Bool {
+  in_sight = shop.shelves.filter(shelf => shop.has_clear_line(@eye, shelf.cell))
+  shop.shoppers.get(who)?.cell == @eye and @targets == in_sight.map(shelf => shelf.cell)
+}
+
 // This is none for a scene in which nobody looks at anything.
 pub fn glance_in(scene: Scene) -> Glance? {
+  // Every scene of a game is truthful, so each of its looks has lines, to just what she saw.
+  claim if scene.is_truthful() {
+    match scene.event {
+      :panicked(who, :hoard(owner)) => result is some(glance)
+        and glance.is_alarming
+        and scene.shop.shoppers[who].cell == glance.eye
+        and glance.targets.size == 1
+        and scene.shop.shoppers[owner].cell == glance.targets[0]
+      :panicked(who, :few_bags(_)) => result is some(glance)
+        and glance.is_alarming
+        and glance.takes_in_the_shelves(scene.shop, who)
+      :reassured(who) => result is some(glance)
+        and not glance.is_alarming
+        and glance.takes_in_the_shelves(scene.shop, who)
+      else => result is none
+    }
+  }
+
+  // No line goes through a rack or a screen.
+  claim if scene.is_truthful() and result is some(glance) {
+    every target in glance.targets { scene.shop.has_clear_line(glance.eye, target) }
+  }
+
   shop = scene.shop
   who = match scene.event {
     :reassured(who) | :panicked(who, _) => who

@@ -64,7 +64,9 @@ pub fn Model.play(edit self, move: Move) {
   @turn += 1
   for who in 0..@shoppers.size {
     @shoppers[who].cell = @level.customers[who].route.get(@turn - @level.customers[who].arrives)
-    if @has_left(who) { @shoppers[who].bought += replace(edit @shoppers[who].basket, 0) }
+    if @has_left(who) {
+      @shoppers[who].bought += replace(edit @shoppers[who].basket, 0)
+    }
   }
 
   for who in 0..@shoppers.size {
