@@ -8,9 +8,11 @@ pub data Line { from: Cell, to: Cell }
 // The tile under the middle of each thing that matches. The board is ten tiles wide, and the middle
 // of the first is one tile in from its corner.
 pub fn tiles_under(tab: BrowserTab, selector: Str) -> List<Cell> {
+  things = css("#board {selector}")
+  if tab.count(things) == 0 { return [] }
   board = tab.bounding_box(css("#board"))
   tile = board.width / 10.0
-  tab.bounding_boxes(css("#board {selector}")).map(box => Cell {
+  tab.bounding_boxes(things).map(box => Cell {
     x: nearest((box.x + box.width / 2.0 - board.x) / tile) - 1,
     y: nearest((box.y + box.height / 2.0 - board.y) / tile) - 1,
   })
