@@ -22,3 +22,11 @@ expect summaries(".2.1.", 9) == [
 ]
 
 expect summaries(".01..", 1)[1] == "Bea will panic; Ada will take one bag."
+
+test "a forecast is bad just when someone will panic or go without" {
+  var game = Game(level_of(".2.1.\n.....", [walker("Ada", 0, 9), walker("Bea", 1, 1)]))
+  for is_bad in [true, false, false, false, false, true] {
+    expect Forecast(game.shop, :wait).is_bad() == is_bad
+    game.play(:wait)
+  }
+}

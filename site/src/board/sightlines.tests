@@ -1,0 +1,74 @@
+import test_tabs { css, open_tab, wait }
+import ../reading { lines_from, lines_in, tiles_under }
+import ../rules/helpers { at }
+import ../steps { carry, open_day, wait_turns }
+
+with test_tabs
+
+test "a screen that's being aimed is drawn there, with the view that it would open" {
+  tab = open_tab("/")
+  open_day(tab, 4)
+  wait_turns(tab, 1)
+  tab.click("Stand 2, screen")
+  tab.hover("Stand 1, empty")
+  wait(1s)
+  expect tiles_under(tab, ".poster") == [at(2, 2)]
+  expect lines_in(tab, ".foresight") == lines_from(at(6, 1), [at(6, 0), at(6, 4)])
+
+  tab.hover("Wait")
+  wait(1s)
+  expect tiles_under(tab, ".poster") == [at(6, 2)]
+  expect lines_in(tab, ".foresight .glance:first-child") == lines_from(at(6, 1), [at(6, 0)])
+}
+
+test "the forecast shows one shopper's calm look beside another's fright" {
+  tab = open_tab("/")
+  open_day(tab, 7)
+  wait_turns(tab, 4)
+  tab.click("Shelf 3, 5 bags")
+  tab.hover("Shelf 1, 4 bags")
+  expect tab.texts(css(".forecast.danger"))
+    == ["If you put it there, Bea will panic; Dot will take one bag."]
+  expect lines_in(tab, ".foresight .alarming") == lines_from(at(5, 1), [at(5, 0)])
+  expect lines_in(tab, ".foresight .glance:not(.alarming)") == lines_from(at(3, 1), [at(3, 0)])
+}
+
+test "the forecast shows only the fright of a shopper who'll be calm at first" {
+  tab = open_tab("/")
+  open_day(tab, 3)
+  carry(tab, "Shelf 3, 6 bags", "Shelf 1, 2 bags")
+  expect tab.is_visible("If you wait, Ada, Bea and Cora will panic.")
+  expect [1, 2, 3].map(place => lines_in(tab, ".foresight .alarming:nth-child({place})")) == [
+    lines_from(at(6, 2), [at(2, 1), at(6, 1)]),
+    lines_from(at(0, 2), [at(6, 2)]),
+    lines_from(at(2, 2), [at(6, 2)]),
+  ]
+  expect tab.count(css(".foresight .glance")) == 3
+}
+
+test "choosing a shopper shows every shelf in sight of her own next stop, past a moved screen" {
+  tab = open_tab("/")
+  open_day(tab, 4)
+  tab.click(css(".roster .who-2"))
+  expect lines_in(tab, ".glance") == lines_from(at(2, 1), [at(2, 0), at(2, 4)])
+  tab.click(css(".roster .who-1"))
+  expect lines_in(tab, ".glance") == lines_from(at(6, 1), [at(6, 0)])
+
+  carry(tab, "Stand 2, screen", "Stand 1, empty")
+  tab.click(css(".roster .who-2"))
+  expect lines_in(tab, ".glance") == lines_from(at(2, 1), [at(2, 0)])
+  tab.click(css(".roster .who-1"))
+  expect lines_in(tab, ".glance") == lines_from(at(6, 1), [at(6, 0), at(6, 4)])
+  expect tab.is_visible("From there, a shopper can see 8 bags.")
+}
+
+test "choosing a shopper puts back what's held, so her view is of the shop as it stands" {
+  tab = open_tab("/")
+  open_day(tab, 4)
+  tab.click("Stand 2, screen")
+  tab.click(css(".roster .who-1"))
+  tab.hover("Stand 1, empty")
+  wait(1s)
+  expect tiles_under(tab, ".poster") == [at(6, 2)]
+  expect lines_in(tab, ".glance") == lines_from(at(6, 1), [at(6, 0)])
+}
