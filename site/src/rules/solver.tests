@@ -1,6 +1,8 @@
+import random
 import ./game { Game }
 import ./helpers { hidden_stock, level_of, walker }
 import ./level { Bags, Customer, route }
+import ./levels { levels }
 
 test "there's no way to win once the sugar has gone" {
   var game = Game(level_of(".2...\n.....", [walker("Ada", 0, 3), walker("Bea", 2, 1)]))
@@ -37,4 +39,23 @@ test "the search agrees with trying every game" (left: Bags, right: Bags, ada: B
   expect (moves is none) == (cheapest is none)
   for move in moves else return { game.play(move) }
   expect outcome(game.shop) == :won and cheapest == game.cost()
+}
+
+// If it did, the search would skip one of them, and a par or a hint could be wrong.
+test "the search never mistakes one position for another" {
+  level = Frozen.of(levels[each(0..levels.size)])
+  var rng = random.new(1), seen = Map<Text, Shop>()
+  for _ in 0..200 {
+    var shop = Shop(level)
+    while outcome(shop) == :open {
+      other = copy seen.get_or_insert(fingerprint(shop, :wait), shop)
+      expect (other.turn, other.shelves) == (shop.turn, shop.shelves)
+      expect other.screens.all(screen => shop.screens.has(screen))
+      expect other.shoppers.map(it => (it.basket, it.is_worried))
+        == shop.shoppers.map(it => (it.basket, it.is_worried))
+
+      moves = shop.legal_moves()
+      _ = turn.play(edit shop, moves[rng.below(moves.size)])
+    }
+  }
 }
