@@ -241,7 +241,7 @@ pub fn Shop.look(edit self, who: Int) -> Cause? {
   claim @shoppers[who].is_worried or @shows_nothing_alarming(who)
 
   // Looking changes nothing but her own mind.
-  claim @shelves == old @shelves
+  claim @shelves == old @shelves and @screens == old @screens and @turn == old @turn
   claim @shoppers[who] == Shopper { ..old @shoppers[who], is_worried: @shoppers[who].is_worried }
   claim every other, shopper in @shoppers { other == who or shopper == old @shoppers[other] }
   claim every other in 0..@shoppers.size {
