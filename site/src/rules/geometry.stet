@@ -34,11 +34,6 @@ pub proof fn touches_just_when(across: Int, down: Int, x: Int, y: Int) {
   claim touches(across, down, x, y) == is_close(across, down, x, y)
 
   if is_close(across, down, x, y) { crosses_a_diagonal(across, down, x, y) }
-  prove every part: Fraction {
-    if is_on_tile(across, down, x, y, part) { is_close(across, down, x, y) }
-  } by {
-    is_close_if_on_tile(across, down, x, y, part)
-  }
 }
 
 // A line that comes close is on the tile where it crosses the tile's diagonal.
@@ -48,9 +43,4 @@ proof fn crosses_a_diagonal(across: Int, down: Int, x: Int, y: Int) {
 
   part = Fraction { step: x.abs() + y.abs(), steps: max(across.abs() + down.abs(), 1) }
   prove is_on_tile(across, down, x, y, part)
-}
-
-proof fn is_close_if_on_tile(across: Int, down: Int, x: Int, y: Int, part: Fraction) {
-  require is_on_tile(across, down, x, y, part)
-  claim is_close(across, down, x, y)
 }

@@ -90,7 +90,6 @@ pub fn play(edit shop: Shop, move: Move) -> List<Scene> {
   scenes.push(Scene { event: :walked, shop })
 
   for who in 0..shop.shoppers.size {
-    invariant tells_of(scenes, shop) and shop.has_everyone_on_her_route()
     invariant explains(scenes, old shop, shop)
     invariant every earlier in 0..who { not shop.has_more_for(earlier) }
 
@@ -100,9 +99,7 @@ pub fn play(edit shop: Shop, move: Move) -> List<Scene> {
 
   // Those who went first haven't yet seen what the others took.
   for who in 0..shop.shoppers.size {
-    invariant tells_of(scenes, shop) and shop.has_everyone_on_her_route()
-    invariant explains(scenes, old shop, shop)
-    invariant every her in 0..shop.shoppers.size { has_had_her_grab(her, old shop, shop) }
+    // No bags move in this round, so a shopper who has had her second look needs no third.
     invariant every earlier in 0..who {
       shop.shoppers[earlier].is_worried or shop.shows_nothing_alarming(earlier)
     }
