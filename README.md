@@ -36,32 +36,52 @@ The brief is in SPEC.md. Where it was silent, these were decided.
 
 ## What's proved
 
-These hold for any level and any play, unless the program stops on a failed guard.
+These hold for any level and any play, unless the program stops on a failed guard, such as a number
+that's too large. The proofs end at the values that the page is given. None says what it draws.
 
 - Bags on shelves, in baskets and sold always add up to the starting stock. No count is negative,
   no shelf or basket is overfilled, and a calm shopper never has more than one bag.
 - A shopper panics only because of something in her line of sight. For each worried shopper, the
   game's history has a scene that names the cause: either a basket of two or more bags, or all the
-  shelves she could see, which held too few. In that scene, no rack or screen is between them.
-- When a calm shopper looks around, she overlooks nothing that should frighten her.
-- A day counts as won just when every shopper has bought a bag.
-- What blocks the view one way blocks it the other way too.
+  shelves she could see, which held too few, when she was beside a shelf and had no sugar. That scene
+  has the screens and the shoppers where they stood on that turn.
+- Something is in sight just when no point of the line to it is on a rack's or a screen's tile, edges
+  and corners included. What blocks the view one way blocks it the other way too.
+- Every look in a scene has lines to draw. They go from her tile to the basket that she saw, or to all
+  the shelves that she could see, and never through a rack or a screen.
+- The list that the trace is made from has every panic once, in order, with whom it was caught from.
+- Nobody is worried or has sugar before the first step. Each turn then gives everyone her look: when
+  it ends, no calm shopper has anything in sight that should frighten her. A worried one stays worried.
+- At a shelf, a calm shopper takes her one bag and a worried one fills her basket to four, unless the
+  shelf runs out. Nobody ends a turn beside a bag that she wants, except a shopper who has one bag and
+  panicked on that turn. Whether she panicked too late to take more is only tested.
+- Moving a stack empties its shelf or fills the other, and a screen goes to a free stand. Neither
+  changes anything else. Each turn takes everyone one tile along her route, and a step out of the door
+  buys what's in her basket.
+- A day is won just when every shopper has bought a bag, and lost just when one has left with none.
+  It earns the stars that the rules give, measured against the level's par.
+- A day never counts as settled, so that the shoppers leave by themselves, while anyone has no sugar.
 
 ## What's only tested
 
-- Which tiles a line of sight touches, against a slow walk along the line. The proofs above rely on
-  that, and on the check of when a shopper counts: that she's beside a shelf and has no sugar.
-- Walking, buying at the door, how many bags a move or a grab takes, the order of a turn, undo and stars.
+- Which moves are allowed, that a turn makes the one that was chosen, the order of its looks and grabs,
+  and undo. Random games on the twelve days, and on variations of them, are compared turn by turn with
+  a plain model of the rules in rules/model.tests.
+- That a day isn't settled while a panic is still to come, by that model and by an example.
 - That every level can be won, is lost by doing nothing, and has the best play as its par. The search
   that finds this is compared with trying every game, on small shops.
-- All that the page draws and says, including the lines that point to what a shopper saw, and its
-  controls and saving.
+- All that the page draws and says. One game on each day is played in Chromium and replayed. At every
+  look, the racks, screens, stacks, shoppers, lines and caption are read back, and the lines are held
+  against the racks and screens as drawn. The trace's tree is checked on each of those days too.
+- The forecast, the routes and their tags, the hints, the controls and saving, by examples.
+
+Nothing checks the colors, or the bags that fly from a shelf to a basket.
 
 ## The code
 
 It's in site/src. rules/ has the rules and their claims, with no vars or views, and shop.stet is the
 place to start. session.stet and progress.stet hold the state, board/ draws the shop, and panels/
-has the rest.
+has the rest. The claims about the lines of sight that are drawn are in board/sightlines.stet.
 
 The page uses Stet's look, icons, dialog, shortcuts, tree_view and sortable's dragging. It leaves out
 extra/undo, since a game already keeps its moves, and sortable's lists, since nothing is put in order.
