@@ -1,4 +1,4 @@
-import test_tabs { BrowserTab, css, open_tab }
+import test_tabs { BrowserTab, css, open_tab, wait }
 import ./steps { carry, open_day, wait_turns, win_first_day }
 
 with test_tabs
@@ -45,4 +45,15 @@ test "a save that makes no sense opens the first day" {
   )
   tab.reload()
   expect tab.is_visible("Opening Time") and saved_stars(tab, 1) == "0 of 3 stars"
+}
+
+test "going on to another day while the shoppers walk out keeps the stars" {
+  tab = open_tab("/")
+  carry(tab, "Shelf 2, 4 bags", "Shelf 1, 2 bags")
+  wait_turns(tab, 3)
+  tab.click("Wait")
+  wait(2s)
+  expect tab.texts(css(".news")) == ["Has her bag", "Has her bag"] and tab.is_disabled("Wait")
+  open_day(tab, 2)
+  expect saved_stars(tab, 1) == "3 of 3 stars"
 }
