@@ -57,3 +57,27 @@ test "going on to another day while the shoppers walk out keeps the stars" {
   open_day(tab, 2)
   expect saved_stars(tab, 1) == "3 of 3 stars"
 }
+
+type Interruption = reload | restart | undo | other_day | replay
+
+fn interrupt(tab: BrowserTab, how: Interruption) {
+  match how {
+    :reload => tab.reload()
+    :restart => tab.click("Restart")
+    :undo => tab.click("Undo")
+    :other_day => open_day(tab, 2)
+    :replay => tab.click(css(".entry b", text: "Ada, on turn 3"))
+  }
+}
+
+test "stars are kept from the move that settles the day, and no sooner, whatever comes next" {
+  tab = open_tab("/")
+  wait_turns(tab, 3)
+  carry(tab, "Shelf 2, 4 bags", "Shelf 1, 0 bags")
+  expect saved_stars(tab, 1) == "0 of 3 stars"
+
+  tab.click("Wait")
+  wait(each(0s, 2s, 30s))
+  interrupt(tab, Interruption.all[each(0..Interruption.all.size)])
+  expect saved_stars(tab, 1) == "1 of 3 stars"
+}
