@@ -32,6 +32,8 @@ The brief is in SPEC.md. Where it was silent, these were decided.
 - After the step, shoppers look and grab in the order they're listed. Then they all look again.
 - The day is lost as soon as anyone leaves with nothing. A win earns one star, a win with the fewest
   possible panics two, and one that also has the fewest moves three. Waiting and undoing are free.
+- Once everyone has sugar and no panic is to come, the day is settled, and the shoppers leave by
+  themselves. Its stars are yours from that move, even if you don't stay to watch.
 - The browser keeps your stars and your day, but not a game in progress.
 
 ## What's proved

@@ -77,13 +77,11 @@ pub fn undo() {
 pub fn play(move: Move) {
   if not @can_move { return }
   catch_up()
-  take_turn(move)
-  roll()
-}
-
-fn take_turn(move: Move) {
   @game.play(move)
-  if outcome(@game.shop) == :won { progress.record_stars(@game.shop.level.title, @game.stars()) }
+
+  // The player may not stay to watch the shoppers leave.
+  if @game.assured_stars() is some(stars) { progress.record_stars(@game.shop.level.title, stars) }
+  roll()
 }
 
 // Picks up what's on a tile, or puts down there what's held.
@@ -166,7 +164,7 @@ action roll() {
   restart if running
 
   loop {
-    if @shown == @last_scene and not @is_replaying and is_settled(@game.shop) { take_turn(:wait) }
+    if @shown == @last_scene and not @is_replaying and is_settled(@game.shop) { @game.play(:wait) }
     if @shown == @last_scene { return }
     @shown += 1
     await sleep(time_on_show(@game.scenes[@shown].event))

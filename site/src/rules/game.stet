@@ -108,3 +108,11 @@ pub fn Game.stars(self) -> Int {
   (cost, par) = (@cost(), @shop.level.par)
   if cost <= par { 3 } else if cost.panics <= par.panics { 2 } else { 1 }
 }
+
+// The stars that a settled day will end with, or none while the grocer has something to decide.
+pub fn Game.assured_stars(self) -> Int? {
+  if not is_settled(@shop) { return none }
+  var later = copy self
+  while outcome(later.shop) == :open { later.play(:wait) }
+  later.stars()
+}

@@ -106,7 +106,7 @@ test "a game agrees with a plain model of the rules, and undo retraces it" (seed
   var rng = random.new(seed)
   for level in days_and_variations(seed) {
     var game = Game(Frozen.of(level)), model = Model(level)
-    var decisions = List<Game>()
+    var decisions = List<Game>(), assured = List<Int>()
     expect_to_agree(game, model)
     while model.outcome() == :open {
       moves = model.moves()
@@ -116,8 +116,11 @@ test "a game agrees with a plain model of the rules, and undo retraces it" (seed
       game.play(move)
       model.play(move)
       expect_to_agree(game, model)
+      expect (game.assured_stars() is not none) == model.is_settled()
+      if game.assured_stars() is some(stars) { assured.push(stars) }
     }
 
+    expect assured.all(stars => stars == game.stars())
     for earlier in decisions.reversed() {
       game.undo()
       expect game == earlier
