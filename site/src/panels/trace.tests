@@ -55,3 +55,11 @@ test "a screen is drawn where it stood at the time, so no line goes through it" 
   expect tiles_under(tab, ".poster") == [at(2, 2)]
   expect lines_in(tab, ".alarming") == lines_from(at(6, 1), [at(6, 0), at(6, 4)])
 }
+
+test "Z undoes a turn just after a line of the trace was chosen" {
+  tab = open_tab("/")
+  wait_turns(tab, 3)
+  go_back_to(tab, "Ada, on turn 3")
+  tab.press("z")
+  expect tab.texts(css(".news")) == ["Needs to see 4 bags", "Needs to see 4 bags"]
+}
