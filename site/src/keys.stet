@@ -14,8 +14,10 @@ pub const commands: List<Command<Action>> = [
 
 var listener = Listener()
 
+// The page calls this, and so does any part that would keep letters from reaching the page.
 pub fn press(event: KeyEvent) {
   chosen = @listener.press(event, commands) else return
+  event.stop_propagation()
   match chosen {
     :wait => session.play(:wait)
     :undo => session.undo()

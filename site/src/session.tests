@@ -25,8 +25,7 @@ test "nothing moves the game on during a replay, and Escape ends that" {
   tab.click(css(".entry b", text: "Ada, on turn 3"))
   expect tab.texts(css(".news")) == ["Worried, has nothing", "Needs to see 4 bags"]
 
-  // The trace keeps letters for itself, so these are pressed outside it.
-  for key in ["w", "h"] { tab.press_in("Done", key) }
+  for key in ["w", "h"] { tab.press(key) }
   expect tab.is_visible("Replay, turn 3 of 5") and stacks(tab) == "2 4"
 
   tab.click("Play")

@@ -1,5 +1,6 @@
 // A family tree of the panic, in which each shopper is under the one whose basket she saw.
 import extra/tree_view { Item, Tree }
+import ../keys
 import ../rules/spread { Panic, panics_in }
 import ../rules/story
 import ../session
@@ -33,6 +34,7 @@ pub view Trace() {
       selected={if session.is_replaying { "{session.shown}" } else { "" }}
       selects_branches={true}
       on.select={if value.to_int() is some(scene) { session.review(scene) }}
+      on.keydown={keys.press(event)}
     >
       view text(row) {
         <span class="entry"><b>{row.label}</b>" "<small>{row.detail}</small></span>
