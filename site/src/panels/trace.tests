@@ -63,3 +63,23 @@ test "Z undoes a turn just after a line of the trace was chosen" {
   tab.press("z")
   expect tab.texts(css(".news")) == ["Needs to see 4 bags", "Needs to see 4 bags"]
 }
+
+test "on a phone, choosing a line of the trace shows the board" {
+  tab = open_tab("/")
+  tab.resize(390, 700)
+  open_day(tab, 12)
+  wait_turns(tab, 4)
+  go_back_to(tab, "Cora, on turn 3")
+  expect tab.bounding_box(css(".alarming")).y >= 0.0
+}
+
+test "on a phone, a replay doesn't scroll away from the board" {
+  tab = open_tab("/")
+  tab.resize(390, 600)
+  open_day(tab, 12)
+  wait_turns(tab, 6)
+  tab.click("Replay")
+  before = tab.bounding_box(css("#board"))
+  wait(30s)
+  expect tab.bounding_box(css("#board")) == before
+}
