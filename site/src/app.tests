@@ -1,4 +1,4 @@
-import test_tabs { css, open_tab, wait }
+import test_tabs { BrowserTab, css, open_tab, wait }
 import ./steps { carry, line_ends, open_day, stacks, wait_turns, win_first_day }
 
 with test_tabs
@@ -120,4 +120,33 @@ test "the keys do what the rules say, but not while those are open" {
 test "clicking at random breaks nothing" {
   set_time_limit(120s)
   open_tab("/").run_random_steps(80)
+}
+
+fn expect_board_on_screen(tab: BrowserTab, height: Int) {
+  wait(1s)
+  board = tab.bounding_box(css("#board"))
+  expect board.y.round() >= 0.0 and (board.y + board.height).round() <= F64(height)
+}
+
+test "in a small window, whatever is asked of the board can be seen" {
+  set_time_limit(120s)
+  (width, height) = each((390, 600), (1280, 600))
+  tab = open_tab("/")
+  tab.resize(width, height)
+  open_day(tab, 12)
+
+  // The trace is under the shoppers during play, and over them once the day is lost.
+  wait_turns(tab, each(4, 6))
+  for who in 0..7 {
+    tab.click(css(".roster .who-{who}"))
+    expect_board_on_screen(tab, height)
+    tab.click(css(":nth-child({who + 1} of [role=treeitem]) .entry"))
+    expect_board_on_screen(tab, height)
+  }
+
+  tab.type("Scene", "0")
+  while tab.is_enabled("Next scene") {
+    tab.click("Next scene")
+    expect_board_on_screen(tab, height)
+  }
 }
