@@ -11,6 +11,9 @@ import ./routes { Routes, Stops }
 import ./scenery { At, Scenery }
 import ./sightlines { BlindSpots, Foresight, Outlook, Sightlines, glance_in }
 
+// In a small window, the panels that ask things of the board may be a long way from it.
+pub fn bring_into_view() { Window.scroll_into_view("board") }
+
 pub view Board() {
   (scene, forecast) = (session.scene, session.forecast)
   shop = scene.shop

@@ -1,4 +1,5 @@
 // The day's shoppers, and how each of them is getting on.
+import ../board/board
 import ../board/figures { Face }
 import ../rules/shop { Shop }
 import ../rules/stops { next_stop }
@@ -13,7 +14,10 @@ pub view Roster(shop: Shop) {
         <button
           class="plain who-{who}"
           aria-pressed={session.watched == :shopper(who)}
-          on.click={session.watch(:shopper(who))}
+          on.click={
+            session.watch(:shopper(who))
+            board.bring_into_view()
+          }
         >
           <svg viewBox="-27 -31 54 52" aria-hidden="true"><Face who={who} shopper={shopper}/></svg>
           <b>{customer.name}</b>

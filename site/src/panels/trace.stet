@@ -1,5 +1,6 @@
 // A family tree of the panic, in which each shopper is under the one whose basket she saw.
 import extra/tree_view { Item, Tree }
+import ../board/board
 import ../keys
 import ../rules/spread { Panic, panics_in }
 import ../rules/story
@@ -17,6 +18,11 @@ fn branches(panics: [Panic], source: Int?) -> List<Item> {
   })
 }
 
+fn show_panic(scene: Int) {
+  session.review(scene)
+  board.bring_into_view()
+}
+
 pub view Trace() {
   // During play, a panic isn't listed until the board has shown it.
   latest = if session.is_replaying { session.last_scene } else { session.shown }
@@ -31,13 +37,16 @@ pub view Trace() {
       items={branches(panics, none)}
       label="Panics"
       open={panics.map(it => "{it.scene}")}
-      selected={if session.is_replaying { "{session.shown}" } else { "" }}
       selects_branches={true}
-      on.select={if value.to_int() is some(scene) { session.review(scene) }}
+      on.select={if value.to_int() is some(scene) { show_panic(scene) }}
       on.keydown={keys.press(event)}
     >
       view text(row) {
-        <span class="entry"><b>{row.label}</b>" "<small>{row.detail}</small></span>
+        // This isn't the tree's `selected`, which would scroll a replay away from the board.
+        is_on_show = session.is_replaying and row.id == "{session.shown}"
+        <span class="entry" aria-current={is_on_show}>
+          <b>{row.label}</b>" "<small>{row.detail}</small>
+        </span>
       }
     </Tree>
   </section>

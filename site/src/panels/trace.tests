@@ -29,6 +29,7 @@ test "each shopper is under the one whose basket she saw, and the lines go to wh
   expect lines_in(tab, ".alarming") == lines_from(at(2, 5), [at(8, 3)])
 
   go_back_to(tab, "Flo, on turn 4")
+  expect tab.texts(css(".entry[aria-current=true] b")) == ["Flo, on turn 4"]
   expect tab.is_visible("Flo sees 4 bags in Bea’s basket, and panics!")
   expect lines_in(tab, ".alarming") == lines_from(at(1, 1), [at(4, 1)])
 
