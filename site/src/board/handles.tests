@@ -1,4 +1,6 @@
 import test_tabs { BrowserTab, css, open_tab }
+import ../rules/levels { levels }
+import ../steps { open_day }
 
 with test_tabs
 
@@ -18,4 +20,23 @@ test "the keyboard can ask for the view from a tile" {
   expect tab.is_visible("From there, a shopper can see 0 bags.")
   for key in ["right", "right", "right", "space"] { tab.press(key) }
   expect tab.is_visible("From there, a shopper can see 2 bags.")
+}
+
+test "on every day, the keys can choose every tile that the mouse can" {
+  set_time_limit(120s)
+  tab = open_tab("/")
+  open_day(tab, each(1..=levels.size))
+  tab_to_the_routes(tab)
+
+  tiles = tab.count(css(".aisle"))
+  for key in ["right", "up"] {
+    var eyes = Set<Text>()
+    for _ in 0..tiles {
+      tab.press(key)
+      tab.press("enter")
+      eyes.add(tab.attribute(css(".blind-spots + .glance .eye"), "transform") else "")
+    }
+
+    expect eyes.size == tiles
+  }
 }
