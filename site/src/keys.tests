@@ -4,7 +4,9 @@ import ./steps { wait_turns }
 with test_tabs
 
 // One of each kind of thing that can have the focus during play.
-const controls: List<Text> = [".handle[x='251']", ".roster .who-0", "[role=tree]", ".primary"]
+const controls: List<Text> = [
+  ".handle[x='251']", "#aisle-3-1", ".roster .who-0", "[role=tree]", ".primary",
+]
 
 // With a stack in hand, a panic behind it and a win still possible, every command has work to do.
 fn screen_after(key: Str, control: Str) -> Text {

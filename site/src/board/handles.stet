@@ -1,6 +1,9 @@
-// A button over each shelf and each stand, by which the grocer moves things.
+// A button over each shelf and each stand, by which the grocer moves things, and one over each tile
+// of a route, which shows the view from there.
+import widgets/list_keys { Axis }
 import ../rules/grid { Cell }
 import ../rules/handling { can_lift }
+import ../rules/level { Level }
 import ../rules/story { bags }
 import ../session
 import ./carrying
@@ -9,18 +12,6 @@ import ./layout { middle }
 pub view Handles() {
   shop = session.game.shop
 
-  for cell in Set.of(shop.level.customers.flat_map(customer => customer.route)) key cell {
-    point = middle(cell)
-    <rect
-      class="aisle"
-      x={point.x - 50}
-      y={point.y - 50}
-      width="100"
-      height="100"
-      role="presentation"
-      on.click={session.watch(:tile(cell))}
-    />
-  }
   for index, shelf in shop.shelves key shelf.cell {
     <Handle cell={shelf.cell} label="Shelf {index + 1}, {bags(shelf.bags)}"/>
   }
@@ -30,6 +21,7 @@ pub view Handles() {
       label="Stand {index + 1}, {if shop.screens.has(cell) { "screen" } else { "empty" }}"
     />
   }
+  <Aisles level={shop.level.value}/>
 }
 
 view Handle(cell: Cell, label: Str) {
@@ -60,4 +52,53 @@ view Handle(cell: Cell, label: Str) {
     on.keydown.enter.prevent={session.choose(cell)}
     on.keydown.space.prevent={session.choose(cell)}
   />
+}
+
+// The routes' tiles, a row at a time or a column at a time.
+fn aisles(level: Level, axis: Axis) -> List<Cell> {
+  cells = layout.tiles(level.floor)
+    .filter(cell => level.customers.any(customer => customer.route.has(cell)))
+  if axis == :column { cells.sorted_by(cell => cell.x) } else { cells }
+}
+
+// An arrow goes on to the next row or column, so that it reaches routes that never meet.
+fn aisle_after(key: Str, level: Level, from: Cell) -> Cell? {
+  for axis in [Axis.row, :column] {
+    move = list_keys.move_for(key, axis) else continue
+    cells = aisles(level, axis)
+    return cells[try list_keys.item_after(move, cells.find(from), cells.size, :wrap, _ => true)]
+  }
+
+  none
+}
+
+// Tab stops at just one of these, and the arrow keys go to the rest.
+view Aisles(level: Level) {
+  var tab_stop = aisles(level, :row)[0]
+
+  for cell in aisles(level, :row) key cell {
+    point = middle(cell)
+    <rect
+      id="aisle-{cell.x}-{cell.y}"
+      class="aisle"
+      x={point.x - 50}
+      y={point.y - 50}
+      width="100"
+      height="100"
+      role="button"
+      tabindex={if cell == @tab_stop { 0 } else { -1 }}
+      aria-label="The view from row {cell.y + 1}, column {cell.x + 1}"
+      aria-pressed={session.watched == :tile(cell)}
+      on.focus={@tab_stop = cell}
+      on.click={session.watch(:tile(cell))}
+      on.keydown.enter.prevent={session.watch(:tile(cell))}
+      on.keydown.space.prevent={session.watch(:tile(cell))}
+      on.keydown={
+        if event.alt or event.ctrl or event.meta { return }
+        next = aisle_after(event.key, level, cell) else return
+        event.prevent_default()
+        Window.focus("aisle-{next.x}-{next.y}")
+      }
+    />
+  }
 }

@@ -23,7 +23,7 @@ pub view Help(on.close) {
     <Rule text="If she sees fewer, she panics, and grabs until she has four. Anyone who sees a basket with two or more bags panics too.">
       <Example who={1} shopper={Shopper { cell: none, basket: 4, is_worried: true }}/>
     </Rule>
-    <Rule text="Screens and tall racks hide both shelves and baskets. Choose a shopper, or a tile on a route, to see the view from there.">
+    <Rule text="Screens and tall racks hide both shelves and baskets. Choose a shopper, or a tile on a route, to see the view from there. The arrow keys go from tile to tile.">
       <DisplayScreen/>
     </Rule>
     <shortcuts.Sheet class="wide-only" commands={keys.commands}/>
