@@ -72,3 +72,12 @@ test "choosing a shopper puts back what's held, so her view is of the shop as it
   expect tiles_under(tab, ".poster") == [at(6, 2)]
   expect lines_in(tab, ".glance") == lines_from(at(6, 1), [at(6, 0)])
 }
+
+test "a tile's view can be asked for while a replay is paused at a panic" {
+  tab = open_tab("/")
+  wait_turns(tab, 4)
+  tab.click(css(".entry b", text: "Ada, on turn 3"))
+  tab.click("The view from row 6, column 6")
+  expect lines_in(tab, ".glance") == lines_from(at(5, 5), [at(3, 0)])
+  expect tab.is_visible("From there, a shopper can see 2 bags.")
+}
