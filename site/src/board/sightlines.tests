@@ -81,3 +81,28 @@ test "a tile's view can be asked for while a replay is paused at a panic" {
   expect lines_in(tab, ".glance") == lines_from(at(5, 5), [at(3, 0)])
   expect tab.is_visible("From there, a shopper can see 2 bags.")
 }
+
+test "in every scene of a replay, a view is of that scene, and then gives way to it" {
+  set_time_limit(120s)
+  tab = open_tab("/")
+  wait_turns(tab, 3)
+  carry(tab, "Shelf 2, 4 bags", "Shelf 1, 0 bags")
+  wait_turns(tab, 1)
+  tab.click("Replay")
+  tab.type("Scene", "0")
+  while tab.is_enabled("Next scene") {
+    (caption, lines) = (tab.texts(css(".prompt")), lines_in(tab, ".glance"))
+    tab.click("The view from row 6, column 6")
+    expect lines_in(tab, ".glance") == lines_from(at(5, 5), [at(3, 0)])
+    expect tab.is_visible("From there, a shopper can see {tab.texts(css(".stack-size"))[0]} bags.")
+
+    tab.click("The view from row 6, column 6")
+    expect (tab.texts(css(".prompt")), lines_in(tab, ".glance")) == (caption, lines)
+    tab.click("Next scene")
+  }
+
+  tab.type("Scene", "3")
+  tab.click("The view from row 6, column 6")
+  tab.click("Play")
+  expect tab.is_visible("Ada sees 2 of the 4 bags she hoped for, and panics!")
+}
