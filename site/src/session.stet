@@ -141,6 +141,7 @@ pub fn replay() {
 }
 
 pub fn play_or_pause() {
+  @watched = none
   if @is_rolling { roll.stop() } else if @shown == @last_scene { replay() } else { roll() }
 }
 

@@ -34,11 +34,11 @@ pub view Board() {
       </g>
       // A move that's being aimed is drawn as if it had been made.
       <Stock shop={if forecast is some(next) { next.scenes[0].shop } else { shop }}/>
-      if glance_in(scene) is some(glance) {
+      if session.viewpoint is some(eye) {
+        <Outlook shop={shop} eye={eye}/>
+      } else if glance_in(scene) is some(glance) {
         if glance.is_alarming { <BlindSpots shop={shop} eye={glance.eye}/> }
         <Sightlines glance={glance}/>
-      } else if session.viewpoint is some(eye) {
-        <Outlook shop={shop} eye={eye}/>
       }
       for who in 0..shop.shoppers.size { <Walker shop={shop} who={who}/> }
       if forecast is some(next) and session.viewpoint is none { <Foresight forecast={next}/> }

@@ -8,10 +8,11 @@ import ../session
 import ./days { Stars }
 import ./replay { ReplayControls }
 
-live prompt: Text = if session.is_rolling {
+live prompt: Text = if session.viewpoint is some(eye) {
+  bags = on_shelves(session.scene.shop.shelves_in_sight(eye))
+  "From there, a shopper can see {story.bags(bags)}."
+} else if session.is_rolling or session.is_replaying {
   story.caption(session.scene)
-} else if session.viewpoint is some(eye) {
-  "From there, a shopper can see {story.bags(on_shelves(session.game.shop.shelves_in_sight(eye)))}."
 } else if session.held is some(cell) {
   if session.game.shop.screens.has(cell) {
     "Choose a stand for the screen."
@@ -77,7 +78,7 @@ view Playing() {
 view Replaying() {
   <div class="words" role="status">
     <p class="muted">"Replay, turn {session.scene.turn()} of {session.game.shop.turn}"</p>
-    <p class="prompt">{story.caption(session.scene)}</p>
+    <p class="prompt">{@prompt}</p>
   </div>
   <div class="buttons"><ReplayControls/></div>
 }
