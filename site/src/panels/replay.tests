@@ -52,3 +52,10 @@ test "shoppers who were leaving go on after a replay" {
   wait(30s)
   expect tab.is_visible("Sugar for everyone!")
 }
+
+test "in a replay, a shelf is named for what it held then" {
+  tab = open_tab("/")
+  wait_turns(tab, 4)
+  tab.click(css(".entry b", text: "Ada, on turn 3"))
+  expect stacks(tab) == "2 4" and tab.name_of(css(".handle[x='251']")) == "Shelf 1, 2 bags"
+}
