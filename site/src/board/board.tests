@@ -15,9 +15,11 @@ with test_tabs
 // The till is made of the same wood, but has no rows of goods.
 const racks = ".rack:has(~ g .rack-back)"
 
-fn choose_tile(tab: BrowserTab, cell: Cell) {
-  tab.press_in(css(".handle[x='{cell.x * 100 - 49}'][y='{cell.y * 100 - 49}']"), "enter")
+fn handle(cell: Cell) -> Text {
+  css(".handle[x='{cell.x * 100 - 49}'][y='{cell.y * 100 - 49}']")
 }
+
+fn choose_tile(tab: BrowserTab, cell: Cell) { tab.press_in(handle(cell), "enter") }
 
 fn make_move(tab: BrowserTab, shop: Shop, move: Move) {
   match move {
@@ -55,6 +57,15 @@ fn expect_to_be_drawn(tab: BrowserTab, shop: Shop) {
   expect tab.texts(css(".stack-size")) == shop.shelves.map(shelf => "{shelf.bags}")
   expect tiles_under(tab, ".shelf .bag")
     == shop.shelves.flat_map(shelf => List.filled(shelf.bags, shelf.cell))
+
+  // A screen reader is told the same.
+  for index, shelf in shop.shelves {
+    expect tab.name_of(handle(shelf.cell))
+      == "Shelf {index + 1}, {shelf.bags.with_noun("bag", "bags")}"
+  }
+
+  expect shop.level.floor.stands.filter(cell => tab.name_of(handle(cell)).ends_with("screen"))
+    == shop.level.floor.stands.filter(cell => shop.screens.has(cell))
 
   expect tiles_under(tab, ".walker:not(.outside) .skin") == shop.shoppers.filter_map(it => it.cell)
   for who, shopper in shop.shoppers {
