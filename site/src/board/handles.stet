@@ -10,7 +10,7 @@ import ./carrying
 import ./layout { middle }
 
 pub view Handles() {
-  shop = session.game.shop
+  shop = session.scene.shop
 
   for index, shelf in shop.shelves key shelf.cell {
     <Handle cell={shelf.cell} label="Shelf {index + 1}, {bags(shelf.bags)}"/>
