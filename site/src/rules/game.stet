@@ -71,6 +71,11 @@ pub fn Game.play(edit self, move: Move) {
   claim if is_taken { @moves == old @moves + [move] } else { identical(self, old self) }
   claim @scenes.starts_with(old @scenes)
 
+  // The new scenes are of this turn, and begin with the move that was chosen.
+  spec first = (old @scenes).size
+  claim if is_taken { turn.tells_of(@scenes[first..], @shop) }
+  claim if is_taken { @scenes[first].shop.is_left_by(move, old @shop) }
+
   if outcome(@shop) != :open or not @shop.allows(move) { return }
   scenes = turn.play(edit @shop, move)
   @scenes.append(scenes)

@@ -86,24 +86,28 @@ pub spec fn Shop.has_same_shelves_as(self, other: Shop) -> Bool {
     and every at, shelf in @shelves { shelf.cell == other.shelves[at].cell }
 }
 
+// Whether the stacks and the screens are just as this move leaves them.
+pub spec fn Shop.is_left_by(self, move: Move, before: Shop) -> Bool {
+  @has_same_shelves_as(before) and match move {
+    :wait => @shelves == before.shelves and @screens == before.screens
+    :stack(from, to) => @screens == before.screens
+      and @shelves[to].bags > before.shelves[to].bags
+      and (@shelves[from].bags == 0 or @shelves[to].bags == 6)
+      and every at, shelf in @shelves { at == from or at == to or shelf == before.shelves[at] }
+    :screen(which, to) => @shelves == before.shelves
+      and @screens.size == before.screens.size
+      and @screens[which] == to
+      and @level.floor.stands.has(to)
+      and not before.screens.has(to)
+      and every at, screen in @screens { at == which or screen == before.screens[at] }
+  }
+}
+
 // Makes the grocer's move. If a stack is too big for its new shelf, the rest of it stays behind.
 pub fn Shop.rearrange(edit self, move: Move) {
   require @allows(move)
   claim @shoppers == old @shoppers and @turn == old @turn and @level == old @level
-  claim @has_same_shelves_as(old self)
-  claim match move {
-    :wait => identical(self, old self)
-    :stack(from, to) => @screens == old @screens
-      and @shelves[to].bags > old @shelves[to].bags
-      and (@shelves[from].bags == 0 or @shelves[to].bags == 6)
-      and every at, shelf in @shelves { at == from or at == to or shelf == old @shelves[at] }
-    :screen(which, to) => @shelves == old @shelves
-      and @screens.size == old @screens.size
-      and @screens[which] == to
-      and @level.floor.stands.has(to)
-      and not (old @screens).has(to)
-      and every at, screen in @screens { at == which or screen == old @screens[at] }
-  }
+  claim @is_left_by(move, old self)
 
   match move {
     :wait => {}
@@ -271,6 +275,7 @@ pub fn Shop.grab(edit self, who: Int) -> Int {
   claim not @has_more_for(who)
   claim (result > 0) == (old self).has_more_for(who)
   claim result >= 0 and @shoppers[who].basket == old @shoppers[who].basket + result
+  claim @shoppers[who] == Shopper { ..old @shoppers[who], basket: @shoppers[who].basket }
   claim @shoppers[who].basket <= 4
 
   // The bags come from beside her, and not from another shelf or another basket.

@@ -78,6 +78,7 @@ pub fn play(edit shop: Shop, move: Move) -> List<Scene> {
   claim explains(result, old shop, shop)
   claim shop.turn == old shop.turn + 1 and shop.level == old shop.level
   claim shop.has_everyone_on_her_route()
+  claim result[0].shop.is_left_by(move, old shop)
 
   // Everyone has had her look, and her chance to take sugar.
   claim shop.has_nothing_overlooked()
