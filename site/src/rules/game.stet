@@ -14,6 +14,11 @@ pub type Game {
   claim every who in 0..@shop.shoppers.size {
     not @shop.shoppers[who].is_worried or @scenes.any(scene => scene.is_panic_of(who))
   }
+  // The history has no other panic, so the trace has one line for each worried shopper.
+  claim every who in 0..@shop.shoppers.size {
+    @scenes.count(scene => scene.is_panic_of(who))
+      == if @shop.shoppers[who].is_worried { 1 } else { 0 }
+  }
   claim every scene in @scenes { scene.is_truthful() and scene.shop.level == @shop.level }
   // The history ends with the shop as it stands, and has one move for each turn.
   claim @scenes.size > 0 and @scenes[@scenes.size - 1].shop == @shop

@@ -240,6 +240,7 @@ fn Shop.cause_for_alarm(self, who: Int) -> Cause? {
 pub fn Shop.look(edit self, who: Int) -> Cause? {
   claim if result is some(cause) { @shoppers[who].is_worried and @shows(who, cause) }
   claim if result is none { identical(self, old self) }
+  claim if old @shoppers[who].is_worried { result is none }
 
   // Nothing that should frighten her is overlooked.
   claim @shoppers[who].is_worried or @shows_nothing_alarming(who)

@@ -61,12 +61,15 @@ spec fn has_had_her_grab(who: Int, before: Shop, after: Shop) -> Bool {
       and after.shoppers[who].basket + after.shoppers[who].bought == 1)
 }
 
-// Whoever was worried still is, and the others are worried just if a scene says why.
+// Whoever was worried still is, and the others are worried just if a scene says why. Nobody panics
+// twice.
 pub spec fn explains(scenes: [Scene], before: Shop, after: Shop) -> Bool {
   opaque
   after.shoppers.size == before.shoppers.size and every who in 0..after.shoppers.size {
-    after.shoppers[who].is_worried
-      == (before.shoppers[who].is_worried or scenes.any(scene => scene.is_panic_of(who)))
+    (was_worried, is_worried) = (before.shoppers[who].is_worried, after.shoppers[who].is_worried)
+    is_worried == (was_worried or scenes.any(scene => scene.is_panic_of(who)))
+      and scenes.count(scene => scene.is_panic_of(who))
+        == if is_worried and not was_worried { 1 } else { 0 }
   }
 }
 
@@ -89,12 +92,14 @@ pub fn play(edit shop: Shop, move: Move) -> List<Scene> {
   if move != :wait { scenes.push(Scene { event: :moved(move), shop }) }
   shop.walk()
   scenes.push(Scene { event: :walked, shop })
+  prove every who in 0..shop.shoppers.size { scenes.count(scene => scene.is_panic_of(who)) == 0 }
 
   for who in 0..shop.shoppers.size {
     invariant explains(scenes, old shop, shop)
     invariant every earlier in 0..who { not shop.has_more_for(earlier) }
 
     look(edit shop, who, edit scenes)
+    prove explains(scenes, old shop, shop)
     grab(edit shop, who, edit scenes)
   }
 
