@@ -15,6 +15,21 @@ move, and Rules has the keys.
 
 It's written in Stet, whose pages are experimental, and it has only been tried in Chromium.
 
+## Questions for the owner
+
+The brief leaves these open. Each says what's built, and then the alternative.
+
+1. Should a game in progress be kept? A reload loses it, and so do Restart, the R key and choosing any
+   day in Days, even the current one. None asks first, and Undo can't bring it back. The moves could be
+   saved with the stars.
+2. Should a shopper who starts beside a shelf count at opening? She doesn't. If she did, days 9 and 12
+   would open with a panic that the grocer couldn't prevent.
+3. Should a shopper who panics after her chance to grab fill her basket on that turn? She doesn't, so
+   she can walk away from a stocked shelf with one bag. She could have a second grab, but the pars
+   would have to be found again.
+4. Should a worried shopper with one bag alarm others? She doesn't, and day 6 is built on that. The
+   brief can be read as saying that any worried shopper's basket does.
+
 ## The rules
 
 The brief is in SPEC.md. Where it was silent, these were decided.
@@ -25,8 +40,9 @@ The brief is in SPEC.md. Where it was silent, these were decided.
   tile, even at a corner.
 - Nobody looks before the first step. So a shopper who's beside a shelf at opening, as Ada is on day
   9 and Cora on day 12, doesn't count there, while one who comes in later on the same tile does.
-- After each step, a shopper with no sugar who's beside a shelf counts all the bags in sight. If there
-  are enough for her, she takes one, or walks on if that shelf is empty. Otherwise she panics.
+- After each step, a shopper with no sugar who's beside a shelf counts the bags on all the shelves in
+  sight, but not those in baskets. If there are enough for her, she takes one, or walks on if that
+  shelf is empty. Otherwise she panics.
 - A worried shopper stays worried, and takes from each shelf she passes until she has four bags.
 - A basket with two or more bags alarms whoever sees it. One bag alarms nobody, whoever has it.
 - After the step, shoppers look and grab in the order they're listed. Then they all look again.
@@ -51,33 +67,38 @@ that's too large. The proofs end at the values that the page is given. None says
   and corners included. What blocks the view one way blocks it the other way too.
 - Every look in a scene has lines to draw. They go from her tile to the basket that she saw, or to all
   the shelves that she could see, and never through a rack or a screen.
-- The list that the trace is made from has every panic once, in order, with whom it was caught from.
+- The history has one panic for each worried shopper, and no other. The list that the trace is made
+  from has each of those once, in order, with whom it was caught from.
 - Nobody is worried or has sugar before the first step. Each turn then gives everyone her look: when
   it ends, no calm shopper has anything in sight that should frighten her. A worried one stays worried.
 - At a shelf, a calm shopper takes her one bag and a worried one fills her basket to four, unless the
   shelf runs out. Nobody ends a turn beside a bag that she wants, except a shopper who has one bag and
   panicked on that turn. Whether she panicked too late to take more is only tested.
-- Moving a stack empties its shelf or fills the other, and a screen goes to a free stand. Neither
-  changes anything else. Each turn takes everyone one tile along her route, and a step out of the door
-  buys what's in her basket.
+- A turn begins with the move that the game was given. Moving a stack empties its shelf or fills the
+  other, and a screen goes to a free stand. Neither changes anything else. Each turn takes everyone one
+  tile along her route. A step out of the door buys what's in her basket, and a grab buys nothing.
 - A day is won just when every shopper has bought a bag, and lost just when one has left with none.
   It earns the stars that the rules give, measured against the level's par.
 - A day never counts as settled, so that the shoppers leave by themselves, while anyone has no sugar.
 
 ## What's only tested
 
-- Which moves are allowed, that a turn makes the one that was chosen, the order of its looks and grabs,
-  and undo. Random games on the twelve days, and on variations of them, are compared turn by turn with
-  a plain model of the rules in rules/model.tests.
-- That a day isn't settled while a panic is still to come, by that model and by an example.
+- Which moves are allowed, the order of a turn's looks and grabs, how many bags a scene says were
+  taken, and undo. Random games on the twelve days, and on variations of them, are compared turn by
+  turn with a plain model of the rules in rules/model.tests.
+- That a day is settled just when everyone has sugar and no panic is to come, and that it ends with the
+  stars that were saved then, by that model and by examples.
 - That every level can be won, is lost by doing nothing, and has the best play as its par. The search
   that finds this is compared with trying every game, on small shops.
 - All that the page draws and says. One game on each day is played in Chromium and replayed. At every
-  look, the racks, screens, stacks, shoppers, lines and caption are read back, and the lines are held
-  against the racks and screens as drawn. The trace's tree is checked on each of those days too.
-- The forecast, the routes and their tags, the hints, the controls and saving, by examples.
+  look, the racks, screens, stacks, shoppers, lines, caption and buttons' names are read back, and the
+  lines are held against the racks and screens as drawn. The trace's tree is checked on each day too.
+- That the shortcuts work wherever the focus is during play, that the keys reach every tile of a route,
+  and that a small window shows the board when the trace or a shopper is chosen.
+- The forecast, the routes and their tags, the flying bags, the hints, the controls and saving, by
+  examples.
 
-Nothing checks the colors, or the bags that fly from a shelf to a basket.
+Nothing checks the colors.
 
 ## The code
 

@@ -17,7 +17,7 @@ pub view Help(on.close) {
     <Rule text="Each turn, move one stack or one screen, or wait. Then every shopper takes a step. A shelf holds six bags, and any that don’t fit stay behind.">
       <SugarShelf bags={4}/>
     </Rule>
-    <Rule text="At a shelf, a shopper counts every bag in sight. If she sees her number, she takes just one. A tag on her route says how many turns away that shelf is.">
+    <Rule text="At a shelf, a shopper counts the bags on every shelf in sight. If she sees her number, she takes just one. A tag on her route says how many turns away that shelf is.">
       <Example who={0} shopper={Shopper { cell: none }}/>
     </Rule>
     <Rule text="If she sees fewer, she panics, and grabs until she has four. Anyone who sees a basket with two or more bags panics too.">
