@@ -15,21 +15,6 @@ move, and Rules has the keys.
 
 It's written in Stet, whose pages are experimental, and it has only been tried in Chromium.
 
-## Questions for the owner
-
-The brief leaves these open. Each says what's built, and then the alternative.
-
-1. Should a game in progress be kept? A reload loses it, and so do Restart, the R key and choosing any
-   day in Days, even the current one. None asks first, and Undo can't bring it back. The moves could be
-   saved with the stars.
-2. Should a shopper who starts beside a shelf count at opening? She doesn't. If she did, days 9 and 12
-   would open with a panic that the grocer couldn't prevent.
-3. Should a shopper who panics after her chance to grab fill her basket on that turn? She doesn't, so
-   she can walk away from a stocked shelf with one bag. She could have a second grab, but the pars
-   would have to be found again.
-4. Should a worried shopper with one bag alarm others? She doesn't, and day 6 is built on that. The
-   brief can be read as saying that any worried shopper's basket does.
-
 ## The rules
 
 The brief is in SPEC.md. Where it was silent, these were decided.
@@ -45,12 +30,35 @@ The brief is in SPEC.md. Where it was silent, these were decided.
   shelf is empty. Otherwise she panics.
 - A worried shopper stays worried, and takes from each shelf she passes until she has four bags.
 - A basket with two or more bags alarms whoever sees it. One bag alarms nobody, whoever has it.
-- After the step, shoppers look and grab in the order they're listed. Then they all look again.
+- After the step, shoppers look and grab in the order they're listed. Then they all look again, but
+  nobody gets a second grab.
 - The day is lost as soon as anyone leaves with nothing. A win earns one star, a win with the fewest
   possible panics two, and one that also has the fewest moves three. Waiting and undoing are free.
 - Once everyone has sugar and no panic is to come, the day is settled, and the shoppers leave by
   themselves. Its stars are yours from that move, even if you don't stay to watch.
-- The browser keeps your stars and your day, but not a game in progress.
+
+## What's kept
+
+- The browser keeps your stars, your day, and each day's own game, from the moment of each move, wait,
+  undo or restart. Stars that you've earned are never lost.
+- A reload, Days and Next day bring back exactly the game that you left, at its latest turn, standing
+  still, with nothing held. Undo, the trace and the replay reach back to its opening.
+- A lost game is kept too. A day that was won or settled opens afresh.
+- Restart doesn't ask, but Undo straight afterwards brings the whole game back. That offer ends at the
+  next move or wait, at a reload, or on opening another day. At a day's opening, Restart does nothing.
+- A kept game that can't be read, or has a move that the rules don't allow, is dropped whole, and its
+  day opens afresh. If the browser can't save, play goes on.
+
+## What the board shows
+
+- For a calm shopper with no sugar and a shelf still to come, the view says how many bags she can see
+  from that shelf, as the shelves and screens on show stand, and how many she needs. It's red if
+  that's too few. Every other view that you ask for is green.
+- Whenever the shop stands still, no shopper, bubble or tag is over a tag or a bubble's number. Each
+  route ends inside the board, at her door.
+- Red means panic, and green means calm. Every tag has a contrast of 4.5 or more, and the seven
+  shoppers' colors are easy to tell apart.
+- The page fits any window from 320 pixels wide.
 
 ## What's proved
 
