@@ -1,11 +1,27 @@
 // Steps that the page tests share.
 import test_tabs { BrowserTab, css, wait }
+import ./rules/grid { Cell }
+import ./rules/shop { Move, Shop }
 
 // Moves what's at one shelf or stand to another, and lets the turn play out.
 pub fn carry(tab: BrowserTab, from: Str, to: Str) {
   tab.click(from)
   tab.click(to)
   wait(30s)
+}
+
+pub fn handle(cell: Cell) -> Text {
+  css(".handle[x='{cell.x * 100 - 49}'][y='{cell.y * 100 - 49}']")
+}
+
+fn choose_tile(tab: BrowserTab, cell: Cell) { tab.press_in(handle(cell), "enter") }
+
+pub fn make_move(tab: BrowserTab, shop: Shop, move: Move) {
+  match move {
+    :wait => tab.click("Wait")
+    :stack(from, to) => for shelf in [from, to] { choose_tile(tab, shop.shelves[shelf].cell) }
+    :screen(which, to) => for stand in [shop.screens[which], to] { choose_tile(tab, stand) }
+  }
 }
 
 pub fn wait_turns(tab: BrowserTab, turns: Int) {

@@ -3,31 +3,16 @@ import random
 import test_tabs { BrowserTab, css, open_tab, wait }
 import ../reading { lines_from, lines_in, tiles_under, trace_rows }
 import ../rules/game { Game, is_settled, outcome }
-import ../rules/grid { Cell }
 import ../rules/levels { levels }
 import ../rules/model { is_touched_on_foot }
-import ../rules/shop { Move }
+import ../rules/shop { Shop }
 import ../rules/turn { Scene }
-import ../steps { open_day }
+import ../steps { handle, make_move, open_day }
 
 with test_tabs
 
 // The till is made of the same wood, but has no rows of goods.
 const racks = ".rack:has(~ g .rack-back)"
-
-fn handle(cell: Cell) -> Text {
-  css(".handle[x='{cell.x * 100 - 49}'][y='{cell.y * 100 - 49}']")
-}
-
-fn choose_tile(tab: BrowserTab, cell: Cell) { tab.press_in(handle(cell), "enter") }
-
-fn make_move(tab: BrowserTab, shop: Shop, move: Move) {
-  match move {
-    :wait => tab.click("Wait")
-    :stack(from, to) => for shelf in [from, to] { choose_tile(tab, shop.shelves[shelf].cell) }
-    :screen(which, to) => for stand in [shop.screens[which], to] { choose_tile(tab, stand) }
-  }
-}
 
 // Where there's a screen, it's moved on the first turn and on every third after that.
 fn play_carelessly(tab: BrowserTab, day: Int) -> Game {
