@@ -21,7 +21,7 @@ pub fn press(event: KeyEvent) {
   match chosen {
     :wait => session.play(:wait)
     :undo => session.undo()
-    :restart => session.open_level(session.level_index)
+    :restart => session.restart()
     :hint => session.ask_for_hint()
     :cancel => if session.is_replaying { session.end_replay() } else { session.put_back() }
   }

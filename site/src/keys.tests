@@ -10,7 +10,7 @@ const controls: List<Text> = [
 
 // With a stack in hand, a panic behind it and a win still possible, every command has work to do.
 fn screen_after(key: Str, control: Str) -> Text {
-  tab = open_tab("/")
+  tab = open_tab("/", browser: control)
   wait_turns(tab, 3)
   tab.click("Shelf 2, 4 bags")
   before = tab.screen()

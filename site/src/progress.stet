@@ -1,6 +1,8 @@
 // What the browser remembers between visits.
 import json { Json }
 import storage
+import ./rules/game { Game, is_settled }
+import ./rules/kept
 import ./rules/levels { levels }
 
 type Stars = Int where 0 <= it <= 3
@@ -19,6 +21,37 @@ pub fn latest_level() -> Int {
 
 pub fn record_visit(title: Str) { @saved.change(it => it.latest = title) }
 
-pub fn record_stars(title: Str, stars: Stars) {
+fn record_stars(title: Str, stars: Stars) {
   @saved.change(it => it.stars[title] = max(stars, it.stars.get(title) else 0))
+}
+
+// Each game has a key of its own, so that one that's damaged takes no star or other game with it.
+fn key_for(game: Game) -> Text { "plenty-of-sugar/{game.shop.level.title}" }
+
+// What the browser wouldn't save is kept here until the page is left.
+var unsaved = Map<Text, Text>()
+
+pub fn kept_game(index: Int) -> Game {
+  opening = Game(Frozen.of(levels[index]))
+  key = key_for(opening)
+  text = @unsaved.get(key) else Storage.get(:local, key) else return opening
+  game = kept.game_in(text, opening) else return opening
+  if is_settled(game.shop) { opening } else { game }
+}
+
+pub fn keep_game(game: Game) {
+  (key, text) = (key_for(game), kept.text_of(game))
+
+  // A settled game won't come back, and its stars may need the room.
+  if Storage.set(:local, key, if is_settled(game.shop) { none } else { text }) {
+    _ = @unsaved.swap_remove(key)
+  } else {
+    @unsaved[key] = text
+
+    // The game that was saved before isn't the one that she left, so it mustn't come back.
+    _ = Storage.set(:local, key, none)
+  }
+
+  // The player may not stay to watch the shoppers leave.
+  if game.assured_stars() is some(stars) { record_stars(game.shop.level.title, stars) }
 }

@@ -1,14 +1,7 @@
 import test_tabs { BrowserTab, css, open_tab, wait }
-import ./steps { carry, open_day, wait_turns, win_first_day }
+import ./steps { carry, open_day, saved_stars, wait_turns, win_first_day }
 
 with test_tabs
-
-fn saved_stars(tab: BrowserTab, day: Int) -> Text? {
-  tab.click("Days")
-  label = tab.attribute(css(".days li:nth-child({day}) .stars"), "aria-label")
-  tab.click("Close")
-  label
-}
 
 test "the day and its best stars outlast a worse win, and a reload" {
   tab = open_tab("/")

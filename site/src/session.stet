@@ -16,10 +16,10 @@ pub type Watch = shopper(Int) | tile(Cell)
 pub type Hint = hopeless | best(Move)
 
 pub var level_index = progress.latest_level()
-pub var game = Game(Frozen.of(levels[@level_index]))
+pub var game = progress.kept_game(@level_index)
 
 // A move takes effect at once, and the board then catches up, a scene at a time.
-pub var shown = 0
+pub var shown = @game.scenes.size - 1
 pub var is_replaying = false
 
 pub var held: Cell? = none
@@ -63,14 +63,25 @@ table time_on_show(event: Event) -> Duration {
 }
 
 pub fn open_level(index: Int) {
+  if index != @level_index or is_settled(@game.shop) { @game = progress.kept_game(index) }
   @level_index = index
-  @game = Game(Frozen.of(levels[index]))
   progress.record_visit(levels[index].title)
   catch_up()
 }
 
+pub fn restart() {
+  if @game.moves.is_empty() { return }
+  @game = Game(@game.shop.level)
+  progress.keep_game(@game)
+  catch_up()
+}
+
 pub fn undo() {
-  @game.undo()
+  if not @game.moves.is_empty() {
+    @game.undo()
+    progress.keep_game(@game)
+  }
+
   catch_up()
 }
 
@@ -78,9 +89,7 @@ pub fn play(move: Move) {
   if not @can_move { return }
   catch_up()
   @game.play(move)
-
-  // The player may not stay to watch the shoppers leave.
-  if @game.assured_stars() is some(stars) { progress.record_stars(@game.shop.level.title, stars) }
+  progress.keep_game(@game)
   roll()
 }
 

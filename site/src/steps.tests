@@ -36,6 +36,13 @@ pub fn open_day(tab: BrowserTab, day: Int) {
   tab.click(css(".days li:nth-child({day}) button"))
 }
 
+pub fn saved_stars(tab: BrowserTab, day: Int) -> Text? {
+  tab.click("Days")
+  label = tab.attribute(css(".days li:nth-child({day}) .stars"), "aria-label")
+  tab.click("Close")
+  label
+}
+
 pub fn win_first_day(tab: BrowserTab) {
   carry(tab, "Shelf 2, 4 bags", "Shelf 1, 2 bags")
   wait_turns(tab, 4)

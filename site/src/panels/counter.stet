@@ -119,7 +119,7 @@ view TakeBack() {
   <button class="ghost" disabled={is_fresh} on.click={session.undo()}>
     <Icon name={icons.undo_2}/>"Undo"
   </button>
-  <button class="ghost" disabled={is_fresh} on.click={session.open_level(session.level_index)}>
+  <button class="ghost" disabled={is_fresh} on.click={session.restart()}>
     <Icon name={icons.rotate_ccw}/>"Restart"
   </button>
 }

@@ -87,14 +87,37 @@ pub fn Game.play(edit self, move: Move) {
   @moves.push(move)
 }
 
+// The game after one more turn, or none if the rules don't allow that move.
+pub fn Game.after(take self, move: Move) -> Game? {
+  claim (result is none) == (outcome(@shop) != :open or not @shop.allows(move))
+  claim if result is some(next) {
+    next.moves == @moves + [move] and next.shop.level == @shop.level
+  }
+
+  if outcome(@shop) != :open or not @shop.allows(move) { return none }
+  @play(move)
+  self
+}
+
+pub spec fn Game.after_all(self, moves: [Move]) -> Game? {
+  if moves.is_empty() { return self }
+  (try @after_all(moves[..moves.size - 1])).after(moves[moves.size - 1])
+}
+
 // Goes back to the last turn on which the grocer had something to decide.
 pub fn Game.undo(edit self) {
+  claim @shop.level == old @shop.level and Game(@shop.level).after_all(@moves) == self
+
   var earlier = Game(@shop.level)
   var ahead = copy earlier
   for move in @moves {
+    invariant earlier.shop.level == @shop.level
+      and Game(@shop.level).after_all(earlier.moves) == earlier
+    invariant ahead.shop.level == @shop.level and Game(@shop.level).after_all(ahead.moves) == ahead
+
     if is_settled(ahead.shop) { break }
     earlier = ahead
-    ahead.play(move)
+    ahead = ahead.after(move) else panic("a game has only moves that were allowed")
   }
 
   self = earlier

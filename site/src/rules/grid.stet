@@ -1,8 +1,10 @@
 // The shop's floor is a grid of square tiles. This file says what can be seen from where.
+import json { Json }
 import ./geometry
 
 // x counts tiles from the left, and y from the top.
 pub data Cell { x: Int, y: Int }
+pub Cell is Json
 
 pub spec fn Cell.shares_an_edge_with(self, other: Cell) -> Bool {
   (@x == other.x and (@y == other.y - 1 or @y == other.y + 1))

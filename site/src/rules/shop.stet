@@ -1,4 +1,5 @@
 // A shop at one instant, and the few things that can happen to it. No other file can change a Shop.
+import json { Json }
 import ./grid { Cell, is_clear }
 import ./level { Level, Shelf, shelf_capacity }
 
@@ -7,6 +8,7 @@ pub const basket_size = 4
 // A stack goes between two shelves, and those and the screens are named by their positions in the
 // Shop's lists.
 pub type Move = wait | stack(from: Int, to: Int) | screen(which: Int, to: Cell)
+pub Move is Json
 
 // What frightened a shopper: all the shelves that she could see, or someone else's basket.
 pub type Cause = few_bags(shelves: List<Shelf>) | hoard(owner: Int)
