@@ -34,7 +34,7 @@ test "doing nothing starts a panic, which is told as it happens" {
   wait_turns(tab, 9)
   expect tab.is_visible("Bea left without sugar.")
   tab.click("Restart")
-  expect stacks(tab) == "2 4" and tab.is_disabled("Undo")
+  expect stacks(tab) == "2 4" and tab.is_disabled("Restart") and tab.is_enabled("Undo")
 }
 
 test "putting a stack back costs no turn" {
@@ -114,7 +114,7 @@ test "the keys do what the rules say, but not while those are open" {
   tab.click("Rules")
   tab.press("w")
   tab.click("Close")
-  expect tab.is_disabled("Undo") and tab.is_visible("Pick up a stack of sugar, or wait.")
+  expect tab.is_disabled("Restart") and tab.is_visible("Pick up a stack of sugar, or wait.")
 }
 
 test "clicking at random breaks nothing" {

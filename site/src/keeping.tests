@@ -26,6 +26,58 @@ test "a stray R in the trace can be undone" {
   expect_both_panics(tab)
 }
 
+test "pressing R twice loses nothing, and Undo then goes on back" {
+  tab = open_tab("/")
+  wait_turns(tab, 3)
+  for key in ["r", "r"] { tab.press(key) }
+  expect stacks(tab) == "2 4"
+  tab.press("z")
+  expect_both_panics(tab)
+  tab.press("z")
+  expect stacks(tab) == "2 4" and score(tab) == "0 moves, no panic"
+  expect tab.texts(css(".due")) == ["in 1", "in 3"]
+
+  for button in ["Restart", "Wait", "Undo"] { tab.click(button) }
+  expect tab.texts(css(".due")) == ["in 3", "in 5"] and tab.is_disabled("Undo")
+}
+
+test "a restart can be undone after a hint or choosing the same day, and that's kept" {
+  tab = open_tab("/")
+  wait_turns(tab, 3)
+  for button in ["Restart", "Hint", "Shelf 2, 4 bags"] { tab.click(button) }
+  tab.press("r")
+  expect tab.is_visible("Choose a shelf for the stack.")
+  open_day(tab, 1)
+  tab.click("Undo")
+  tab.reload()
+  expect_both_panics(tab)
+}
+
+test "a restart is final after a reload, or a visit to another day" {
+  tab = open_tab("/")
+  wait_turns(tab, 3)
+  tab.click("Restart")
+  if each(true, false) {
+    tab.reload()
+  } else {
+    open_day(tab, 2)
+    expect tab.is_disabled("Undo")
+    open_day(tab, 1)
+  }
+
+  expect stacks(tab) == "2 4" and tab.is_disabled("Undo")
+}
+
+test "shoppers who were leaving go on when a restart is undone" {
+  tab = open_tab("/")
+  carry(tab, "Shelf 2, 4 bags", "Shelf 1, 2 bags")
+  for _ in 0..4 { tab.click("Wait") }
+  tab.click("Restart")
+  tab.press("z")
+  wait(30s)
+  expect tab.is_visible("Sugar for everyone!")
+}
+
 test "neither a reload nor choosing the same day loses the game" {
   tab = open_tab("/")
   wait_turns(tab, 3)

@@ -3,7 +3,9 @@ import json { Json }
 import storage
 import ./rules/game { Game, is_settled }
 import ./rules/kept
+import ./rules/level { Level }
 import ./rules/levels { levels }
+import ./rules/sitting { Sitting }
 
 type Stars = Int where 0 <= it <= 3
 
@@ -26,21 +28,19 @@ fn record_stars(title: Str, stars: Stars) {
 }
 
 // Each game has a key of its own, so that one that's damaged takes no star or other game with it.
-fn key_for(game: Game) -> Text { "plenty-of-sugar/{game.shop.level.title}" }
+fn key_for(level: Level) -> Text { "plenty-of-sugar/{level.title}" }
 
 // What the browser wouldn't save is kept here until the page is left.
 var unsaved = Map<Text, Text>()
 
-pub fn kept_game(index: Int) -> Game {
-  opening = Game(Frozen.of(levels[index]))
-  key = key_for(opening)
-  text = @unsaved.get(key) else Storage.get(:local, key) else return opening
-  game = kept.game_in(text, opening) else return opening
-  if is_settled(game.shop) { opening } else { game }
+pub fn resume(level: Level) -> Sitting {
+  key = key_for(level)
+  text = if @unsaved.has(key) { @unsaved.get(key) } else { Storage.get(:local, key) }
+  Sitting(Frozen.of(level), text)
 }
 
 pub fn keep_game(game: Game) {
-  (key, text) = (key_for(game), kept.text_of(game))
+  (key, text) = (key_for(game.shop.level.value), kept.text_of(game))
 
   // A settled game won't come back, and its stars may need the room.
   if Storage.set(:local, key, if is_settled(game.shop) { none } else { text }) {

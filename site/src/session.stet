@@ -1,7 +1,7 @@
 // The game that's being played, the scene of it that's on show, and what's in the grocer's hands.
 import ./progress
 import ./rules/forecast { Forecast }
-import ./rules/game { Game, is_settled, outcome }
+import ./rules/game { is_settled, outcome }
 import ./rules/grid { Cell }
 import ./rules/handling { can_lift, move_between }
 import ./rules/levels { levels }
@@ -16,7 +16,8 @@ pub type Watch = shopper(Int) | tile(Cell)
 pub type Hint = hopeless | best(Move)
 
 pub var level_index = progress.latest_level()
-pub var game = progress.kept_game(@level_index)
+pub var sitting = progress.resume(levels[@level_index])
+pub live game = @sitting.game
 
 // A move takes effect at once, and the board then catches up, a scene at a time.
 pub var shown = @game.scenes.size - 1
@@ -62,33 +63,36 @@ table time_on_show(event: Event) -> Duration {
   else            => 340ms
 }
 
+// Choosing the day that's being played goes on with it, so a restart can still be undone.
 pub fn open_level(index: Int) {
-  if index != @level_index or is_settled(@game.shop) { @game = progress.kept_game(index) }
+  if index != @level_index or is_settled(@game.shop) { @sitting = progress.resume(levels[index]) }
   @level_index = index
   progress.record_visit(levels[index].title)
   catch_up()
 }
 
 pub fn restart() {
-  if @game.moves.is_empty() { return }
-  @game = Game(@game.shop.level)
+  if not @sitting.can_restart() { return }
+  @sitting.restart()
   progress.keep_game(@game)
   catch_up()
 }
 
 pub fn undo() {
-  if not @game.moves.is_empty() {
-    @game.undo()
+  if @sitting.can_undo() {
+    @sitting.undo()
     progress.keep_game(@game)
   }
 
+  // The game that comes back from a restart may have its shoppers on their way out.
   catch_up()
+  roll()
 }
 
 pub fn play(move: Move) {
   if not @can_move { return }
   catch_up()
-  @game.play(move)
+  @sitting.play(move)
   progress.keep_game(@game)
   roll()
 }
@@ -174,7 +178,10 @@ action roll() {
   restart if running
 
   loop {
-    if @shown == @last_scene and not @is_replaying and is_settled(@game.shop) { @game.play(:wait) }
+    if @shown == @last_scene and not @is_replaying and is_settled(@game.shop) {
+      @sitting.play(:wait)
+    }
+
     if @shown == @last_scene { return }
     @shown += 1
     await sleep(time_on_show(@game.scenes[@shown].event))

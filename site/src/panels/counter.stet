@@ -114,12 +114,10 @@ view Lost() {
 }
 
 view TakeBack() {
-  is_fresh = session.game.moves.is_empty()
-
-  <button class="ghost" disabled={is_fresh} on.click={session.undo()}>
+  <button class="ghost" disabled={not session.sitting.can_undo()} on.click={session.undo()}>
     <Icon name={icons.undo_2}/>"Undo"
   </button>
-  <button class="ghost" disabled={is_fresh} on.click={session.restart()}>
+  <button class="ghost" disabled={not session.sitting.can_restart()} on.click={session.restart()}>
     <Icon name={icons.rotate_ccw}/>"Restart"
   </button>
 }

@@ -7,22 +7,27 @@ import ./shop { Move }
 data KeptGame { moves: List<Move> }
 KeptGame is Json { is_saved = true }
 
+pub spec fn is_text_of(text: Str, game: Game) -> Bool {
+  json.spells(text, KeptGame { moves: game.moves })
+}
+
 pub fn text_of(game: Game) -> Text {
-  claim json.spells(result, KeptGame { moves: game.moves })
+  claim is_text_of(result, game)
 
   json.encode(KeptGame { moves: game.moves })
 }
 
 // This is none unless the text is all of a game that the rules allow.
 pub fn game_in(text: Str, opening: Game) -> Game? {
+  require opening.moves.is_empty()
   claim if result is some(game) {
-    any moves: List<Move> {
-      json.means(text, KeptGame { moves }) and opening.after_all(moves) == game
-    }
+    json.means(text, KeptGame { moves: game.moves })
+      and opening.after_all(game.moves) == game
+      and game.shop.level == opening.shop.level
   }
 
-  claim every moves: List<Move> {
-    if json.spells(text, KeptGame { moves }) { result == opening.after_all(moves) }
+  claim every game: Game {
+    if is_text_of(text, game) { result == opening.after_all(game.moves) }
   }
 
   replay(opening, (try json.try_decode<KeptGame>(text)).moves)
