@@ -1,13 +1,18 @@
 // The view that the player gets by choosing a shopper.
-import test_tabs { BrowserTab, css, open_tab }
-import ../steps { carry, open_day }
+import test_tabs { BrowserTab, css, open_tab, wait }
+import ../rules/game { Game, outcome }
+import ../rules/grid { Cell }
+import ../rules/levels { levels }
+import ../rules/model { is_touched_on_foot }
+import ../rules/shop { Shop }
+import ../steps { carry, make_move, open_day }
 
 with test_tabs
 
+// What the page says, and whether the view is red.
 fn view_of(tab: BrowserTab, who: Int) -> (List<Text>, Bool) {
   tab.click(css(".roster .who-{who}"))
-  expect tab.count(css(".glance")) == 1
-  (tab.texts(css(".prompt")), tab.count(css(".glance.alarming")) == 1)
+  (tab.texts(css(".prompt")), tab.count(css(".blind-spots + .glance.alarming")) == 1)
 }
 
 test "Ada's view on day 4 is red until the screen is moved" {
@@ -16,4 +21,55 @@ test "Ada's view on day 4 is red until the screen is moved" {
   expect view_of(tab, 0) == (["From her next shelf, Ada can see 2 bags, and needs 7."], true)
   carry(tab, "Stand 2, screen", "Stand 1, empty")
   expect view_of(tab, 0) == (["From her next shelf, Ada can see 8 bags, and needs 7."], false)
+  expect tab.count(css(".glance")) == 1
+}
+
+fn next_shelf(shop: Shop, who: Int) -> Cell? {
+  her = shop.level.customers[who]
+  ahead = her.route[min(max(shop.turn + 1 - her.arrives, 0), her.route.size)..]
+  ahead.first_where(cell => shop.shelves.any(shelf => shelf.cell.is_beside(cell)))
+}
+
+// This is worked out from README.md's words, and not by the code that it checks.
+fn expect_true_views(tab: BrowserTab, shop: Shop) {
+  obstacles = shop.level.floor.racks + shop.screens
+  for who, shopper in shop.shoppers {
+    (words, is_red) = view_of(tab, who)
+    her = shop.level.customers[who]
+    if not shopper.is_worried and not shopper.has_sugar() and next_shelf(shop, who) is some(eye) {
+      count = shop.shelves
+        .filter(shelf => not obstacles.any(tile => is_touched_on_foot(tile, eye, shelf.cell)))
+        .sum(shelf => shelf.bags)
+      bags = count.with_noun("bag", "bags")
+      expect words == ["From her next shelf, {her.name} can see {bags}, and needs {her.enough}."]
+      expect is_red == (count < her.enough)
+    } else {
+      expect not words.any(line => line.starts_with("From her")) and not is_red
+    }
+  }
+}
+
+test "on every day, a view is red just when a calm shopper will see too few bags" {
+  set_time_limit(120s)
+  day = each(1..=levels.size)
+  var game = Game(Frozen.of(levels[day - 1]))
+  tab = open_tab("/")
+  open_day(tab, day)
+  for turn in 0..3 {
+    expect_true_views(tab, game.shop)
+    moves = game.shop.legal_moves()
+    move = moves[moves.size - 1 - turn % moves.size]
+    make_move(tab, game.shop, move)
+    game.play(move)
+    wait(30s)
+  }
+
+  // The day's end has its own words, and a replay has the shelves and screens as they were.
+  while tab.is_visible("Wait") and tab.is_enabled("Wait") { tab.click("Wait") }
+  while outcome(game.shop) == :open { game.play(:wait) }
+  wait(1m)
+  expect_true_views(tab, game.shop)
+  tab.click("Replay")
+  tab.type("Scene", "2")
+  expect_true_views(tab, game.scenes[2].shop)
 }
