@@ -7,7 +7,7 @@ import ./rules/handling { can_lift, move_between }
 import ./rules/levels { levels }
 import ./rules/shop { Move }
 import ./rules/solver { best_play }
-import ./rules/stops { next_stop }
+import ./rules/stops { Prospect, next_stop, prospect_of }
 import ./rules/turn { Event, Scene }
 
 // The player can ask what's in sight of a shopper, or of any tile on a route.
@@ -54,6 +54,12 @@ pub live viewpoint: Cell? = match @watched {
   some(:shopper(who)) => next_stop(@scene.shop, who)?.cell else @scene.shop.shoppers[who].cell
   some(:tile(cell)) => cell
   none => none
+}
+
+pub live prospect: Prospect? = if @watched is some(:shopper(who)) {
+  prospect_of(@scene.shop, who)
+} else {
+  none
 }
 
 table time_on_show(event: Event) -> Duration {

@@ -86,10 +86,10 @@ pub view Foresight(forecast: Forecast) {
 }
 
 // What anyone would see who stood at `eye`.
-pub view Outlook(shop: Shop, eye: Cell) {
+pub view Outlook(shop: Shop, eye: Cell, is_alarming: Bool) {
   <BlindSpots shop={shop} eye={eye}/>
   <Sightlines
-    glance={Glance { eye, targets: shelf_cells(shop.shelves_in_sight(eye)), is_alarming: false }}
+    glance={Glance { eye, targets: shelf_cells(shop.shelves_in_sight(eye)), is_alarming }}
   />
 }
 

@@ -59,7 +59,7 @@ test "choosing a shopper shows every shelf in sight of her own next stop, past a
   expect lines_in(tab, ".glance") == lines_from(at(2, 1), [at(2, 0)])
   tab.click(css(".roster .who-1"))
   expect lines_in(tab, ".glance") == lines_from(at(6, 1), [at(6, 0), at(6, 4)])
-  expect tab.is_visible("From there, a shopper can see 8 bags.")
+  expect tab.is_visible("From her next shelf, Bea can see 8 bags, and needs 7.")
 }
 
 test "choosing a shopper puts back what's held, so her view is of the shop as it stands" {

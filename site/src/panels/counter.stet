@@ -8,7 +8,9 @@ import ../session
 import ./days { Stars }
 import ./replay { ReplayControls }
 
-live prompt: Text = if session.viewpoint is some(eye) {
+live prompt: Text = if session.prospect is some(prospect) {
+  story.outlook(session.scene.shop, prospect)
+} else if session.viewpoint is some(eye) {
   bags = on_shelves(session.scene.shop.shelves_in_sight(eye))
   "From there, a shopper can see {story.bags(bags)}."
 } else if session.is_rolling or session.is_replaying {
@@ -106,6 +108,7 @@ view Won(on.choose_day) {
 view Lost() {
   <div class="words" role="alert">
     <h2 class="danger">"{unserved_names(session.game.shop)} left without sugar."</h2>
+    if session.prospect is not none { <p class="prompt">{@prompt}</p> }
   </div>
   <div class="buttons">
     <TakeBack/>

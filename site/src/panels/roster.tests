@@ -20,7 +20,7 @@ test "the roster and the ledger follow the bags from shelf to basket to door" {
 test "choosing a shopper or a tile shows what can be seen from there" {
   tab = open_tab("/")
   tab.click(css(".roster .who-1"))
-  expect tab.is_visible("From there, a shopper can see 2 bags.")
+  expect tab.is_visible("From her next shelf, Bea can see 2 bags, and needs 4.")
   expect line_ends(tab, ".glance") == "300,100 to 300,0"
   tab.click(css(`.aisle[x="450"][y="450"]`))
   expect tab.is_visible("From there, a shopper can see 2 bags.")

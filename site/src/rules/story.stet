@@ -1,6 +1,7 @@
 // Puts scenes into words.
 import ./level { Cost }
 import ./shop { Cause, Shop, on_shelves }
+import ./stops { Prospect }
 import ./turn { Scene }
 
 pub fn name(shop: Shop, who: Int) -> Str { shop.level.customers[who].name }
@@ -47,6 +48,11 @@ pub fn caption(scene: Scene) -> Text {
       "{name(shop, who)} snatches {bags(count)}."
     :took(who, _) => "{name(shop, who)} takes one bag."
   }
+}
+
+pub fn outlook(shop: Shop, prospect: Prospect) -> Text {
+  her = name(shop, prospect.who)
+  "From her next shelf, {her} can see {bags(prospect.bags)}, and needs {prospect.needs}."
 }
 
 pub fn news(shop: Shop, who: Int) -> Text {
