@@ -1,6 +1,12 @@
 // The tags, the bubbles' numbers and the routes' ends, where the browser has really put them.
 import test_tabs { BoundingBox, BrowserTab, css, open_tab, wait }
-import ../steps { open_day }
+import ../reading { tiles_under }
+import ../rules/game { Game, is_settled, outcome }
+import ../rules/levels { levels }
+import ../rules/shop { Move, Shop }
+import ../rules/solver { best_play }
+import ../rules/stops { next_stop }
+import ../steps { make_move, open_day, wait_turns }
 
 with test_tabs
 
@@ -43,4 +49,64 @@ test "Gwen's route ends on the board" {
   tab = open_tab("/")
   open_day(tab, 12)
   expect is_within(tab.bounding_box(css(".route.who-6 circle")), tab.bounding_box(css("#board")))
+}
+
+fn expect_marks_to_be_clear(tab: BrowserTab, shop: Shop) {
+  expect_nothing_over(tab, ".stop rect, .hope")
+  expect tab.count(css(".faded .stop")) == 0
+
+  // A tag is on its own tile, and hides nothing that the player has to read.
+  expect tiles_under(tab, ".stop") == shop.everyone().filter_map(who => next_stop(shop, who)?.cell)
+  others = boxes(tab, ".skin, .bag, .wicker, .bubble, .burst, .stack-size")
+  for tag in boxes(tab, ".stop rect") { expect others.filter(box => box.overlaps(tag)) == [] }
+}
+
+test "whenever the shop stands still, nothing is over a tag or a bubble's number" {
+  set_time_limit(120s)
+  day = each(1..=levels.size)
+  var game = Game(Frozen.of(levels[day - 1]))
+  tab = open_tab("/")
+  open_day(tab, day)
+
+  // The best play lasts longest, and doing nothing fills the baskets.
+  moves = if each(true, false) { best_play(game.shop) else [] } else { List.filled(30, Move.wait) }
+  for move in moves {
+    if is_settled(game.shop) or outcome(game.shop) != :open { break }
+    expect_marks_to_be_clear(tab, game.shop)
+    make_move(tab, game.shop, move)
+    game.play(move)
+    wait(15s)
+  }
+}
+
+test "the marks are as clear in a replay that's paused at a panic, or with a view on show" {
+  set_time_limit(120s)
+  var game = Game(Frozen.of(levels[11]))
+  for _ in 0..6 { game.play(:wait) }
+  tab = open_tab("/")
+  open_day(tab, 12)
+  wait_turns(tab, 6)
+  tab.click("Replay")
+  for index, scene in game.scenes {
+    tab.type("Scene", "{index}")
+    if index % 3 == 0 { tab.click(css(".roster .who-6")) }
+    wait(3s)
+    expect_marks_to_be_clear(tab, scene.shop)
+  }
+}
+
+test "on every day, each route ends on the mat at her own door" {
+  tab = open_tab("/")
+  for index, level in levels {
+    open_day(tab, index + 1)
+    (board, mats) = (tab.bounding_box(css("#board")), boxes(tab, ".mat"))
+    doors = tiles_under(tab, ".mat")
+    for who, dot in boxes(tab, ".route circle") {
+      exit = level.customers[who].route.reversed()[0]
+      mat = doors.find_where(door => door.is_beside(exit)) else panic("she has no door")
+      (x, y) = (dot.x + dot.width / 2.0, dot.y + dot.height / 2.0)
+      expect is_within(dot, board)
+      expect is_within(BoundingBox { x, y, width: 0.0, height: 0.0 }, mats[mat])
+    }
+  }
 }
