@@ -8,6 +8,8 @@ pub const tile = 100
 pub data Point { x: Int, y: Int }
 pub data Frame { left: Int, top: Int, width: Int, height: Int }
 
+pub fn Point.plus(self, x: Int, y: Int) -> Point { Point { x: @x + x, y: @y + y } }
+
 pub fn middle(cell: Cell) -> Point { Point { x: cell.x * tile, y: cell.y * tile } }
 
 pub fn cell_at(point: Point) -> Cell {

@@ -1,4 +1,6 @@
 // The lines on the floor that show where each shopper has still to go.
+import ../rules/grid { Cell }
+import ../rules/level { Floor }
 import ../rules/shop { Shop }
 import ../rules/stops { next_stop }
 import ../session
@@ -9,9 +11,15 @@ import ./scenery { At }
 fn points_ahead(shop: Shop, who: Int) -> List<Point> {
   customer = shop.level.customers[who]
   cells = customer.route[max(shop.turn - customer.arrives, 0)..]
-  exit = toward_wall(shop.level.floor, cells[cells.size - 1], 75)
   lane = (2 * who + 1 - shop.shoppers.size) * 4
-  (cells.map(middle) + [exit]).map(point => Point { x: point.x + lane, y: point.y + lane })
+  cells.map(cell => middle(cell).plus(lane, lane))
+    + [end_of_lane(shop.level.floor, cells[cells.size - 1], lane)]
+}
+
+// A mat is wide enough for every lane, but not deep enough.
+fn end_of_lane(floor: Floor, door: Cell, lane: Int) -> Point {
+  (mat, depth) = (toward_wall(floor, door, 75), lane.clamp(-12, 12))
+  if mat.y == middle(door).y { mat.plus(depth, lane) } else { mat.plus(lane, depth) }
 }
 
 pub view Routes(shop: Shop) {
