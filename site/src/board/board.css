@@ -1,6 +1,6 @@
 #board { display: block; width: 100%; overflow: visible; user-select: none; -webkit-user-select: none; }
 
-/* The routes fade during a panic, so that the line of sight stands out. */
+/* The routes fade during a panic, so that the line of sight stands out. So do the tags, unless it's paused. */
 .markings { transition: opacity 200ms; }
 .markings.faded { opacity: 0.15; }
 

@@ -6,7 +6,7 @@ import ./figures { DisplayScreen, Lady, SugarShelf, Thought }
 import ./flight { Flight }
 import ./handles { Handles }
 import ./hint { HintArrow }
-import ./layout { frame, middle, place_of }
+import ./layout { frame, is_next_in, middle, place_of }
 import ./routes { Routes, Stops }
 import ./scenery { At, Scenery }
 import ./sightlines { BlindSpots, Foresight, Outlook, Sightlines, glance_in }
@@ -18,6 +18,7 @@ pub view Board() {
   (scene, forecast) = (session.scene, session.forecast)
   shop = scene.shop
   outer = frame(shop.level.floor)
+  is_panic = scene.event is :panicked(_, _)
 
   <svg
     id="board"
@@ -28,10 +29,7 @@ pub view Board() {
     <Scenery level={shop.level.value}/>
     <Handles/>
     <g class="actors" aria-hidden="true">
-      <g class="markings" class.faded={scene.event is :panicked(_, _)}>
-        <Routes shop={shop}/>
-        <Stops shop={shop}/>
-      </g>
+      <g class="markings" class.faded={is_panic}><Routes shop={shop}/></g>
       // A move that's being aimed is drawn as if it had been made.
       <Stock shop={if forecast is some(next) { next.scenes[0].shop } else { shop }}/>
       if session.viewpoint is some(eye) {
@@ -40,10 +38,19 @@ pub view Board() {
         if glance.is_alarming { <BlindSpots shop={shop} eye={glance.eye}/> }
         <Sightlines glance={glance}/>
       }
-      for who in 0..shop.shoppers.size { <Walker shop={shop} who={who}/> }
+      for who, shopper in shop.shoppers key who {
+        <Walker shop={shop} who={who}><Lady who={who} shopper={shopper}/></Walker>
+      }
       if forecast is some(next) and session.viewpoint is none { <Foresight forecast={next}/> }
       <Flight key={scene.event} scene={scene}/>
       if session.hint is some(:best(move)) { <HintArrow shop={shop} move={move}/> }
+      // What has to be read is drawn over everything that stands in the shop.
+      <g class="markings" class.faded={is_panic and session.is_rolling}><Stops shop={shop}/></g>
+      for who, shopper in shop.shoppers key who {
+        <Walker shop={shop} who={who}>
+          <Thought enough={shop.level.customers[who].enough} shopper={shopper}/>
+        </Walker>
+      }
       <Load/>
     </g>
   </svg>
@@ -59,17 +66,16 @@ view Stock(shop: Shop) {
   }
 }
 
-view Walker(shop: Shop, who: Int) {
-  (customer, shopper) = (shop.level.customers[who], shop.shoppers[who])
+// Draws something that goes wherever a shopper does.
+view Walker(shop: Shop, who: Int, children: view()) {
   point = place_of(shop, who)
 
   <g
     class="walker who-{who}"
-    class.outside={shopper.cell is none}
-    class.next-in={customer.arrives == shop.turn + 1}
+    class.outside={shop.shoppers[who].cell is none}
+    class.next-in={is_next_in(shop, who)}
     style.translate="{point.x}px {point.y}px"
   >
-    <Lady who={who} shopper={shopper}/>
-    <Thought enough={customer.enough} shopper={shopper}/>
+    children()
   </g>
 }

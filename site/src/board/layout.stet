@@ -38,6 +38,10 @@ pub fn toward_wall(floor: Floor, cell: Cell, distance: Int) -> Point {
   Point { x, y: if cell.y == 0 { y - distance } else { y + distance } }
 }
 
+pub fn is_next_in(shop: Shop, who: Int) -> Bool {
+  shop.level.customers[who].arrives == shop.turn + 1
+}
+
 // A shopper who isn't in the shop is put in her doorway, so that she's seen to walk through it.
 pub fn place_of(shop: Shop, who: Int) -> Point {
   if shop.shoppers[who].cell is some(cell) { return middle(cell) }

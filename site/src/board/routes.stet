@@ -6,6 +6,7 @@ import ../rules/stops { next_stop }
 import ../session
 import ./layout { Point, middle, toward_wall }
 import ./scenery { At }
+import ./tags
 
 // Each shopper has her own lane, so that routes down one aisle run side by side.
 fn points_ahead(shop: Shop, who: Int) -> List<Point> {
@@ -41,16 +42,10 @@ pub view Routes(shop: Shop) {
 pub view Stops(shop: Shop) {
   stops = shop.everyone().filter_map(who => next_stop(shop, who))
 
-  for stop in stops {
-    // Tags that share a tile take a corner each, which leaves its middle for the lines.
-    sooner = stops.count(other => other.cell == stop.cell and other.turns < stop.turns)
-    Point { x, y } = middle(stop.cell)
-    <At
-      point={Point { x: x - 24 + sooner % 2 * 48, y: y + 31 - sooner / 2 * 62 }}
-      class="stop who-{stop.who}"
-    >
+  for tag in tags.place(shop, stops) key tag.stop.who {
+    <At point={tag.point} class="stop who-{tag.stop.who}">
       <rect x="-24" y="-12" width="48" height="24" rx="12"/>
-      <text y="6">"in {stop.turns}"</text>
+      <text y="6">"in {tag.stop.turns}"</text>
     </At>
   }
 }
