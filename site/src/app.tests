@@ -150,3 +150,10 @@ test "in a small window, whatever is asked of the board can be seen" {
     expect_board_on_screen(tab, height)
   }
 }
+
+test "days 9 and 12 don't scroll sideways at 320 wide" {
+  tab = open_tab("/")
+  tab.resize(320, 600)
+  open_day(tab, each(9, 12))
+  expect not tab.overflows_horizontally(css("html"))
+}
