@@ -157,3 +157,42 @@ test "days 9 and 12 don't scroll sideways at 320 wide" {
   open_day(tab, each(9, 12))
   expect not tab.overflows_horizontally(css("html"))
 }
+
+fn expect_to_fit(tab: BrowserTab) {
+  // These include each side of the widths at which the layout changes.
+  for width in [320, 340, 384, 385, 600, 960, 961, 1280] {
+    tab.resize(width, 700)
+    expect not tab.overflows_horizontally(css("html"))
+    expect not tab.overflows_horizontally(css("header, .counter, .roster, .ledger"))
+    if tab.count(css("dialog[open]")) == 0 { continue }
+    dialog = tab.bounding_box(css("dialog[open]"))
+    expect dialog.x >= 0.0 and dialog.x + dialog.width <= F64(width)
+    expect not tab.overflows_horizontally(css("dialog[open]"))
+  }
+}
+
+test "every day fits any window from 320 wide, in play, lost and replayed" {
+  set_time_limit(120s)
+  tab = open_tab("/")
+  open_day(tab, each(1..=12))
+  tab.click(css(".roster .who-0"))
+  expect_to_fit(tab)
+  while tab.is_enabled("Wait") { tab.click("Wait") }
+  wait(1m)
+  expect_to_fit(tab)
+  tab.click("Replay")
+  expect_to_fit(tab)
+}
+
+test "a win and the dialogs fit any window from 320 wide" {
+  set_time_limit(120s)
+  tab = open_tab("/")
+  win_first_day(tab)
+  expect_to_fit(tab)
+  for dialog in ["Days", "Rules"] {
+    tab.click(dialog)
+    wait(1s)
+    expect_to_fit(tab)
+    tab.click("Close")
+  }
+}
