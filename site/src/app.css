@@ -19,7 +19,7 @@ main {
   padding: 0.4rem 1rem 0.6rem;
 }
 
-header { grid-area: header; display: flex; align-items: center; gap: 0.25rem; }
+header { grid-area: header; display: flex; flex-wrap: wrap; align-items: center; gap: 0.25rem; }
 h1 { margin: 0; font-size: 1.9rem; line-height: 1.2; white-space: nowrap; color: var(--sign); }
 .motto { flex: 1; margin: 0.4rem 0 0 0.75rem; font: italic 1rem var(--font-heading); color: var(--muted-foreground); }
 
@@ -44,4 +44,8 @@ aside.closed :global(.trace) { order: -1; }
   h1 { flex: 1; font-size: 1.5rem; }
   .brief h2 { font-size: 1.25rem; }
   .motto { display: none; }
+}
+
+@media (max-width: 24rem) {
+  header button { padding-inline: 0.3rem; }
 }

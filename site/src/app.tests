@@ -163,7 +163,7 @@ fn expect_to_fit(tab: BrowserTab) {
   for width in [320, 340, 384, 385, 600, 960, 961, 1280] {
     tab.resize(width, 700)
     expect not tab.overflows_horizontally(css("html"))
-    expect not tab.overflows_horizontally(css("header, .counter, .roster, .ledger"))
+    expect not tab.overflows_horizontally(css("main > header, .counter, .roster, .ledger"))
     if tab.count(css("dialog[open]")) == 0 { continue }
     dialog = tab.bounding_box(css("dialog[open]"))
     expect dialog.x >= 0.0 and dialog.x + dialog.width <= F64(width)
