@@ -24,12 +24,12 @@ h2, h3 { font-family: var(--font-heading); }
 
 /* Each shopper keeps her colors wherever she appears. None wears sugar's blue or panic's red. */
 .who-0 { --coat: #93459b; --skin: #f6cfae; --hair: #7a4a26; }
-.who-1 { --coat: #c4660a; --skin: #b57c52; --hair: #2b2018; }
+.who-1 { --coat: #b85c00; --skin: #b57c52; --hair: #2b2018; }
 .who-2 { --coat: #0e8191; --skin: #f9dcc4; --hair: #b9b4ae; }
-.who-3 { --coat: #cf4687; --skin: #e2b084; --hair: #33261f; }
-.who-4 { --coat: #5a841c; --skin: #f6cfae; --hair: #c2622b; }
+.who-3 { --coat: #ca3d85; --skin: #e2b084; --hair: #33261f; }
+.who-4 { --coat: #528210; --skin: #f6cfae; --hair: #c2622b; }
 .who-5 { --coat: #566078; --skin: #a56d47; --hair: #d9d5cf; }
-.who-6 { --coat: #94760a; --skin: #efc39c; --hair: #4d3421; }
+.who-6 { --coat: #785e08; --skin: #efc39c; --hair: #4d3421; }
 
 @media (prefers-reduced-motion: reduce) {
   * { animation-duration: 0s !important; transition-duration: 0s !important; }
