@@ -10,7 +10,7 @@ a panic, "How the panic spread" takes you back to what each shopper saw. Hint sh
 move, and Rules has the keys.
 
     stet run --watch    # serves it at http://127.0.0.1:8080
-    stet test           # some tests need Chromium
+    stet test --scripts # some tests need Chromium, and so does the script that checks the colors
     stet prove
 
 It's written in Stet, whose pages are experimental, and it has only been tried in Chromium.
@@ -47,15 +47,20 @@ The brief is in SPEC.md. Where it was silent, these were decided.
 - Restart doesn't ask, but Undo straight afterwards brings the whole game back. That offer ends at the
   next move or wait, at a reload, or on opening another day. At a day's opening, Restart does nothing.
 - A kept game that can't be read, or has a move that the rules don't allow, is dropped whole, and its
-  day opens afresh. If the browser can't save, play goes on.
+  day opens afresh.
+- If the browser can't save, play goes on, and the games last until the page is left. After that, a day
+  whose latest save failed opens afresh, since an older game isn't the one that you left.
+- Tabs share what's kept. Each goes on with the game that it has open, and the latest to change a
+  day's game is the one that's saved.
 
 ## What the board shows
 
 - For a calm shopper with no sugar and a shelf still to come, the view says how many bags she can see
   from that shelf, as the shelves and screens on show stand, and how many she needs. It's red if
   that's too few. Every other view that you ask for is green.
-- Whenever the shop stands still, no shopper, bubble or tag is over a tag or a bubble's number. Each
-  route ends inside the board, at her door.
+- Whenever the shop stands still, which includes a paused replay, nothing on the board is over a tag
+  or a bubble's number. If someone is on a tag's tile, it goes beside her, or in a crowd over her coat.
+- Each route ends inside the board, at her door.
 - Red means panic, and green means calm. Every tag has a contrast of 4.5 or more, and the seven
   shoppers' colors are easy to tell apart.
 - The page fits any window from 320 pixels wide.
@@ -88,11 +93,19 @@ that's too large. The proofs end at the values that the page is given. None says
 - A day is won just when every shopper has bought a bag, and lost just when one has left with none.
   It earns the stars that the rules give, measured against the level's par.
 - A day never counts as settled, so that the shoppers leave by themselves, while anyone has no sugar.
+- All of that holds for a game that was kept, too, whatever text the browser hands back.
+- Given the text that was written for a game, its day opens with exactly that game, and all of its
+  history, or afresh if it was settled. Any other game that comes back is the whole list of moves in
+  its text, all of them allowed. Writing and fetching that text is only tested.
+- A restart goes to the opening, or does nothing if it's there. Undo then gives back exactly the game
+  that was abandoned, unless a move was made in between.
+- The count for a shopper's next shelf is of just the shelves in sight from that tile. It's too few
+  just when those would frighten her there. Finding the tile, and who gets a count, are only tested.
 
 ## What's only tested
 
 - Which moves are allowed, the order of a turn's looks and grabs, how many bags a scene says were
-  taken, and undo. Random games on the twelve days, and on variations of them, are compared turn by
+  taken, and how far undo goes back. Random games on the twelve days, and on variations of them, are compared turn by
   turn with a plain model of the rules in rules/model.tests.
 - That a day is settled just when everyone has sugar and no panic is to come, and that it ends with the
   stars that were saved then, by that model and by examples.
@@ -103,15 +116,19 @@ that's too large. The proofs end at the values that the page is given. None says
   lines are held against the racks and screens as drawn. The trace's tree is checked on each day too.
 - That the shortcuts work wherever the focus is during play, that the keys reach every tile of a route,
   and that a small window shows the board when the trace or a shopper is chosen.
-- The forecast, the routes and their tags, the flying bags, the hints, the controls and saving, by
-  examples.
-
-Nothing checks the colors.
+- When a game is saved and brought back, and that no star is lost. Random play, slips, reloads and
+  changes of day are compared with a plain model. Bad saves, full storage and tabs are by examples.
+- That the tags have room, on every board that the twelve days can show. What's painted over a tag or
+  a number is read from Chromium, on each turn of two games a day. So are the routes' ends, and the
+  page's fit at eight widths.
+- The colors, by the pixels that Chromium paints in light and dark: the tags' contrast, how far apart
+  the seven are, and which looks are red or green. That's test/colors.cjs, which needs `--scripts`.
+- The forecast, the routes, the flying bags, the hints and the controls, by examples.
 
 ## The code
 
 It's in site/src. rules/ has the rules and their claims, with no vars or views, and shop.stet is the
-place to start. session.stet and progress.stet hold the state, board/ draws the shop, and panels/
+place to start. session.stet holds the state, progress.stet saves it, board/ draws the shop, and panels/
 has the rest. The claims about the lines of sight that are drawn are in board/sightlines.stet.
 
 The page uses Stet's look, icons, dialog, shortcuts, tree_view and sortable's dragging. It leaves out
