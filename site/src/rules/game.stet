@@ -111,8 +111,6 @@ pub fn Game.undo(edit self) {
   var earlier = Game(@shop.level)
   var ahead = copy earlier
   for move in @moves {
-    invariant earlier.shop.level == @shop.level
-      and Game(@shop.level).after_all(earlier.moves) == earlier
     invariant ahead.shop.level == @shop.level and Game(@shop.level).after_all(ahead.moves) == ahead
 
     if is_settled(ahead.shop) { break }

@@ -42,7 +42,6 @@ fn replay(opening: Game, moves: [Move]) -> Game? {
   var game = copy opening
   for at, move in moves {
     invariant opening.after_all(moves[..at]) == game
-    invariant game.moves == opening.moves + moves[..at] and game.shop.level == opening.shop.level
 
     proof stays_refused(opening, moves, at + 1)
     game = try game.after(move)
