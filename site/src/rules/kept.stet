@@ -11,6 +11,11 @@ pub spec fn is_text_of(text: Str, game: Game) -> Bool {
   json.spells(text, KeptGame { moves: game.moves })
 }
 
+// This allows for text that was spaced or ordered another way, as by hand.
+pub spec fn has_moves_of(text: Str, game: Game) -> Bool {
+  json.means(text, KeptGame { moves: game.moves })
+}
+
 pub fn text_of(game: Game) -> Text {
   claim is_text_of(result, game)
 
@@ -21,7 +26,7 @@ pub fn text_of(game: Game) -> Text {
 pub fn game_in(text: Str, opening: Game) -> Game? {
   require opening.moves.is_empty()
   claim if result is some(game) {
-    json.means(text, KeptGame { moves: game.moves })
+    has_moves_of(text, game)
       and opening.after_all(game.moves) == game
       and game.shop.level == opening.shop.level
   }

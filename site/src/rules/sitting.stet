@@ -28,6 +28,10 @@ pub fn Sitting.new(level: Frozen<Level>, text: Str?) -> Sitting {
     }
   }
 
+  // No game comes back in part.
+  claim result.game == Game(level)
+    or (text is some(saved) and kept.has_moves_of(saved, result.game))
+
   opening = Game(level)
   if text is some(saved)
       and kept.game_in(saved, opening) is some(game)
