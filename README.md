@@ -105,8 +105,8 @@ that's too large. The proofs end at the values that the page is given. None says
 ## What's only tested
 
 - Which moves are allowed, the order of a turn's looks and grabs, how many bags a scene says were
-  taken, and how far undo goes back. Random games on the twelve days, and on variations of them, are compared turn by
-  turn with a plain model of the rules in rules/model.tests.
+  taken, and how far undo goes back. Random games on the twelve days, and on variations of them, are
+  compared turn by turn with a plain model of the rules in rules/model.tests.
 - That a day is settled just when everyone has sugar and no panic is to come, and that it ends with the
   stars that were saved then, by that model and by examples.
 - That every level can be won, is lost by doing nothing, and has the best play as its par. The search
