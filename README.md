@@ -7,7 +7,7 @@ shopper takes a step. You win when they have all left with sugar.
 Drag a stack or a screen, or choose it and then its new place. The line under the board says what
 the next turn will bring. Choose a shopper, or a tile on a route, to see the view from there. After
 a panic, "How the panic spread" takes you back to what each shopper saw. Hint shows the best
-move, and Rules has the keys.
+move, and Rules has the keys. Under Days, you can also make shops of your own, and share them by link.
 
     stet run --watch    # serves it at http://127.0.0.1:8080
     stet test --scripts # some tests need Chromium, and so does the script that checks the colors
@@ -53,6 +53,28 @@ The brief is in SPEC.md. Where it was silent, these were decided.
 - Tabs share what's kept. Each goes on with the game that it has open, and the latest to change a
   day's game is the one that's saved.
 
+## Your shops
+
+- A shop is 9 by 6 tiles, with a title of 1 to 30 characters, and up to seven shoppers, who are named
+  in order from Ada. Each arrives on turn 0 to 6, and needs 1 to 12 bags. Any day can be copied.
+- It can be played only if all of these hold. The editor lists every problem, and marks its tile.
+  - It has at most 5 shelves, 12 bags, 4 stands and 2 screens, a shopper, and no fewer bags than
+    shoppers. A screen's stand is one of the four.
+  - Each route is 2 to 15 tiles of floor, in steps up, down, left or right. Both ends are on the edge,
+    but not in a corner, and none of its tiles is beside two shelves.
+  - No two shoppers are ever on one tile. They may pass each other.
+  - It can be won.
+- The page finds the par, which is the cost of the best play, and never keeps it past a reload.
+  **The search gives up after 100,000 positions,** on any device, and that shop can't be played. A
+  position is how the stacks, the screens and the shoppers stand after one of the grocer's moves. Hint
+  has the same limit, which none of the twelve days can reach.
+- Every edit is kept at once, finished or not. A kept shop that can't be read is dropped alone.
+- Stars and a kept game belong to a shop's tiles and shoppers, and not to its title. They outlast a
+  change and a deletion. A copy of a day shares neither with that day.
+- A link holds the whole shop, but no par, stars or game. Opening it checks the shop, adds it unless
+  one has the same title, tiles and shoppers, and opens it. A bad link changes nothing.
+- A reload returns to the day, the shop or the editor that was last open.
+
 ## What the board shows
 
 - For a calm shopper with no sugar and a shelf still to come, the view says how many bags she can see
@@ -60,6 +82,7 @@ The brief is in SPEC.md. Where it was silent, these were decided.
   that's too few. Every other view that you ask for is green.
 - Whenever the shop stands still, which includes a paused replay, nothing on the board is over a tag
   or a bubble's number. If someone is on a tag's tile, it goes beside her, or in a crowd over her coat.
+  Where a tile can't fit all its tags, the latest are left to the list of shoppers.
 - Each route ends inside the board, at her door.
 - Red means panic, and green means calm. Every tag has a contrast of 4.5 or more, and the seven
   shoppers' colors are easy to tell apart.
