@@ -42,7 +42,7 @@ pub fn floor_plan(plan: Str) -> Floor {
   floor
 }
 
-fn Floor.furnish(edit self, cell: Cell, symbol: u8) {
+pub fn Floor.furnish(edit self, cell: Cell, symbol: u8) {
   match symbol {
     '.' => {}
     '0'..='6' => @shelves.push(Shelf { cell, bags: symbol - '0' })
