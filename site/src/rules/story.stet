@@ -1,4 +1,5 @@
 // Puts scenes into words.
+import ./grid { Cell }
 import ./level { Cost }
 import ./shop { Cause, Shop, on_shelves }
 import ./stops { Prospect }
@@ -21,6 +22,10 @@ pub fn names(shop: Shop, shoppers: [Int]) -> Text {
 }
 
 pub fn bags(count: Int) -> Text { count.with_noun("bag", "bags") }
+pub fn shoppers(count: Int) -> Text { count.with_noun("shopper", "shoppers") }
+
+// The column and then the row, from (1, 1) at the top left.
+pub fn tile(cell: Cell) -> Text { "({cell.x + 1}, {cell.y + 1})" }
 
 pub fn bags_in_sight(shop: Shop, who: Int) -> Int {
   on_shelves(shop.shelves_in_sight(shop.shoppers[who].cell else return 0))
