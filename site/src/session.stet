@@ -6,14 +6,14 @@ import ./rules/grid { Cell }
 import ./rules/handling { can_lift, move_between }
 import ./rules/levels { levels }
 import ./rules/shop { Move }
-import ./rules/solver { best_play }
 import ./rules/stops { Prospect, next_stop, prospect_of }
 import ./rules/turn { Event, Scene }
+import ./searching
 
 // The player can ask what's in sight of a shopper, or of any tile on a route.
 pub type Watch = shopper(Int) | tile(Cell)
 
-pub type Hint = hopeless | best(Move)
+pub type Hint = thinking | unsure | hopeless | best(Move)
 
 pub var level_index = progress.latest_level()
 pub var sitting = progress.resume(levels[@level_index])
@@ -139,7 +139,19 @@ pub fn put_back() {
 pub fn ask_for_hint() {
   if not @can_move { return }
   catch_up()
-  @hint = if best_play(@game.shop) is some(moves) { :best(moves[0]) } else { :hopeless }
+  @hint = :thinking
+}
+
+// Whatever changes the game takes the hint down, and that stops this.
+task find_hint {
+  run while @hint == :thinking
+  restart on @game.shop
+
+  @hint = match await searching.solve(copy @game.shop) {
+    :solved(moves) => :best(moves[0])
+    :unwinnable => :hopeless
+    :too_tangled => :unsure
+  }
 }
 
 pub fn watch(what: Watch) {

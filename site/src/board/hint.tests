@@ -19,6 +19,7 @@ test "following the hints earns three stars" {
   open_day(tab, each(4, 12))
   while tab.is_visible("Hint") {
     tab.click("Hint")
+    wait(1s)
     if tab.is_visible("The best thing to do now is wait.") {
       tab.click("Wait")
     } else {
@@ -37,5 +38,15 @@ test "a hint says when it's too late" {
   tab = open_tab("/")
   wait_turns(tab, 5)
   tab.click("Hint")
+  wait(1s)
   expect tab.is_visible("There’s no saving the day from here. Undo, or restart.")
+}
+
+test "the page goes on while Hint searches, and a move takes the question back" {
+  tab = open_tab("/")
+  tab.click("Hint")
+  expect tab.is_visible("Looking for the best move…")
+  tab.click("Wait")
+  wait(10s)
+  expect tab.is_visible("Pick up a stack of sugar, or wait.") and tab.count(css(".hint")) == 0
 }

@@ -34,6 +34,8 @@ fn unserved_names(shop: Shop) -> Text {
 }
 
 table advice(hint: session.Hint) -> Str {
+  :thinking    => "Looking for the best move…"
+  :unsure      => "Hint can’t tell what’s best here. It’s too tangled."
   :hopeless    => "There’s no saving the day from here. Undo, or restart."
   :best(:wait) => "The best thing to do now is wait."
   :best(_)     => "Try the move that’s marked in gold."

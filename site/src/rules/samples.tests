@@ -1,8 +1,9 @@
 // Shops that the tests share. Their tiles count from (1, 1), as a player's do.
 import random
-import ./design { Design, Visit, columns, copy_of, rows, squares }
+import ./design { Design, Tile, bare_shop, copy_of, squares }
 import ./grid { Cell }
 import ./level { Cost, Customer, Level, floor_plan, route }
+import ./problems { has_room_for_door, problems }
 
 pub fn tile(column: Int, row: Int) -> Cell { Cell { x: column - 1, y: row - 1 } }
 
@@ -19,4 +20,83 @@ pub fn shop_of(plan: Str, customers: List<Customer>, title: Str = "Test") -> Des
 pub fn corner_shop() -> Design {
   shoppers = [visit(1, 2, "RRRRRRRR", 0, 4), visit(1, 2, "RRRRRRRR", 2, 3)]
   shop_of("..1.#.4..", shoppers, title: "Corner Shop")
+}
+
+// Seven shoppers stop at one tile.
+pub fn long_queue() -> Design {
+  shoppers = List.filled_by(7, turn => visit(1, 2, "RRRRRRRR", turn, 6))
+  shop_of(".......6./././././....6....", shoppers, title: "Long Queue")
+}
+
+pub fn knotty_shop() -> Design {
+  shoppers = [
+    visit(1, 2, "RRRUL", 5, 7),
+    visit(1, 3, "D", 2, 7),
+    visit(9, 4, "ULDDRDL", 4, 7),
+    visit(8, 6, "ULULULLULU", 2, 7),
+  ]
+  shop_of(".#..2.#S./....#..2./......#../.o.oS..../5....#.../..#2..1..", shoppers, title: "Knotty")
+}
+
+pub fn knottier_shop() -> Design {
+  shoppers = [
+    visit(2, 1, "LDRRU", 4, 7),
+    visit(1, 2, "DRDDLU", 4, 3),
+    visit(9, 3, "LDLLUUU", 1, 4),
+    visit(9, 3, "LULLLLLULDL", 2, 4),
+  ]
+  plan = "...o..#2./........#/..3.#.#../..#S....2/.....2.../##..oS#2."
+  shop_of(plan, shoppers, title: "Knottier")
+}
+
+pub fn tangled_shop() -> Design {
+  shoppers = [
+    visit(9, 2, "D", 3, 5),
+    visit(8, 6, "LUDRLURR", 5, 7),
+    visit(1, 4, "UDUD", 5, 5),
+    visit(9, 2, "LLRDDDUURUULDR", 5, 7),
+    visit(7, 1, "LRLRDUDUDURRDD", 3, 6),
+  ]
+  shop_of(".3......./1.S.#..../.#..o..../..#.1.#.2/.#..#..../..5S.o..#", shoppers, title: "Tangle")
+}
+
+// A shop with no problems, in which everyone passes a shelf. It may not be possible to win.
+pub fn random_shop(seed: u32, shelves: Int, stands: Int, shoppers: Int, steps: Int = 14) -> Design {
+  var rng = random.new(seed)
+  loop {
+    var shop = bare_shop()
+    var tiles = List.filled(rng.below(10), Tile.rack)
+    for stand in 0..stands {
+      tiles.push(if stand % 2 == 0 { :screen } else { :stand })
+    }
+
+    for _ in 0..shelves { tiles.push(Tile.all[Int(Tile.shelf_0) + rng.below(7)]) }
+    for kind in tiles { shop.apply(:place(squares()[rng.below(54)], kind)) }
+
+    floor = shop.layout.floor()
+    if floor.stock() > 12 or floor.stock() < shoppers { continue }
+    for _ in 0..200 {
+      var busier = copy shop
+      add_wanderer(edit busier, edit rng, steps)
+      customers = busier.layout.customers()
+      route = customers[customers.size - 1].route
+      if not route[1..].any(cell => floor.shelves.any(it => it.cell.is_beside(cell))) { continue }
+      if problems(floor, customers).is_empty() { shop = busier }
+      if shop.layout.visits.size == shoppers { return shop }
+    }
+  }
+}
+
+fn add_wanderer(edit shop: Design, edit rng: random.Rng, steps: Int) {
+  (who, floor) = (shop.layout.visits.size, shop.layout.floor())
+  shop.apply(:add_shopper)
+  shop.apply(:set_arrival(who, rng.below(7)))
+  shop.apply(:set_need(who, 1 + rng.below(floor.stock() + 1) % 12))
+  var choices = squares().filter(square => has_room_for_door(floor, square))
+  for step in 0..=steps {
+    here = choices[rng.below(choices.size)]
+    shop.apply(:walk_to(who, here))
+    if step > 0 and has_room_for_door(floor, here) and rng.below(4) == 0 { return }
+    choices = squares().filter(square => square.is_beside(here))
+  }
 }

@@ -1,8 +1,15 @@
 // Finds the cheapest way to win from any position, by Dijkstra's algorithm.
 import ./game { outcome, panics }
 import ./level { Cost }
-import ./shop { Move, Shop }
+import ./shop { Move, Shop, on_shelves }
+import ./stops { next_stop }
 import ./turn
+
+// The limit is a count and not a time, so that every device gives the same answer. A link that one
+// page has shared may not open in a page with a lower limit, or with a slower way to search.
+pub const most_positions = 100_000
+
+pub data TooTangled {}
 
 // A way of playing, and where it has got to.
 data Line { shop: Shop, moves: List<Move>, cost: Cost }
@@ -11,11 +18,12 @@ data Line { shop: Shop, moves: List<Move>, cost: Cost }
 type Search { lines: Heap<Line> = Heap(), tried: Map<Text, Cost> = Map() }
 
 // The move for each turn from here on, or none if the day can no longer be won.
-pub fn best_play(shop: Shop) -> List<Move>? {
+pub fn best_play(shop: Shop, limit: Int = most_positions) -> List<Move>? {
   var search = Search {}
   search.add(Line { shop, moves: [], cost: Cost { panics: panics(shop), moves: 0 } })
   while search.lines.pop(is_more_promising) is some(line) {
     if outcome(line.shop) == :won { return line.moves }
+    if search.tried.size >= limit { fail TooTangled {} }
     for move in line.shop.legal_moves() { search.extend(line, move) }
   }
 
@@ -36,9 +44,13 @@ fn Search.extend(edit self, line: Line, move: Move) {
 }
 
 fn Search.add(edit self, take line: Line) {
-  unserved = line.shop.shoppers.count(shopper => not shopper.has_sugar())
-  if outcome(line.shop) == :lost or shop.on_shelves(line.shop.shelves) < unserved { return }
-  @lines.push(line, is_more_promising)
+  if not is_hopeless(line.shop) { @lines.push(line, is_more_promising) }
+}
+
+// Each shopper who has no sugar needs a bag to be left, and a shelf still to come.
+fn is_hopeless(shop: Shop) -> Bool {
+  unserved = shop.everyone().filter(who => not shop.shoppers[who].has_sugar())
+  on_shelves(shop.shelves) < unserved.size or unserved.any(who => next_stop(shop, who) is none)
 }
 
 fn is_more_promising(a: Line, b: Line) -> Bool {
@@ -60,4 +72,12 @@ fn fingerprint(take shop: Shop, move: Move) -> Text {
   }
 
   key
+}
+
+// What a search came to, as a value that can be kept or sent.
+pub type Answer = solved(List<Move>) | unwinnable | too_tangled
+
+pub fn solve(shop: Shop) -> Answer {
+  moves = best_play(shop) catch TooTangled(_) { return :too_tangled }
+  :solved(moves else return :unwinnable)
 }

@@ -1,8 +1,13 @@
 import random
+import ./design { Design }
 import ./game { Game }
+import ./grid { Cell }
 import ./helpers { hidden_stock, level_of, walker }
-import ./level { Bags, Customer, route }
+import ./level { Bags, Customer, Shelf, route }
 import ./levels { levels }
+import ./model { Model }
+import ./samples { knottier_shop, random_shop, shop_of, tangled_shop, visit }
+import ./shop { Shopper }
 
 test "there's no way to win once the sugar has gone" {
   var game = Game(level_of(".2...\n.....", [walker("Ada", 0, 3), walker("Bea", 2, 1)]))
@@ -58,4 +63,72 @@ test "the search never mistakes one position for another" {
       _ = turn.play(edit shop, moves[rng.below(moves.size)])
     }
   }
+}
+
+fn opening_of(design: Design) -> Shop {
+  Shop(Frozen.of(design.level(Cost { panics: 0, moves: 0 })))
+}
+
+// Follows every position that the plain model can reach, a turn at a time.
+fn cheapest_by_the_model(opening: Model) -> Cost? {
+  var wins = List<Cost>()
+  var positions: List<(Model, Int)> = [(opening, 0)]
+  while not positions.is_empty() {
+    var next = Map<(List<Shelf>, List<Cell>, List<Shopper>), (Model, Int)>()
+    for (model, spent) in positions {
+      for move in model.moves() {
+        var later = copy model
+        later.play(move)
+        moves = if move == :wait { spent } else { spent + 1 }
+        match later.outcome() {
+          :won => wins.push(Cost { panics: later.shoppers.count(it => it.is_worried), moves })
+          :lost => {}
+          :open => {
+            edit known =
+              next.get_or_insert((later.shelves, later.screens, later.shoppers), (later, moves))
+            known.1 = min(known.1, moves)
+          }
+        }
+      }
+    }
+
+    positions = next.values()
+  }
+
+  wins.min()
+}
+
+test "in a shop made at random, the search finds the cheapest win that the model has" (seed: u32) {
+  set_time_limit(120s)
+  (shelves, stands, shoppers) = [(2, 2, 4), (3, 0, 3), (3, 2, 2), (2, 0, 7)][seed % 4]
+  var game = Game(opening_of(random_shop(seed, shelves, stands, shoppers, steps: 7)).level)
+  cheapest = cheapest_by_the_model(Model(game.shop.level.value))
+  moves = best_play(game.shop)
+  expect (moves is none) == (cheapest is none)
+  for move in moves else return { game.play(move) }
+  expect outcome(game.shop) == :won and cheapest == game.cost()
+}
+
+test "the search gives up at its limit" {
+  expect best_play(opening_of(knottier_shop()), limit: 1000) fails TooTangled {}
+  expect solve(opening_of(tangled_shop())) == :too_tangled
+}
+
+test "a shopper who passes no shelf ends the search at once" {
+  shop = shop_of("12342ooSS", [visit(1, 2, "RRRRRRRR", 0, 1), visit(1, 5, "RRRRRRRR", 6, 1)])
+  expect best_play(opening_of(shop), limit: 1) is none
+}
+
+// A hint's search can only meet positions that can be reached from the opening.
+test "no day has as many positions as the limit" {
+  set_time_limit(120s)
+  var search = Search {}
+  opening = Shop(Frozen.of(levels[each(0..levels.size)]))
+  search.add(Line { shop: opening, moves: [], cost: Cost { panics: 0, moves: 0 } })
+  while search.lines.pop(is_more_promising) is some(line) {
+    if outcome(line.shop) == :won { continue }
+    for move in line.shop.legal_moves() { search.extend(line, move) }
+  }
+
+  expect search.tried.size < most_positions
 }
