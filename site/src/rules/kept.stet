@@ -38,7 +38,7 @@ pub fn game_in(text: Str, opening: Game) -> Game? {
   replay(opening, (try json.try_decode<KeptGame>(text)).moves)
 }
 
-fn replay(opening: Game, moves: [Move]) -> Game? {
+pub fn replay(opening: Game, moves: [Move]) -> Game? {
   claim result == opening.after_all(moves)
   claim if result is some(game) {
     game.moves == opening.moves + moves and game.shop.level == opening.shop.level
