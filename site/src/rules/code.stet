@@ -1,0 +1,39 @@
+// A shop as one word, which is how it's kept and what a link holds.
+import bytes
+import codec
+import crc { crc32 }
+import ./design { Design, Layout }
+
+const checksum_size = 4
+
+// The checksum keeps a damaged word from being read as another shop.
+pub fn code_of(design: Design) -> Text {
+  var data = bytes.encode(design)
+  data.put_be32(crc32(0, data))
+  codec.base64_url(data)
+}
+
+pub fn design_in(code: Str) -> Design? {
+  data = try codec.from_base64_exact(code, codec.base64_url_safe)
+  if data.size < checksum_size { return none }
+  end = data.size - checksum_size
+  if data.be32(end) != crc32(0, data[..end]) { return none }
+  bytes.try_decode<Design>(data[..end])
+}
+
+// What a shop's stars and its game are kept under. A day's are under its title, which has no slash.
+pub fn name_of(layout: Layout) -> Text { "layout/{codec.base64_url(bytes.encode(layout))}" }
+
+// A link brings exactly the shop that was shared.
+pub proof fn a_code_reads_back(design: Design) { claim design_in(code_of(design)) == design }
+
+// A shop never has another's stars or game.
+pub proof fn names_differ(a: Layout, b: Layout) {
+  claim if name_of(a) == name_of(b) { a == b }
+
+  prove bytes.try_decode<Layout>(bytes.encode(a)) == a
+  prove bytes.try_decode<Layout>(bytes.encode(b)) == b
+  prove name_of(a)[7..] == codec.base64_url(bytes.encode(a))
+  prove name_of(b)[7..] == codec.base64_url(bytes.encode(b))
+  prove if name_of(a) == name_of(b) { bytes.encode(a) == bytes.encode(b) }
+}
