@@ -47,7 +47,8 @@ fn parts_on_show(shop: Shop, parts: [Area]) -> List<Area> {
   })
 }
 
-// The soonest tag has the first choice. In a crowd, one may have to cover some of a coat.
+// The soonest tag has the first choice. In a crowd, one may have to cover some of a coat, and one
+// that has no room at all is left to the list of shoppers.
 pub fn place(shop: Shop, stops: [Stop]) -> List<Tag> {
   coats = parts_on_show(shop, [coat])
   var taken = parts_on_show(shop, [head, basket, thought])
@@ -58,7 +59,7 @@ pub fn place(shop: Shop, stops: [Stop]) -> List<Tag> {
         .map(((x, y)) => middle(stop.cell).plus(x, y))
         .filter(spot => taken.all(area => area.overlap(pill.at(spot)) == 0))
         .min_by(spot => coats.sum(area => area.overlap(pill.at(spot))))
-      else panic("there's no room for a tag")
+      else continue
     taken.push(pill.at(point))
     tags.push(Tag { stop, point })
   }

@@ -1,6 +1,7 @@
 // Where all the bags are.
 import ../board/figures { Bag }
 import ../rules/shop { Shop, in_baskets, on_shelves, sold }
+import ../rules/story
 
 pub view Ledger(shop: Shop) {
   <dl class="ledger" aria-label="Stock">
@@ -8,7 +9,7 @@ pub view Ledger(shop: Shop) {
     <Entry label="In baskets" bags={in_baskets(shop.shoppers)}/>
     <Entry label="Sold" bags={sold(shop.shoppers)}/>
     <div class="total">
-      <dt>"Stock, for {shop.shoppers.size} shoppers"</dt>
+      <dt>"Stock, for {story.shoppers(shop.shoppers.size)}"</dt>
       <dd><b>"{shop.level.floor.stock()}"</b></dd>
     </div>
   </dl>

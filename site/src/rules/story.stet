@@ -35,7 +35,7 @@ pub fn bags_in_sight(shop: Shop, who: Int) -> Int {
 pub fn sight(shop: Shop, who: Int, cause: Cause) -> Text {
   match cause {
     :few_bags(shelves) =>
-      "{on_shelves(shelves)} of the {shop.level.customers[who].enough} bags she hoped for"
+      "{on_shelves(shelves)} of the {bags(shop.level.customers[who].enough)} she hoped for"
     :hoard(owner) => "{shop.shoppers[owner].basket} bags in {name(shop, owner)}’s basket"
   }
 }

@@ -1,5 +1,5 @@
 import ./game { Game }
-import ./helpers { at }
+import ./helpers { at, level_of, walker }
 import ./levels { levels }
 import ./shop { Move }
 
@@ -30,3 +30,9 @@ expect captions(4, [:wait, :screen(0, at(2, 2)), :stack(3, 0), :wait, :wait])[1.
   "Cora sees 6 bags, which is plenty.",
   "Cora takes one bag.",
 ]
+
+test "a shop of your own may have one shopper, who needs one bag" {
+  shop = Shop(level_of(".0", [walker("Ada", 0, 1, steps: "R")]))
+  expect sight(shop, 0, :few_bags(shop.shelves)) == "0 of the 1 bag she hoped for"
+  expect shoppers(1) == "1 shopper"
+}
