@@ -1,5 +1,6 @@
 // Plenty of Sugar, a puzzle in which a grocer heads off a panic.
 import icons { Icon }
+import widgets/dialog
 import ./board/board { Board }
 import ./keys
 import ./panels/counter { Counter }
@@ -12,6 +13,9 @@ import ./rules/game { outcome }
 import ./rules/levels { levels }
 import ./rules/story
 import ./session
+import ./shops
+
+claim before shops.delete(_) { dialog.confirm returned true }
 
 var is_choosing_day = false
 var is_reading_help = false
@@ -43,6 +47,7 @@ view Page() {
     </main>
     if @is_reading_help { <Help on.close={@is_reading_help = false}/> }
     if @is_choosing_day { <Days on.close={@is_choosing_day = false}/> }
+    <dialog.ConfirmDialog/>
   </div>
 }
 

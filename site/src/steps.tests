@@ -1,5 +1,7 @@
 // Steps that the page tests share.
-import test_tabs { BrowserTab, css, wait }
+import test_tabs { BrowserTab, css, open_blank_tab, wait }
+import ./rules/code { code_of }
+import ./rules/design { Design }
 import ./rules/grid { Cell }
 import ./rules/shop { Move, Shop }
 
@@ -52,4 +54,31 @@ pub fn win_first_day(tab: BrowserTab) {
 pub fn line_ends(tab: BrowserTab, selector: Str) -> Text {
   ends = ["x1", "y1", "x2", "y2"].map(name => tab.attribute(css("{selector} line"), name) else "?")
   "{ends[0]},{ends[1]} to {ends[2]},{ends[3]}"
+}
+
+// A tab whose browser already has these shops.
+pub fn open_tab_with(designs: [Design]) -> BrowserTab {
+  tab = open_blank_tab()
+  for id, design in designs { tab.store(:local, "plenty-of-sugar/shop/{id}", code_of(design)) }
+  tab.visit("/")
+  tab
+}
+
+// Each of Your shops, as in "Corner Shop, 3 of 3 stars".
+pub fn your_shops(tab: BrowserTab) -> List<Text> {
+  tab.click("Days")
+  titles = tab.texts(css(".your-shops b"))
+  listed = List.filled_by(titles.size, at => {
+    "{titles[at]}, {tab.name_of(css(".your-shops li:nth-child({at + 1}) .stars"))}"
+  })
+
+  tab.click("Close")
+  listed
+}
+
+pub fn delete_shop(tab: BrowserTab, title: Str) {
+  tab.click("Days")
+  tab.click("Delete {title}")
+  tab.click(css(".confirm .danger"))
+  tab.click("Close")
 }

@@ -5,7 +5,7 @@ import ../rules/levels { levels }
 import ../rules/shop { Shop, on_shelves }
 import ../rules/story
 import ../session
-import ./days { Stars }
+import ./plan { Stars }
 import ./replay { ReplayControls }
 
 live prompt: Text = if session.prospect is some(prospect) {
