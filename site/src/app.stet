@@ -2,6 +2,9 @@
 import icons { Icon }
 import widgets/dialog
 import ./board/board { Board }
+import ./editor/canvas { Canvas }
+import ./editor/heading { Heading }
+import ./editor/tools { Tools }
 import ./keys
 import ./panels/counter { Counter }
 import ./panels/days { Days }
@@ -12,6 +15,7 @@ import ./panels/trace { Trace }
 import ./rules/game { outcome }
 import ./rules/levels { levels }
 import ./rules/story
+import ./screens
 import ./session
 import ./shops
 
@@ -34,21 +38,36 @@ view Page() {
           <Icon name={icons.book_open}/>"Rules"
         </button>
       </header>
-      <Brief/>
-      <section class="stage">
-        <Board key={session.level_index}/>
-        <Counter on.choose_day={@is_choosing_day = true}/>
-      </section>
-      <aside class.closed={outcome(session.game.shop) != :open}>
-        <Roster shop={session.scene.shop}/>
-        <Trace/>
-        <Ledger shop={session.scene.shop}/>
-      </aside>
+      match screens.screen {
+        :game => <Play/>
+        :editor(id) => <Editor key={id}/>
+      }
     </main>
     if @is_reading_help { <Help on.close={@is_reading_help = false}/> }
     if @is_choosing_day { <Days on.close={@is_choosing_day = false}/> }
     <dialog.ConfirmDialog/>
   </div>
+}
+
+view Play() {
+  <Brief/>
+  <section class="stage">
+    <Board key={session.level_index}/>
+    <Counter on.choose_day={@is_choosing_day = true}/>
+  </section>
+  <aside class.closed={outcome(session.game.shop) != :open}>
+    <Roster shop={session.scene.shop}/>
+    <Trace/>
+    <Ledger shop={session.scene.shop}/>
+  </aside>
+}
+
+view Editor() {
+  <section class="brief">
+    <p class="day">"Editing your shop"</p>
+    <Heading/>
+  </section>
+  <section class="stage"><Canvas/><Tools/></section>
 }
 
 view Brief() {

@@ -1,5 +1,7 @@
 // The keyboard's shortcuts.
 import widgets/shortcuts { Command, Listener }
+import ./editor/editing
+import ./screens
 import ./session
 
 pub type Action = wait | undo | restart | hint | cancel
@@ -18,6 +20,11 @@ var listener = Listener()
 pub fn press(event: KeyEvent) {
   chosen = @listener.press(event, commands) else return
   event.stop_propagation()
+  if screens.screen != :game {
+    if chosen == :undo { editing.undo() }
+    return
+  }
+
   match chosen {
     :wait => session.play(:wait)
     :undo => session.undo()

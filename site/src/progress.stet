@@ -9,8 +9,11 @@ import ./rules/sitting { Sitting }
 
 type Stars = Int where 0 <= it <= 3
 
+pub data OpenShop { id: Int, is_editing: Bool }
+
 // Levels are saved by their titles, so that they can be put in another order.
-data Progress { stars: Map<Text, Stars> = Map(), latest: Text = "" }
+// `latest` is the day that was last open, and `shop` is the player's own that she opened since.
+data Progress { stars: Map<Text, Stars> = Map(), latest: Text = "", shop: OpenShop? = none }
 Progress is Json
 
 live saved = storage.slot("plenty-of-sugar", Progress {})
@@ -21,7 +24,16 @@ pub fn latest_level() -> Int {
   levels.find_where(level => level.title == @saved.value.latest) else 0
 }
 
-pub fn record_visit(title: Str) { @saved.change(it => it.latest = title) }
+pub fn latest_shop() -> OpenShop? { @saved.value.shop }
+
+pub fn record_visit(title: Str) {
+  @saved.change(it => {
+    it.latest = title
+    it.shop = none
+  })
+}
+
+pub fn record_shop(shop: OpenShop) { @saved.change(it => it.shop = shop) }
 
 fn record_stars(title: Str, stars: Stars) {
   @saved.change(it => it.stars[title] = max(stars, it.stars.get(title) else 0))

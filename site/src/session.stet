@@ -19,6 +19,9 @@ pub var level_index = progress.latest_level()
 pub var sitting = progress.resume(levels[@level_index])
 pub live game = @sitting.game
 
+// Another tab may go on with a game that's put away, so that's fetched again when it's next opened.
+var is_put_away = false
+
 // A move takes effect at once, and the board then catches up, a scene at a time.
 pub var shown = @game.scenes.size - 1
 pub var is_replaying = false
@@ -71,9 +74,18 @@ table time_on_show(event: Event) -> Duration {
 
 // Choosing the day that's being played goes on with it, so a restart can still be undone.
 pub fn open_level(index: Int) {
-  if index != @level_index or is_settled(@game.shop) { @sitting = progress.resume(levels[index]) }
+  if index != @level_index or @is_put_away or is_settled(@game.shop) {
+    @sitting = progress.resume(levels[index])
+  }
+
+  @is_put_away = false
   @level_index = index
   progress.record_visit(levels[index].title)
+  catch_up()
+}
+
+pub fn put_away() {
+  @is_put_away = true
   catch_up()
 }
 

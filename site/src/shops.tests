@@ -9,6 +9,7 @@ test "a new shop and a copy of a day are listed in order, and outlast a reload" 
   expect your_shops(tab) == []
   tab.click("Days")
   tab.click("New shop")
+  tab.click("Days")
   tab.type("Day to copy", "4. Behind the Screen")
   tab.click("Copy day")
   tab.reload()
@@ -49,7 +50,6 @@ test "two tabs that make shops at once keep both, and see each other's" {
   first.click("New shop")
   second.click("Copy day")
   for tab in [first, second] {
-    tab.click("Close")
     expect your_shops(tab) == ["My shop, 0 of 3 stars", "Opening Time, 0 of 3 stars"]
   }
 }

@@ -26,7 +26,7 @@ pub view Board() {
     role="group"
     aria-label="The shop"
   >
-    <Scenery level={shop.level.value}/>
+    <Scenery floor={shop.level.floor} customers={shop.level.customers}/>
     <Handles/>
     <g class="actors" aria-hidden="true">
       <g class="markings" class.faded={is_panic}><Routes shop={shop}/></g>

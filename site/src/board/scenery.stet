@@ -1,16 +1,22 @@
 // The parts of the shop that never move.
 import ../rules/grid { Cell }
-import ../rules/level { Floor, Level }
+import ../rules/level { Customer, Floor }
+import ../rules/problems { has_room_for_door }
 import ./layout { Point, frame, middle, tile, tiles, toward_wall }
 
 pub view At(point: Point, children: view(), ...g) {
   <g transform="translate({point.x} {point.y})" ...>children()</g>
 }
 
-pub view Scenery(level: Level) {
-  floor = level.floor
+// A route that's still being drawn may end anywhere.
+fn doors_for(floor: Floor, customers: [Customer]) -> Set<Cell> {
+  ends = customers.filter_map(it => it.route.first()) + customers.filter_map(it => it.route.last())
+  Set.of(ends.filter(cell => has_room_for_door(floor, cell)))
+}
+
+pub view Scenery(floor: Floor, customers: [Customer]) {
   outer = frame(floor)
-  doors = Set.of(level.customers.flat_map(it => [it.route[0], it.route[it.route.size - 1]]))
+  doors = doors_for(floor, customers)
 
   <g aria-hidden="true">
     <rect
@@ -47,13 +53,13 @@ view Door(floor: Floor, cell: Cell) {
   </At>
 }
 
-view Stand() {
+pub view Stand() {
   <circle class="stand" r="22"/>
   <circle class="socket" r="8"/>
 }
 
 // `variety` picks the goods, so that neighboring racks don't look alike.
-view Rack(variety: Int) {
+pub view Rack(variety: Int) {
   <rect class="shade" x="-49" y="40" width="98" height="16" rx="4"/>
   <rect class="rack" x="-50" y="-54" width="100" height="103" rx="3"/>
   for row in 0..3 {
@@ -81,7 +87,7 @@ view Goods(kind: Int) {
   <rect class="goods-label" x="-5" y="-10" width="10" height="5"/>
 }
 
-view Till() {
+pub view Till() {
   <rect class="shade" x="-44" y="34" width="88" height="14" rx="5"/>
   <rect class="rack" x="-44" y="6" width="88" height="36" rx="4"/>
   <rect class="brass" x="-16" y="-44" width="32" height="20" rx="4"/>

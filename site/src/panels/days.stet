@@ -3,6 +3,7 @@ import icons { Icon }
 import widgets/dialog { Dialog }
 import ../progress
 import ../rules/levels { levels }
+import ../screens
 import ../session
 import ./plan { Plan, Stars }
 import ./your_shops { YourShops }
@@ -20,9 +21,9 @@ pub view Days(on.close) {
         <li>
           <button
             class="plain choice"
-            aria-current={index == session.level_index}
+            aria-current={screens.shop_id is none and index == session.level_index}
             on.click={
-              session.open_level(index)
+              screens.open_day(index)
               on.close()
             }
           >
@@ -33,6 +34,6 @@ pub view Days(on.close) {
         </li>
       }
     </ol>
-    <YourShops/>
+    <YourShops on.choose={on.close()}/>
   </Dialog>
 }

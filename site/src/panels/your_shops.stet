@@ -5,6 +5,7 @@ import ../progress
 import ../rules/code { name_of }
 import ../rules/design { Design, bare_shop, copy_of }
 import ../rules/levels { levels }
+import ../screens
 import ../session
 import ../shops
 import ./plan { Plan, Stars }
@@ -18,10 +19,15 @@ action ask_to_delete(id: Int, title: Str) {
   }
 }
 
-pub view YourShops() {
+pub view YourShops(on.choose) {
   var day = session.level_index
 
-  fn start_from(design: Design) { _ = shops.add(design) }
+  fn open_editor(id: Int) {
+    screens.open_editor(id)
+    on.choose()
+  }
+
+  fn start_from(design: Design) { open_editor(shops.add(design)) }
 
   <section class="your-shops" tabindex="-1">
     <header>
@@ -45,12 +51,15 @@ pub view YourShops() {
       for id in shops.ids {
         design = shops.get(id) else continue
         <li>
-          <button class="plain choice">
+          <button class="plain choice" aria-current={screens.shop_id == id} on.click={open_editor(id)}>
             <Plan floor={design.layout.floor()} customers={design.layout.customers()}/>
             <b>{design.title}</b>
             <Stars earned={progress.stars_for(name_of(design.layout))}/>
           </button>
           <div class="actions">
+            <button class="ghost small" aria-label="Edit {design.title}" on.click={open_editor(id)}>
+              "Edit"
+            </button>
             <button
               class="ghost small"
               aria-label="Delete {design.title}"

@@ -1,0 +1,23 @@
+// Steps that the editor's tests share. Tiles count from (1, 1), as a player's do.
+import test_tabs { BrowserTab, css }
+
+pub fn square(column: Int, row: Int) -> Text { css("#square-{column - 1}-{row - 1}") }
+
+pub fn new_shop(tab: BrowserTab) {
+  tab.click("Days")
+  tab.click("New shop")
+}
+
+pub fn edit_shop(tab: BrowserTab, title: Str) {
+  tab.click("Days")
+  tab.click("Edit {title}")
+}
+
+pub fn put(tab: BrowserTab, what: Str, column: Int, row: Int) {
+  tab.click(what)
+  tab.click(square(column, row))
+}
+
+pub fn what_is_on(tab: BrowserTab, column: Int, row: Int) -> Text {
+  tab.name_of(square(column, row)).strip_prefix("({column}, {row}), ") else panic("wrong tile")
+}
