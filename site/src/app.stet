@@ -5,6 +5,7 @@ import ./board/board { Board }
 import ./editor/canvas { Canvas }
 import ./editor/heading { Heading }
 import ./editor/tools { Tools }
+import ./editor/visits { Visits }
 import ./keys
 import ./panels/counter { Counter }
 import ./panels/days { Days }
@@ -68,6 +69,7 @@ view Editor() {
     <Heading/>
   </section>
   <section class="stage"><Canvas/><Tools/></section>
+  <aside><Visits/></aside>
 }
 
 view Brief() {

@@ -9,10 +9,12 @@ import ./scenery { At }
 import ./tags
 
 // Each shopper has her own lane, so that routes down one aisle run side by side.
+pub fn lane_of(who: Int, shoppers: Int) -> Int { (2 * who + 1 - shoppers) * 4 }
+
 fn points_ahead(shop: Shop, who: Int) -> List<Point> {
   customer = shop.level.customers[who]
   cells = customer.route[max(shop.turn - customer.arrives, 0)..]
-  lane = (2 * who + 1 - shop.shoppers.size) * 4
+  lane = lane_of(who, shop.shoppers.size)
   cells.map(cell => middle(cell).plus(lane, lane))
     + [end_of_lane(shop.level.floor, cells[cells.size - 1], lane)]
 }

@@ -1,5 +1,13 @@
 #canvas { display: block; width: 100%; user-select: none; -webkit-user-select: none; touch-action: manipulation; }
 
+/* A finger scrolls the page, unless it's drawing a route. */
+#canvas.drawing { touch-action: none; }
+
+.route polyline { fill: none; stroke: var(--coat); stroke-width: 5; stroke-linecap: round; stroke-linejoin: round; }
+.route .end { fill: var(--coat); }
+.route.chosen polyline { stroke-width: 11; }
+.route.faded { opacity: 0.35; }
+
 .ruler { fill: white; stroke: #27463d; stroke-width: 6; paint-order: stroke; font-size: 26px; font-weight: 700; text-anchor: middle; }
 
 .square { fill: transparent; outline: none; cursor: pointer; -webkit-tap-highlight-color: transparent; }

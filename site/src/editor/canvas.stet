@@ -1,9 +1,12 @@
 // The editor's board, on which each tile is a button.
-import ../board/figures { DisplayScreen, SugarShelf }
-import ../board/layout { frame, middle }
+import ../board/figures { DisplayScreen, Face, SugarShelf }
+import ../board/layout { Point, cell_at, frame, middle }
+import ../board/routes { lane_of }
 import ../board/scenery { At, Scenery }
 import ../rules/design { Square, squares }
 import ../rules/grid { Cell }
+import ../rules/level { Customer }
+import ../rules/shop { Shopper }
 import ../rules/story
 import ./editing
 
@@ -11,6 +14,52 @@ import ./editing
 var tab_stop = Cell { x: 0, y: 0 }
 
 fn focus(cell: Cell) { Window.focus("square-{cell.x}-{cell.y}") }
+
+pub fn draw_route(who: Int) {
+  editing.take_up(:route(who))
+  focus(editing.customers[who].route.last() else @tab_stop)
+  Window.scroll_into_view("canvas")
+}
+
+// A drag begins as a press on one tile, and the click that ends it mustn't go back there.
+type Stroke = lifted | pressed(Square) | dragging | dragged
+
+var stroke = Stroke.lifted
+
+fn follow(event: PointerEvent) {
+  if editing.tool is not :route(_) or @stroke is :lifted | :dragged { return }
+  square = square_under(event) else return
+  if @stroke is :pressed(start) {
+    if square == start { return }
+    editing.use_tool(start)
+    @stroke = :dragging
+  }
+
+  editing.use_tool(square)
+}
+
+// This is none near a tile's edge, so that an unsteady hand takes no stray step.
+fn square_under(event: PointerEvent) -> Square? {
+  outer = frame(editing.floor)
+  scale = F64(outer.width) / event.width
+  x = outer.left + try (event.x * scale).to_int()
+  y = outer.top + try (event.y * scale).to_int()
+  square = try Square.of(cell_at(Point { x, y }))
+  if max((x - middle(square).x).abs(), (y - middle(square).y).abs()) > 40 { return none }
+  square
+}
+
+// A drag may end anywhere in the window.
+task end_stroke {
+  run while @stroke is :pressed(_) | :dragging
+
+  await Window.wait_for(["pointerup", "pointercancel"])
+  @stroke = if @stroke == :dragging { :dragged } else { :lifted }
+}
+
+fn click(square: Square) {
+  if replace(edit @stroke, :lifted) != :dragged { editing.use_tool(square) }
+}
 
 table step_for(key: Str) -> (Int, Int)? {
   "ArrowLeft"  => (-1, 0)
@@ -29,6 +78,8 @@ pub view Canvas() {
     viewBox="{outer.left} {outer.top} {outer.width} {outer.height}"
     role="group"
     aria-label="The shop’s tiles"
+    class.drawing={editing.tool is :route(_)}
+    on.pointermove={follow(event)}
   >
     <Scenery floor={floor} customers={editing.customers}/>
     <g aria-hidden="true">
@@ -36,12 +87,34 @@ pub view Canvas() {
         <At point={middle(shelf.cell)} class="shelf"><SugarShelf bags={shelf.bags}/></At>
       }
       for cell in floor.screens key cell { <At point={middle(cell)}><DisplayScreen/></At> }
+      for who, customer in editing.customers key who { <Route who={who} customer={customer}/> }
       // The problems name each tile by these numbers.
       for x in 0..floor.width { <text class="ruler" x={x * 100} y="-66">"{x + 1}"</text> }
-      for y in 0..floor.height { <text class="ruler" x="-75" y={y * 100 + 9}>"{y + 1}"</text> }
+      for y in 0..floor.height {
+        <text class="ruler" x="-75" y={y * 100 + 9}>"{y + 1}"</text>
+      }
     </g>
     for square in squares() key square { <SquareButton square={square}/> }
   </svg>
+}
+
+// Her face is on her first tile, and a dot is on her last.
+view Route(who: Int, customer: Customer) {
+  lane = lane_of(who, editing.customers.size)
+  points = customer.route.map(cell => middle(cell).plus(lane, lane))
+  (some(start), some(end)) = (points.first(), points.last()) else return
+
+  <g
+    class="route who-{who}"
+    class.chosen={editing.tool == :route(who)}
+    class.faded={editing.tool is :route(other) and other != who}
+  >
+    <polyline points={points.map(point => "{point.x},{point.y}").join(" ")}/>
+    <circle class="end" cx={end.x} cy={end.y} r="11"/>
+    <At point={start.plus(lane / 3, lane / 3)}>
+      <Face who={who} shopper={Shopper { cell: none }}/>
+    </At>
+  </g>
 }
 
 view SquareButton(square: Square) {
@@ -58,7 +131,9 @@ view SquareButton(square: Square) {
     tabindex={if square == @tab_stop { 0 } else { -1 }}
     aria-label="{story.tile(square)}, {editing.design.layout.tile_at(square).label}"
     on.focus={@tab_stop = square}
-    on.click={editing.use_tool(square)}
+    on.pointerdown={if event.button == 0 { @stroke = :pressed(square) }}
+    on.click={click(square)}
+    on.keydown.backspace.prevent={editing.step_back()}
     on.keydown.enter.prevent={editing.use_tool(square)}
     on.keydown.space.prevent={editing.use_tool(square)}
     on.keydown={

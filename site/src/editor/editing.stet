@@ -3,7 +3,7 @@ import extra/undo { History }
 import ../rules/design { Change, Design, Square, Tile, Title, bare_shop }
 import ../shops
 
-pub type Tool = tile(Tile)
+pub type Tool = tile(Tile) | route(who: Int)
 
 var id: Int? = none
 pub var design = bare_shop()
@@ -11,7 +11,12 @@ pub live floor = @design.layout.floor()
 pub live customers = @design.layout.customers()
 pub live is_unsaved = @id is some(id) and shops.is_unsaved(id)
 
-pub var tool = Tool.tile(:rack)
+const first_tool = Tool.tile(:rack)
+var chosen_tool = first_tool
+
+// Undo, or another tab, may take away the shopper whose route is being drawn.
+pub live tool: Tool =
+  if @chosen_tool is :route(who) and who >= @customers.size { first_tool } else { @chosen_tool }
 
 var history = History<Design>.new()
 pub live can_undo = @history.can_undo()
@@ -25,6 +30,7 @@ pub fn open(id: Int, design: Design) {
   @id = id
   @design = design
   @history.clear()
+  @chosen_tool = first_tool
   @is_typing = false
 }
 
@@ -65,10 +71,21 @@ pub fn undo() {
 
 fn keep() { shops.keep(@id else return, @design) }
 
-pub fn take_up(tool: Tool) { @tool = tool }
+pub fn take_up(tool: Tool) { @chosen_tool = tool }
 
 pub fn use_tool(square: Square) {
   match @tool {
     :tile(tile) => make(:place(square, tile))
+    :route(who) => make(:walk_to(who, square))
   }
+}
+
+pub fn step_back() {
+  if @tool is :route(who) { make(:step_back(who)) }
+}
+
+// Those after her move up, so the tool mustn't go on to draw someone else's route.
+pub fn remove_shopper(who: Int) {
+  if @tool is :route(_) { take_up(first_tool) }
+  make(:remove_shopper(who))
 }

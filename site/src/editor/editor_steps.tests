@@ -18,6 +18,16 @@ pub fn put(tab: BrowserTab, what: Str, column: Int, row: Int) {
   tab.click(square(column, row))
 }
 
+// A list of tiles, each as its column and then its row, as in "12 22" for (1, 2) and (2, 2).
+pub fn drawn_route(tab: BrowserTab, who: Int) -> Text {
+  line = css("#canvas .route.who-{who} polyline")
+  if tab.count(line) == 0 { return "" }
+  points = (tab.attribute(line, "points") else "").split(' ').list()
+  points
+    .map(point => point.split(',').list().map(it => "{((it.to_int() else panic("no number")) + 150) / 100}").join(""))
+    .join(" ")
+}
+
 pub fn what_is_on(tab: BrowserTab, column: Int, row: Int) -> Text {
   tab.name_of(square(column, row)).strip_prefix("({column}, {row}), ") else panic("wrong tile")
 }

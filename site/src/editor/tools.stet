@@ -2,7 +2,7 @@
 import icons { Icon }
 import ../board/figures { DisplayScreen, SugarShelf }
 import ../board/scenery { Rack, Stand, Till }
-import ../rules/design { Tile }
+import ../rules/design { Tile, names }
 import ./editing
 
 pub view Tools() {
@@ -23,11 +23,25 @@ pub view Tools() {
     </div>
     match editing.tool {
       :tile(tile) => <p role="status"><b>"{tile.label}."</b>" Choose the tiles to put it on."</p>
+      :route(who) => <RouteTools who={who}/>
     }
     <button class="ghost" disabled={not editing.can_undo} on.click={editing.undo()}>
       <Icon name={icons.undo_2}/>"Undo"
     </button>
   </div>
+}
+
+view RouteTools(who: Int) {
+  is_begun = editing.customers.get(who)?.route.is_empty() == false
+
+  <p role="status">
+    <b>"{names[who]}’s route."</b>
+    if is_begun { " Choose or drag to where she goes next." } else { " Choose her first tile." }
+  </p>
+  <button class="ghost" disabled={not is_begun} on.click={editing.step_back()}>"Step back"</button>
+  <button class="ghost" disabled={not is_begun} on.click={editing.make(:clear_route(who))}>
+    "Clear route"
+  </button>
 }
 
 view Picture(tile: Tile) {
