@@ -36,6 +36,7 @@ aside.closed :global(.trace) { order: -1; }
 .day { font-size: 0.75rem; font-weight: 700; letter-spacing: 0.1em; text-transform: uppercase; color: var(--primary-text); }
 
 .score { display: grid; grid-template-columns: 1fr 1fr; margin: 0.5rem 0 0; line-height: 1.3; }
+.score.single { grid-template-columns: 1fr; }
 .score dt { margin: 0; font-size: 0.8rem; }
 .score dd { margin: 0; font-weight: 600; }
 

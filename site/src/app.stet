@@ -4,6 +4,7 @@ import widgets/dialog
 import ./board/board { Board }
 import ./editor/canvas { Canvas }
 import ./editor/heading { Heading }
+import ./editor/verdict { Par, Problems }
 import ./editor/tools { Tools }
 import ./editor/visits { Visits }
 import ./keys
@@ -67,9 +68,10 @@ view Editor() {
   <section class="brief">
     <p class="day">"Editing your shop"</p>
     <Heading/>
+    <dl class="score single"><div><dt>"For three stars"</dt><dd aria-live="polite"><Par/></dd></div></dl>
   </section>
   <section class="stage"><Canvas/><Tools/></section>
-  <aside><Visits/></aside>
+  <aside><Visits/><Problems/></aside>
 }
 
 view Brief() {

@@ -8,6 +8,10 @@
 .route.chosen polyline { stroke-width: 11; }
 .route.faded { opacity: 0.35; }
 
+.fault rect { fill: none; stroke: var(--alarm); stroke-width: 7; }
+.fault circle { fill: var(--alarm); }
+.fault text { fill: white; font-size: 26px; font-weight: 700; text-anchor: middle; }
+
 .ruler { fill: white; stroke: #27463d; stroke-width: 6; paint-order: stroke; font-size: 26px; font-weight: 700; text-anchor: middle; }
 
 .square { fill: transparent; outline: none; cursor: pointer; -webkit-tap-highlight-color: transparent; }

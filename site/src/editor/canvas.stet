@@ -72,6 +72,7 @@ table step_for(key: Str) -> (Int, Int)? {
 pub view Canvas() {
   floor = editing.floor
   outer = frame(floor)
+  marked = Set.of(editing.problems.flat_map(problem => problem.cells()))
 
   <svg
     id="canvas"
@@ -88,13 +89,14 @@ pub view Canvas() {
       }
       for cell in floor.screens key cell { <At point={middle(cell)}><DisplayScreen/></At> }
       for who, customer in editing.customers key who { <Route who={who} customer={customer}/> }
+      for cell in marked key cell { <At point={middle(cell)} class="fault"><Fault/></At> }
       // The problems name each tile by these numbers.
       for x in 0..floor.width { <text class="ruler" x={x * 100} y="-66">"{x + 1}"</text> }
       for y in 0..floor.height {
         <text class="ruler" x="-75" y={y * 100 + 9}>"{y + 1}"</text>
       }
     </g>
-    for square in squares() key square { <SquareButton square={square}/> }
+    for square in squares() key square { <SquareButton square={square} is_marked={marked.has(square)}/> }
   </svg>
 }
 
@@ -117,8 +119,15 @@ view Route(who: Int, customer: Customer) {
   </g>
 }
 
-view SquareButton(square: Square) {
+view Fault() {
+  <rect x="-45" y="-45" width="90" height="90" rx="10"/>
+  <circle cx="-32" cy="-32" r="16"/>
+  <text x="-32" y="-23">"!"</text>
+}
+
+view SquareButton(square: Square, is_marked: Bool) {
   point = middle(square)
+  tile = editing.design.layout.tile_at(square)
 
   <rect
     id="square-{square.x}-{square.y}"
@@ -129,7 +138,7 @@ view SquareButton(square: Square) {
     height="100"
     role="button"
     tabindex={if square == @tab_stop { 0 } else { -1 }}
-    aria-label="{story.tile(square)}, {editing.design.layout.tile_at(square).label}"
+    aria-label="{story.tile(square)}, {tile.label}{if is_marked { ", has a problem" } else { "" }}"
     on.focus={@tab_stop = square}
     on.pointerdown={if event.button == 0 { @stroke = :pressed(square) }}
     on.click={click(square)}

@@ -1,6 +1,8 @@
 // The shop that's in the editor, its earlier versions, and the tool in the player's hand.
 import extra/undo { History }
 import ../rules/design { Change, Design, Square, Tile, Title, bare_shop }
+import ../rules/playable { problems_in }
+import ../searching
 import ../shops
 
 pub type Tool = tile(Tile) | route(who: Int)
@@ -9,14 +11,19 @@ var id: Int? = none
 pub var design = bare_shop()
 pub live floor = @design.layout.floor()
 pub live customers = @design.layout.customers()
+pub live problems = problems_in(@design.layout)
+pub live playable = searching.playable(@design)
 pub live is_unsaved = @id is some(id) and shops.is_unsaved(id)
 
 const first_tool = Tool.tile(:rack)
 var chosen_tool = first_tool
 
 // Undo, or another tab, may take away the shopper whose route is being drawn.
-pub live tool: Tool =
-  if @chosen_tool is :route(who) and who >= @customers.size { first_tool } else { @chosen_tool }
+pub live tool: Tool = if @chosen_tool is :route(who) and who >= @customers.size {
+  first_tool
+} else {
+  @chosen_tool
+}
 
 var history = History<Design>.new()
 pub live can_undo = @history.can_undo()

@@ -1,5 +1,5 @@
 // Steps that the editor's tests share. Tiles count from (1, 1), as a player's do.
-import test_tabs { BrowserTab, css }
+import test_tabs { BrowserTab, css, wait }
 
 pub fn square(column: Int, row: Int) -> Text { css("#square-{column - 1}-{row - 1}") }
 
@@ -28,6 +28,12 @@ pub fn drawn_route(tab: BrowserTab, who: Int) -> Text {
     .join(" ")
 }
 
+// What's under "For three stars", once the search has had its time.
+pub fn par(tab: BrowserTab) -> Text {
+  wait(1s)
+  tab.texts(css(".score div:last-child dd"))[0]
+}
+
 pub fn what_is_on(tab: BrowserTab, column: Int, row: Int) -> Text {
-  tab.name_of(square(column, row)).strip_prefix("({column}, {row}), ") else panic("wrong tile")
+  tab.name_of(square(column, row)).replace(", has a problem", "").strip_prefix("({column}, {row}), ") else panic("wrong tile")
 }
