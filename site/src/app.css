@@ -31,7 +31,7 @@ aside { grid-area: side; display: grid; grid-template-columns: minmax(0, 1fr); g
 aside.closed :global(.trace) { order: -1; }
 
 .brief { grid-area: brief; }
-.brief h2 { margin: 0 0 0.2rem; font-size: 1.6rem; }
+.brief h2 { margin: 0 0 0.2rem; font-size: 1.6rem; overflow-wrap: anywhere; }
 .brief p { margin: 0; line-height: 1.4; }
 .day { font-size: 0.75rem; font-weight: 700; letter-spacing: 0.1em; text-transform: uppercase; color: var(--primary-text); }
 
@@ -39,6 +39,10 @@ aside.closed :global(.trace) { order: -1; }
 .score.single { grid-template-columns: 1fr; }
 .score dt { margin: 0; font-size: 0.8rem; }
 .score dd { margin: 0; font-weight: 600; }
+
+.actions { display: flex; gap: 0.4rem; margin-top: 0.5rem; }
+.opening { justify-items: center; padding-block: 4rem; text-align: center; overflow-wrap: anywhere; }
+.opening h2, .opening p { margin: 0; }
 
 @media (max-width: 60rem) {
   main { grid-template: "header" "brief" "stage" "side" / minmax(0, 46rem); padding-inline: 0.5rem; }

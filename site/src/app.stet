@@ -3,6 +3,7 @@ import icons { Icon }
 import widgets/dialog
 import ./board/board { Board }
 import ./editor/canvas { Canvas }
+import ./editor/editing
 import ./editor/heading { Heading }
 import ./editor/verdict { Par, Problems }
 import ./editor/tools { Tools }
@@ -42,7 +43,8 @@ view Page() {
       </header>
       match screens.screen {
         :game => <Play/>
-        :editor(id) => <Editor key={id}/>
+        :opening(id) => <Opening id={id}/>
+        :editor(id) => <Editor key={id} id={id}/>
       }
     </main>
     if @is_reading_help { <Help on.close={@is_reading_help = false}/> }
@@ -54,7 +56,7 @@ view Page() {
 view Play() {
   <Brief/>
   <section class="stage">
-    <Board key={session.level_index}/>
+    <Board key={session.name}/>
     <Counter on.choose_day={@is_choosing_day = true}/>
   </section>
   <aside class.closed={outcome(session.game.shop) != :open}>
@@ -64,11 +66,32 @@ view Play() {
   </aside>
 }
 
-view Editor() {
+view Opening(id: Int) {
+  design = shops.get(id) else return
+
+  <section class="stage opening">
+    <h2>{design.title}</h2>
+    <p role="status">"Finding the best play…"</p>
+    <EditButton id={id}/>
+  </section>
+}
+
+view EditButton(id: Int) {
+  <button on.click={screens.open_editor(id)}><Icon name={icons.pencil}/>"Edit"</button>
+}
+
+view Editor(id: Int) {
   <section class="brief">
     <p class="day">"Editing your shop"</p>
     <Heading/>
-    <dl class="score single"><div><dt>"For three stars"</dt><dd aria-live="polite"><Par/></dd></div></dl>
+    <dl class="score single">
+      <div><dt>"For three stars"</dt><dd aria-live="polite"><Par/></dd></div>
+    </dl>
+    <div class="actions">
+      <button class="primary" disabled={editing.playable is none} on.click={screens.open_shop(id)}>
+        <Icon name={icons.play}/>"Play"
+      </button>
+    </div>
   </section>
   <section class="stage"><Canvas/><Tools/></section>
   <aside><Visits/><Problems/></aside>
@@ -78,12 +101,20 @@ view Brief() {
   level = session.game.shop.level
 
   <section class="brief">
-    <p class="day">"Day {session.level_index + 1} of {levels.size}"</p>
+    <p class="day">
+      if session.own_shop is none { "Day {session.level_index + 1} of {levels.size}" } else { "Your shop" }
+    </p>
     <h2>{level.title}</h2>
     <p>{level.brief}</p>
     <dl class="score">
       <div><dt>"So far"</dt><dd>{story.cost(session.game.cost())}</dd></div>
       <div><dt>"For three stars"</dt><dd>{story.cost(level.par)}</dd></div>
     </dl>
+    if session.own_shop is some(own) {
+      <div class="actions">
+        // After a win, Edit is on the counter.
+        if not session.shows_win { <EditButton id={own.id}/> }
+      </div>
+    }
   </section>
 }

@@ -21,7 +21,7 @@ pub fn press(event: KeyEvent) {
   chosen = @listener.press(event, commands) else return
   event.stop_propagation()
   if screens.screen != :game {
-    if chosen == :undo { editing.undo() }
+    if screens.screen is :editor(_) and chosen == :undo { editing.undo() }
     return
   }
 

@@ -11,14 +11,15 @@ type Stars = Int where 0 <= it <= 3
 
 pub data OpenShop { id: Int, is_editing: Bool }
 
-// Levels are saved by their titles, so that they can be put in another order.
+// Stars and games are kept by name. A day's is its title, so that the days can be put in another
+// order, and a shop's comes from its layout.
 // `latest` is the day that was last open, and `shop` is the player's own that she opened since.
 data Progress { stars: Map<Text, Stars> = Map(), latest: Text = "", shop: OpenShop? = none }
 Progress is Json
 
 live saved = storage.slot("plenty-of-sugar", Progress {})
 
-pub fn stars_for(title: Str) -> Int { @saved.value.stars.get(title) else 0 }
+pub fn stars_for(name: Str) -> Int { @saved.value.stars.get(name) else 0 }
 
 pub fn latest_level() -> Int {
   levels.find_where(level => level.title == @saved.value.latest) else 0
@@ -35,24 +36,24 @@ pub fn record_visit(title: Str) {
 
 pub fn record_shop(shop: OpenShop) { @saved.change(it => it.shop = shop) }
 
-fn record_stars(title: Str, stars: Stars) {
-  @saved.change(it => it.stars[title] = max(stars, it.stars.get(title) else 0))
+fn record_stars(name: Str, stars: Stars) {
+  @saved.change(it => it.stars[name] = max(stars, it.stars.get(name) else 0))
 }
 
 // Each game has a key of its own, so that one that's damaged takes no star or other game with it.
-fn key_for(level: Level) -> Text { "plenty-of-sugar/{level.title}" }
+fn key_for(name: Str) -> Text { "plenty-of-sugar/{name}" }
 
 // What the browser wouldn't save is kept here until the page is left.
 var unsaved = Map<Text, Text>()
 
-pub fn resume(level: Level) -> Sitting {
-  key = key_for(level)
+pub fn resume(name: Str, level: Level) -> Sitting {
+  key = key_for(name)
   text = if @unsaved.has(key) { @unsaved.get(key) } else { Storage.get(:local, key) }
   Sitting(Frozen.of(level), text)
 }
 
-pub fn keep_game(game: Game) {
-  (key, text) = (key_for(game.shop.level.value), kept.text_of(game))
+pub fn keep_game(name: Str, game: Game) {
+  (key, text) = (key_for(name), kept.text_of(game))
 
   // A settled game won't come back, and its stars may need the room.
   if Storage.set(:local, key, if is_settled(game.shop) { none } else { text }) {
@@ -65,5 +66,5 @@ pub fn keep_game(game: Game) {
   }
 
   // The player may not stay to watch the shoppers leave.
-  if game.assured_stars() is some(stars) { record_stars(game.shop.level.title, stars) }
+  if game.assured_stars() is some(stars) { record_stars(name, stars) }
 }

@@ -1,10 +1,14 @@
 // The game that's being played, the scene of it that's on show, and what's in the grocer's hands.
 import ./progress
+import ./rules/code { name_of }
+import ./rules/design { Design }
 import ./rules/forecast { Forecast }
 import ./rules/game { is_settled, outcome }
 import ./rules/grid { Cell }
 import ./rules/handling { can_lift, move_between }
+import ./rules/level { Level }
 import ./rules/levels { levels }
+import ./rules/playable { Playable }
 import ./rules/shop { Move }
 import ./rules/stops { Prospect, next_stop, prospect_of }
 import ./rules/turn { Event, Scene }
@@ -15,8 +19,17 @@ pub type Watch = shopper(Int) | tile(Cell)
 
 pub type Hint = thinking | unsure | hopeless | best(Move)
 
+pub data OwnShop { id: Int, design: Design }
+
+// The game is of one of the player's own shops, or else of this day, which is the last she opened.
+pub var own_shop: OwnShop? = none
 pub var level_index = progress.latest_level()
-pub var sitting = progress.resume(levels[@level_index])
+
+// What the game and its stars are kept under.
+pub live name: Text =
+  if @own_shop is some(own) { name_of(own.design.layout) } else { levels[@level_index].title }
+
+pub var sitting = progress.resume(@name, levels[@level_index])
 pub live game = @sitting.game
 
 // Another tab may go on with a game that's put away, so that's fetched again when it's next opened.
@@ -72,15 +85,28 @@ table time_on_show(event: Event) -> Duration {
   else            => 340ms
 }
 
-// Choosing the day that's being played goes on with it, so a restart can still be undone.
 pub fn open_level(index: Int) {
-  if index != @level_index or @is_put_away or is_settled(@game.shop) {
-    @sitting = progress.resume(levels[index])
+  is_same = @own_shop is none and index == @level_index
+  @own_shop = none
+  @level_index = index
+  progress.record_visit(levels[index].title)
+  sit_down(levels[index], is_same)
+}
+
+pub fn open_shop(id: Int, playable: Playable) {
+  own = OwnShop { id, design: playable.design }
+  is_same = @own_shop == own
+  @own_shop = own
+  sit_down(playable.level, is_same)
+}
+
+// Choosing what's being played goes on with it, so a restart can still be undone.
+fn sit_down(level: Level, is_same: Bool) {
+  if not is_same or @is_put_away or is_settled(@game.shop) {
+    @sitting = progress.resume(@name, level)
   }
 
   @is_put_away = false
-  @level_index = index
-  progress.record_visit(levels[index].title)
   catch_up()
 }
 
@@ -92,14 +118,14 @@ pub fn put_away() {
 pub fn restart() {
   if not @sitting.can_restart() { return }
   @sitting.restart()
-  progress.keep_game(@game)
+  progress.keep_game(@name, @game)
   catch_up()
 }
 
 pub fn undo() {
   if @sitting.can_undo() {
     @sitting.undo()
-    progress.keep_game(@game)
+    progress.keep_game(@name, @game)
   }
 
   // The game that comes back from a restart may have its shoppers on their way out.
@@ -111,7 +137,7 @@ pub fn play(move: Move) {
   if not @can_move { return }
   catch_up()
   @sitting.play(move)
-  progress.keep_game(@game)
+  progress.keep_game(@name, @game)
   roll()
 }
 
@@ -222,3 +248,4 @@ pub live is_rolling = roll.running
 
 // The ending is held back until the board has shown it.
 pub live is_over = outcome(@game.shop) != :open and not @is_rolling
+pub live shows_win = @is_over and not @is_replaying and outcome(@game.shop) == :won

@@ -76,9 +76,20 @@ pub fn your_shops(tab: BrowserTab) -> List<Text> {
   listed
 }
 
+pub fn open_shop(tab: BrowserTab, title: Str) {
+  tab.click("Days")
+  tab.click(css(".your-shops .choice", showing: title))
+  wait(1s)
+}
+
 pub fn delete_shop(tab: BrowserTab, title: Str) {
   tab.click("Days")
   tab.click("Delete {title}")
   tab.click(css(".confirm .danger"))
   tab.click("Close")
+}
+
+pub fn win_corner_shop(tab: BrowserTab) {
+  carry(tab, "Shelf 2, 4 bags", "Shelf 1, 1 bag")
+  wait_turns(tab, 3)
 }

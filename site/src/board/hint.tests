@@ -1,5 +1,6 @@
 import test_tabs { BrowserTab, css, open_tab, wait }
-import ../steps { open_day, wait_turns }
+import ../rules/samples { knotty_shop, long_queue }
+import ../steps { open_day, open_shop, open_tab_with, wait_turns }
 
 with test_tabs
 
@@ -13,10 +14,7 @@ fn choose_end(tab: BrowserTab, end: Int) {
   tab.press_in(css(".handle[x='{corner[0]}'][y='{corner[1]}']"), "enter")
 }
 
-test "following the hints earns three stars" {
-  set_time_limit(120s)
-  tab = open_tab("/")
-  open_day(tab, each(4, 12))
+fn follow_hints(tab: BrowserTab) {
   while tab.is_visible("Hint") {
     tab.click("Hint")
     wait(1s)
@@ -30,7 +28,22 @@ test "following the hints earns three stars" {
     expect tab.count(css(".hint")) == 0
     wait(10s)
   }
+}
 
+test "following the hints earns three stars" {
+  set_time_limit(120s)
+  tab = open_tab("/")
+  open_day(tab, each(4, 12))
+  follow_hints(tab)
+  expect tab.is_visible("No grocer could do better.")
+}
+
+test "following the hints earns three stars in a shop of your own" {
+  set_time_limit(120s)
+  shop = each(long_queue(), knotty_shop())
+  tab = open_tab_with([shop])
+  open_shop(tab, shop.title)
+  follow_hints(tab)
   expect tab.is_visible("No grocer could do better.")
 }
 

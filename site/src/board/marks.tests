@@ -3,10 +3,11 @@ import test_tabs { BoundingBox, BrowserTab, css, open_tab, wait }
 import ../reading { tiles_under }
 import ../rules/game { Game, is_settled, outcome }
 import ../rules/levels { levels }
+import ../rules/samples { long_queue }
 import ../rules/shop { Move, Shop }
 import ../rules/solver { best_play }
 import ../rules/stops { next_stop }
-import ../steps { make_move, open_day, wait_turns }
+import ../steps { make_move, open_day, open_shop, open_tab_with, wait_turns }
 
 with test_tabs
 
@@ -43,6 +44,16 @@ test "every tag and number can be read as days 9 and 12 open" {
   wait(1s)
   expect tab.count(css(".stop")) == tags
   expect_nothing_over(tab, ".stop rect, .hope")
+}
+
+test "when seven will stop at one tile, the list has all their tags, and the board the soonest" {
+  tab = open_tab_with([long_queue()])
+  open_shop(tab, "Long Queue")
+  expect tab.texts(css(".score dd"))[1] == "1 move, no panic"
+  expect tab.texts(css(".due")) == List.filled_by(7, who => "in {7 + who}")
+  expect tab.texts(css(".stop")) == tab.texts(css(".due"))[..5]
+  expect_nothing_over(tab, ".stop rect, .hope")
+  for at, words in boxes(tab, ".stop text") { expect is_within(words, boxes(tab, ".stop rect")[at]) }
 }
 
 test "Gwen's route ends on the board" {

@@ -1,9 +1,10 @@
 // The strip under the board, which says what's going on and has the buttons for it.
 import icons { Icon }
-import ../rules/game { has_left_empty_handed, outcome }
+import ../rules/game { has_left_empty_handed }
 import ../rules/levels { levels }
 import ../rules/shop { Shop, on_shelves }
 import ../rules/story
+import ../screens
 import ../session
 import ./plan { Stars }
 import ./replay { ReplayControls }
@@ -53,7 +54,7 @@ pub view Counter(on.choose_day) {
       <Replaying/>
     } else if not session.is_over {
       <Playing/>
-    } else if outcome(session.game.shop) == :won {
+    } else if session.shows_win {
       <Won on.choose_day={on.choose_day()}/>
     } else {
       <Lost/>
@@ -97,7 +98,11 @@ view Won(on.choose_day) {
   <div class="buttons">
     <TakeBack/>
     <button class="ghost" on.click={session.replay()}><Icon name={icons.play}/>"Replay"</button>
-    if session.level_index + 1 < levels.size {
+    if session.own_shop is some(own) {
+      <button class="primary" on.click={screens.open_editor(own.id)}>
+        <Icon name={icons.pencil}/>"Edit"
+      </button>
+    } else if session.level_index + 1 < levels.size {
       <button class="primary" on.click={session.open_level(session.level_index + 1)}>
         "Next day"<Icon name={icons.arrow_right}/>
       </button>

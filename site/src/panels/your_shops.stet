@@ -22,6 +22,11 @@ action ask_to_delete(id: Int, title: Str) {
 pub view YourShops(on.choose) {
   var day = session.level_index
 
+  fn open_shop(id: Int) {
+    screens.open_shop(id)
+    on.choose()
+  }
+
   fn open_editor(id: Int) {
     screens.open_editor(id)
     on.choose()
@@ -51,7 +56,7 @@ pub view YourShops(on.choose) {
       for id in shops.ids {
         design = shops.get(id) else continue
         <li>
-          <button class="plain choice" aria-current={screens.shop_id == id} on.click={open_editor(id)}>
+          <button class="plain choice" aria-current={screens.shop_id == id} on.click={open_shop(id)}>
             <Plan floor={design.layout.floor()} customers={design.layout.customers()}/>
             <b>{design.title}</b>
             <Stars earned={progress.stars_for(name_of(design.layout))}/>
