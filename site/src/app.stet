@@ -13,6 +13,7 @@ import ./panels/counter { Counter }
 import ./panels/days { Days }
 import ./panels/help { Help }
 import ./panels/ledger { Ledger }
+import ./panels/links { LinkNotice, ShareButton, ShareDialog }
 import ./panels/roster { Roster }
 import ./panels/trace { Trace }
 import ./rules/game { outcome }
@@ -30,6 +31,7 @@ var is_reading_help = false
 view Page() {
   <div class="shopfront" on.keydown={keys.press(event)}>
     <div class="awning"></div>
+    <LinkNotice/>
     <main>
       <header>
         <h1>"Plenty of Sugar"</h1>
@@ -49,6 +51,7 @@ view Page() {
     </main>
     if @is_reading_help { <Help on.close={@is_reading_help = false}/> }
     if @is_choosing_day { <Days on.close={@is_choosing_day = false}/> }
+    <ShareDialog/>
     <dialog.ConfirmDialog/>
   </div>
 }
@@ -91,6 +94,7 @@ view Editor(id: Int) {
       <button class="primary" disabled={editing.playable is none} on.click={screens.open_shop(id)}>
         <Icon name={icons.play}/>"Play"
       </button>
+      <ShareButton design={editing.playable?.design}/>
     </div>
   </section>
   <section class="stage"><Canvas/><Tools/></section>
@@ -112,6 +116,7 @@ view Brief() {
     </dl>
     if session.own_shop is some(own) {
       <div class="actions">
+        <ShareButton design={own.design}/>
         // After a win, Edit is on the counter.
         if not session.shows_win { <EditButton id={own.id}/> }
       </div>

@@ -19,6 +19,8 @@ pub fn get(id: Int) -> Design? {
   if @unsaved.has(id) { @unsaved.get(id) } else { @saved.get(id) }
 }
 
+pub fn find(design: Design) -> Int? { @ids.first_where(id => get(id) == design) }
+
 pub fn is_unsaved(id: Int) -> Bool { @unsaved.has(id) }
 
 fn read_all() -> Map<Int, Design> {

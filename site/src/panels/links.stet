@@ -1,0 +1,44 @@
+// What the page shows of a link that's being shared, or opened.
+import icons { Icon }
+import widgets/dialog { Dialog }
+import ../rules/design { Design }
+import ../sharing { Copying }
+
+// `design` is none if the shop can't be played.
+pub view ShareButton(design: Design?) {
+  <button disabled={design is none} on.click={sharing.share(design else return)}>
+    <Icon name={icons.link}/>"Share"
+  </button>
+}
+
+table report(copying: Copying) -> Str {
+  :trying  => "Copying the link…"
+  :copied  => "The link is copied. It holds the whole shop."
+  :refused => "This browser wouldn’t copy the link, so copy it from here."
+}
+
+pub view ShareDialog() {
+  offer = sharing.offer else return
+
+  <Dialog class="share" aria-label="Share this shop" on.close={sharing.close_offer()}>
+    <header>
+      <h2>"Share this shop"</h2>
+      <button class="ghost icon" aria-label="Close" on.click={sharing.close_offer()}>
+        <Icon name={icons.x}/>
+      </button>
+    </header>
+    <p role="status">{report(offer.copying)}</p>
+    <textarea aria-label="Link" readonly value={offer.link}></textarea>
+  </Dialog>
+}
+
+pub view LinkNotice() {
+  if sharing.is_checking {
+    <p class="notice alert" role="status">"Checking the shop in that link…"</p>
+  } else if sharing.has_refused {
+    <div class="notice alert danger" role="alert">
+      <span>"That link isn't a shop that can be played."</span>
+      <button class="ghost small" on.click={sharing.dismiss_refusal()}>"Dismiss"</button>
+    </div>
+  }
+}

@@ -1,0 +1,57 @@
+// Links that hold a whole shop. It's after the "#", which a browser sends to no server.
+import browser
+import router
+import ./rules/code { code_of, design_in }
+import ./rules/design { Design }
+import ./screens
+import ./searching
+import ./shops
+
+const marker = "shop="
+
+pub type Copying = trying | copied | refused
+pub data Offer { link: Text, copying: Copying }
+
+// The link that's on show.
+pub var offer: Offer? = none
+
+pub action share(design: Design) {
+  restart if running
+
+  link = "{window.origin}{address_without_link()}#{marker}{code_of(design)}"
+  @offer = Offer { link, copying: :trying }
+  @offer = Offer { link, copying: if await Clipboard.write(link) { :copied } else { :refused } }
+}
+
+pub fn close_offer() {
+  share.stop()
+  @offer = none
+}
+
+fn address_without_link() -> Text { router.url.cut('#').0 }
+
+pub live is_checking = not router.fragment().is_empty()
+pub var has_refused = false
+
+pub fn dismiss_refusal() { @has_refused = false }
+
+task open_link {
+  run while @is_checking
+  restart on router.fragment()
+
+  @has_refused = false
+  if await playable_shop_in(router.fragment()) is some(design) {
+    screens.open_shop(shops.find(design) else shops.add(design))
+  } else {
+    @has_refused = true
+  }
+
+  // Otherwise a reload would open the link again, and not what was last open.
+  router.replace(Href.on_this_site(address_without_link()) else "/")
+}
+
+fn playable_shop_in(take fragment: Text) -> Design? {
+  design = try design_in(try fragment.strip_prefix(marker))
+  await searching.check(design.layout)
+  (try searching.playable(design)).design
+}
