@@ -22,6 +22,9 @@
 html, body { background: var(--backdrop); }
 h2, h3 { font-family: var(--font-heading); }
 
+/* A question may quote a shop's title, which may be one long word. */
+dialog.confirm { overflow-wrap: anywhere; }
+
 /* Each shopper keeps her colors wherever she appears. None wears sugar's blue or panic's red. */
 .who-0 { --coat: #93459b; --skin: #f6cfae; --hair: #7a4a26; }
 .who-1 { --coat: #b85c00; --skin: #b57c52; --hair: #2b2018; }

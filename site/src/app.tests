@@ -1,5 +1,5 @@
 import test_tabs { BrowserTab, css, open_tab, wait }
-import ./steps { carry, line_ends, open_day, stacks, wait_turns, win_first_day }
+import ./steps { carry, expect_to_fit, line_ends, open_day, stacks, wait_turns, win_first_day }
 
 with test_tabs
 
@@ -156,19 +156,6 @@ test "days 9 and 12 don't scroll sideways at 320 wide" {
   tab.resize(320, 600)
   open_day(tab, each(9, 12))
   expect not tab.overflows_horizontally(css("html"))
-}
-
-fn expect_to_fit(tab: BrowserTab) {
-  // These include each side of the widths at which the layout changes.
-  for width in [320, 340, 384, 385, 600, 960, 961, 1280] {
-    tab.resize(width, 700)
-    expect not tab.overflows_horizontally(css("html"))
-    expect not tab.overflows_horizontally(css("main > header, .counter, .roster, .ledger"))
-    if tab.count(css("dialog[open]")) == 0 { continue }
-    dialog = tab.bounding_box(css("dialog[open]"))
-    expect dialog.x >= 0.0 and dialog.x + dialog.width <= F64(width)
-    expect not tab.overflows_horizontally(css("dialog[open]"))
-  }
 }
 
 test "every day fits any window from 320 wide, in play, lost and replayed" {

@@ -93,3 +93,18 @@ pub fn win_corner_shop(tab: BrowserTab) {
   carry(tab, "Shelf 2, 4 bags", "Shelf 1, 1 bag")
   wait_turns(tab, 3)
 }
+
+pub fn expect_to_fit(tab: BrowserTab, parts: Str = ".counter, .roster, .ledger") {
+  // These include each side of the widths at which the layout changes.
+  for width in [320, 340, 384, 385, 600, 960, 961, 1280] {
+    tab.resize(width, 700)
+    expect not tab.overflows_horizontally(css("html"))
+    expect not tab.overflows_horizontally(css("main > header, {parts}"))
+    if tab.count(css("dialog[open]")) == 0 { continue }
+    for dialog in tab.bounding_boxes(css("dialog[open]")) {
+      expect dialog.x >= 0.0 and dialog.x + dialog.width <= F64(width)
+    }
+
+    expect not tab.overflows_horizontally(css("dialog[open]"))
+  }
+}

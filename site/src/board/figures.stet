@@ -96,7 +96,7 @@ pub view Thought(enough: Int, shopper: Shopper) {
     <g transform="translate(36 -44)">
       <circle class="bubble" cx="-12" cy="22" r="4"/>
       <rect class="bubble" x="-23" y="-16" width="50" height="32" rx="16"/>
-      <text class="hope" x="-7" y="8">"{enough}"</text>
+      <text class="hope" class.two-digits={enough > 9} x="-7" y="8">"{enough}"</text>
       <g transform="translate(12 0) scale(0.65)"><Bag/></g>
     </g>
   }

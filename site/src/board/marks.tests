@@ -56,6 +56,15 @@ test "when seven will stop at one tile, the list has all their tags, and the boa
   for at, words in boxes(tab, ".stop text") { expect is_within(words, boxes(tab, ".stop rect")[at]) }
 }
 
+test "a need of two digits can be read in its bubble" {
+  var shop = long_queue()
+  for who in 0..2 { shop.apply(:set_need(who, 12 - 2 * who)) }
+  tab = open_tab_with([shop])
+  open_shop(tab, "Long Queue")
+  expect tab.texts(css(".hope"))[..2] == ["12", "10"]
+  expect_nothing_over(tab, ".hope")
+}
+
 test "Gwen's route ends on the board" {
   tab = open_tab("/")
   open_day(tab, 12)

@@ -7,5 +7,4 @@ p { margin: 0; }
 .copying select { min-width: 0; }
 .copying button { flex: none; }
 
-li { display: flex; flex-direction: column; justify-content: space-between; }
 .actions { display: flex; flex-wrap: wrap; }
