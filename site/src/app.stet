@@ -106,7 +106,11 @@ view Brief() {
 
   <section class="brief">
     <p class="day">
-      if session.own_shop is none { "Day {session.level_index + 1} of {levels.size}" } else { "Your shop" }
+      if session.own_shop is none {
+        "Day {session.level_index + 1} of {levels.size}"
+      } else {
+        "Your shop"
+      }
     </p>
     <h2>{level.title}</h2>
     <p>{level.brief}</p>

@@ -26,8 +26,11 @@ pub var own_shop: OwnShop? = none
 pub var level_index = progress.latest_level()
 
 // What the game and its stars are kept under.
-pub live name: Text =
-  if @own_shop is some(own) { name_of(own.design.layout) } else { levels[@level_index].title }
+pub live name: Text = if @own_shop is some(own) {
+  name_of(own.design.layout)
+} else {
+  levels[@level_index].title
+}
 
 pub var sitting = progress.resume(@name, levels[@level_index])
 pub live game = @sitting.game

@@ -59,7 +59,10 @@ pub fn line_ends(tab: BrowserTab, selector: Str) -> Text {
 // A tab whose browser already has these shops.
 pub fn open_tab_with(designs: [Design]) -> BrowserTab {
   tab = open_blank_tab()
-  for id, design in designs { tab.store(:local, "plenty-of-sugar/shop/{id}", code_of(design)) }
+  for id, design in designs {
+    tab.store(:local, "plenty-of-sugar/shop/{id}", code_of(design))
+  }
+
   tab.visit("/")
   tab
 }

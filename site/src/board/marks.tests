@@ -53,7 +53,9 @@ test "when seven will stop at one tile, the list has all their tags, and the boa
   expect tab.texts(css(".due")) == List.filled_by(7, who => "in {7 + who}")
   expect tab.texts(css(".stop")) == tab.texts(css(".due"))[..5]
   expect_nothing_over(tab, ".stop rect, .hope")
-  for at, words in boxes(tab, ".stop text") { expect is_within(words, boxes(tab, ".stop rect")[at]) }
+  for at, words in boxes(tab, ".stop text") {
+    expect is_within(words, boxes(tab, ".stop rect")[at])
+  }
 }
 
 test "a need of two digits can be read in its bubble" {

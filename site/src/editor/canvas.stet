@@ -96,7 +96,9 @@ pub view Canvas() {
         <text class="ruler" x="-75" y={y * 100 + 9}>"{y + 1}"</text>
       }
     </g>
-    for square in squares() key square { <SquareButton square={square} is_marked={marked.has(square)}/> }
+    for square in squares() key square {
+      <SquareButton square={square} is_marked={marked.has(square)}/>
+    }
   </svg>
 }
 

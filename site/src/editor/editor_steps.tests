@@ -24,7 +24,12 @@ pub fn drawn_route(tab: BrowserTab, who: Int) -> Text {
   if tab.count(line) == 0 { return "" }
   points = (tab.attribute(line, "points") else "").split(' ').list()
   points
-    .map(point => point.split(',').list().map(it => "{((it.to_int() else panic("no number")) + 150) / 100}").join(""))
+    .map(
+      point => point.split(',')
+        .list()
+        .map(it => "{((it.to_int() else panic("no number")) + 150) / 100}")
+        .join("")
+    )
     .join(" ")
 }
 
@@ -35,5 +40,8 @@ pub fn par(tab: BrowserTab) -> Text {
 }
 
 pub fn what_is_on(tab: BrowserTab, column: Int, row: Int) -> Text {
-  tab.name_of(square(column, row)).replace(", has a problem", "").strip_prefix("({column}, {row}), ") else panic("wrong tile")
+  tab.name_of(square(column, row))
+      .replace(", has a problem", "")
+      .strip_prefix("({column}, {row}), ")
+    else panic("wrong tile")
 }

@@ -34,7 +34,9 @@ pub view Heading() {
       }
     />
   </label>
-  <small class="muted" class.danger={@blank is not none}>"A title has 1 to {longest_title} characters."</small>
+  <small class="muted" class.danger={@blank is not none}>
+    "A title has 1 to {longest_title} characters."
+  </small>
   if editing.is_unsaved {
     <p class="alert warning" role="alert">
       "This browser couldn’t save your edits, so they’ll last only until you leave the page."

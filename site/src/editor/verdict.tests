@@ -20,7 +20,9 @@ fn expect_to_be_spoiled(tab: BrowserTab) {
     "Bea’s route crosses (5, 2), which isn’t floor.",
     "Ada and Bea are on one tile on turn 0.",
   ]
-  expect par(tab) == "Mend 5 problems first." and tab.is_disabled("Play") and tab.is_disabled("Share")
+  expect par(tab) == "Mend 5 problems first."
+    and tab.is_disabled("Play")
+    and tab.is_disabled("Share")
   expect tab.count(css(".fault")) == 3
   for x in [0, 200, 400] {
     expect tab.count(css(".fault[transform='translate({x} 100)']")) == 1
@@ -47,7 +49,9 @@ test "a shop that nobody can win says so" {
   put(tab, "Floor", 7, 1)
   put(tab, "Shelf of 4", 3, 1)
   tab.type("Bags that Ada needs", "5")
-  expect par(tab) == "Nobody can win this shop." and tab.is_disabled("Play") and tab.is_disabled("Share")
+  expect par(tab) == "Nobody can win this shop."
+    and tab.is_disabled("Play")
+    and tab.is_disabled("Share")
   put(tab, "Shelf of 5", 3, 1)
   expect par(tab) == "0 moves, no panic"
 }

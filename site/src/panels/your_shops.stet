@@ -14,7 +14,12 @@ action ask_to_delete(id: Int, title: Str) {
   skip if running
 
   detail = "Its stars are kept, in case you make it again or open its link."
-  if await dialog.confirm("Delete “{title}”?", detail: detail, accept: "Delete", is_destructive: true) {
+  if await dialog.confirm(
+    "Delete “{title}”?",
+    detail: detail,
+    accept: "Delete",
+    is_destructive: true,
+  ) {
     shops.delete(id)
   }
 }
@@ -43,7 +48,9 @@ pub view YourShops(on.choose) {
             <option value={index}>"{index + 1}. {level.title}"</option>
           }
         </select>
-        <button on.click={start_from(copy_of(levels[@day]))}><Icon name={icons.copy_plus}/>"Copy day"</button>
+        <button on.click={start_from(copy_of(levels[@day]))}>
+          <Icon name={icons.copy_plus}/>"Copy day"
+        </button>
       </div>
       <button class="primary" on.click={start_from(bare_shop())}>
         <Icon name={icons.plus}/>"New shop"
@@ -56,7 +63,11 @@ pub view YourShops(on.choose) {
       for id in shops.ids {
         design = shops.get(id) else continue
         <li>
-          <button class="plain choice" aria-current={screens.shop_id == id} on.click={open_shop(id)}>
+          <button
+            class="plain choice"
+            aria-current={screens.shop_id == id}
+            on.click={open_shop(id)}
+          >
             <Plan floor={design.layout.floor()} customers={design.layout.customers()}/>
             <b>{design.title}</b>
             <Stars earned={progress.stars_for(name_of(design.layout))}/>
