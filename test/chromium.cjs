@@ -68,3 +68,34 @@ exports.withTab = async (site, use) => {
     fs.rmSync(profile, { recursive: true, force: true, maxRetries: 5 });
   }
 };
+
+exports.Tab = class {
+  constructor(send) { this.send = send; }
+
+  // Runs a function in the page.
+  async run(code, ...values) {
+    const expression = `(${code})(...${JSON.stringify(values)})`;
+    const reply = await this.send("Runtime.evaluate", { expression, awaitPromise: true, returnByValue: true });
+    if (reply.exceptionDetails) throw new Error(reply.exceptionDetails.exception.description);
+    return reply.result.value;
+  }
+
+  async waitFor(selector) {
+    for (let tries = 0; tries < 600; tries++) {
+      if (await this.run(it => document.querySelector(it) !== null, selector)) return;
+      await new Promise(resolve => setTimeout(resolve, 50));
+    }
+    throw new Error(`the page never showed ${selector}`);
+  }
+
+  async click(selector) {
+    await this.waitFor(selector);
+    await this.run(it => { document.querySelector(it).dispatchEvent(new MouseEvent("click", { bubbles: true })); }, selector);
+  }
+};
+
+exports.expect = (isMet, complaint) => {
+  if (isMet) return;
+  console.error(complaint);
+  process.exitCode = 1;
+};

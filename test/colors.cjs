@@ -1,14 +1,8 @@
 #!/usr/bin/env node
 // Checks the colors by the pixels that Chromium paints, so it doesn't matter which style sets them.
-const { withTab } = require("./chromium.cjs");
+const { Tab, expect, withTab } = require("./chromium.cjs");
 
 const names = ["Ada", "Bea", "Cora", "Dot", "Edie", "Flo", "Gwen"];
-
-function expect(isMet, complaint) {
-  if (isMet) return;
-  console.error(complaint);
-  process.exitCode = 1;
-}
 
 // A color is [red, green, blue], each from 0 to 255.
 const linear = color => color.map(it => it / 255).map(it => it <= 0.04045 ? it / 12.92 : ((it + 0.055) / 1.055) ** 2.4);
@@ -44,30 +38,7 @@ function hueName(color) {
   return `rgb(${color})`;
 }
 
-class Tab {
-  constructor(send) { this.send = send; }
-
-  // Runs a function in the page.
-  async run(code, ...values) {
-    const expression = `(${code})(...${JSON.stringify(values)})`;
-    const reply = await this.send("Runtime.evaluate", { expression, awaitPromise: true, returnByValue: true });
-    if (reply.exceptionDetails) throw new Error(reply.exceptionDetails.exception.description);
-    return reply.result.value;
-  }
-
-  async waitFor(selector) {
-    for (let tries = 0; tries < 600; tries++) {
-      if (await this.run(it => document.querySelector(it) !== null, selector)) return;
-      await new Promise(resolve => setTimeout(resolve, 50));
-    }
-    throw new Error(`the page never showed ${selector}`);
-  }
-
-  async click(selector) {
-    await this.waitFor(selector);
-    await this.run(it => { document.querySelector(it).dispatchEvent(new MouseEvent("click", { bubbles: true })); }, selector);
-  }
-
+class ColorTab extends Tab {
   async openDay(day) {
     await this.click("main > header button");
     await this.click(`.days li:nth-child(${day}) button`);
@@ -157,7 +128,7 @@ async function checkLooks(tab) {
 }
 
 withTab(process.env.SITE, async (address, send) => {
-  const tab = new Tab(send);
+  const tab = new ColorTab(send);
   await send("Emulation.setDeviceMetricsOverride", { width: 1280, height: 900, deviceScaleFactor: 1, mobile: false });
   await send("Page.navigate", { url: address });
   for (const scheme of ["light", "dark"]) {

@@ -1,5 +1,5 @@
 import test_tabs { BrowserTab, css, open_tab, wait }
-import ../rules/samples { knotty_shop, long_queue }
+import ../rules/samples { knotty_shop, long_queue, unforgiving_shop }
 import ../steps { open_day, open_shop, open_tab_with, wait_turns }
 
 with test_tabs
@@ -62,4 +62,17 @@ test "the page goes on while Hint searches, and a move takes the question back" 
   tab.click("Wait")
   wait(10s)
   expect tab.is_visible("Pick up a stack of sugar, or wait.") and tab.count(css(".hint")) == 0
+}
+
+test "a hint that gives up says that it can't tell, and not that it's too late" {
+  set_time_limit(120s)
+  tab = open_tab_with([unforgiving_shop()])
+  open_shop(tab, "Unforgiving")
+  wait_turns(tab, 1)
+  tab.click("Hint")
+  wait(1s)
+  expect tab.is_visible("Hint can’t tell what’s best here. It’s too tangled.")
+  tab.click("Undo")
+  follow_hints(tab)
+  expect tab.is_visible("No grocer could do better.")
 }

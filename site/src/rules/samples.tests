@@ -49,6 +49,9 @@ pub fn knottier_shop() -> Design {
   shop_of(plan, shoppers, title: "Knottier")
 }
 
+const tangled_plan = ".3......./1.S.#..../.#..o..../..#.1.#.2/.#..#..../..5S.o..#"
+
+// The search gives up on this one.
 pub fn tangled_shop() -> Design {
   shoppers = [
     visit(9, 2, "D", 3, 5),
@@ -57,7 +60,21 @@ pub fn tangled_shop() -> Design {
     visit(9, 2, "LLRDDDUURUULDR", 5, 7),
     visit(7, 1, "LRLRDUDUDURRDD", 3, 6),
   ]
-  shop_of(".3......./1.S.#..../.#..o..../..#.1.#.2/.#..#..../..5S.o..#", shoppers, title: "Tangle")
+  shop_of(tangled_plan, shoppers, title: "Tangle")
+}
+
+// This has a par, but the search gives up if the grocer begins by waiting.
+pub fn unforgiving_shop() -> Design {
+  shoppers = [
+    visit(8, 6, "UUULRR", 5, 2),
+    visit(8, 6, "LUDRLURR", 2, 6),
+    visit(9, 2, "DU", 0, 5),
+    visit(9, 2, "ULDDR", 5, 5),
+    visit(7, 1, "LRLRDUDUDURRDD", 6, 3),
+    visit(4, 1, "LRDUL", 3, 5),
+    visit(2, 6, "LR", 6, 4),
+  ]
+  shop_of(tangled_plan, shoppers, title: "Unforgiving")
 }
 
 // A shop with no problems, in which everyone passes a shelf. It may not be possible to win.
