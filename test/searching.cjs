@@ -7,6 +7,15 @@ const { Tab, expect, withTab } = require("./chromium.cjs");
 const knottier = "gmwtPrZIS25vdHRpZXKC7gDcoaQDuRuDTASNBAemAout-LIBAAAAAAEBAQIBAgAEA6cCi634sgABAAIBAgEDAQQABAADAQSoAout-LIIAgcCBwMGAwUDBQIFAQUAAgSsAout-LIIAgcCBwEGAQUBBAEDAQIBAgABAAEBAAF4NhguGC4YLhhvGC4YLhgjGDIYLhguGC4YLhguGC4YLhguGC4YIxguGC4YMxguGCMYLhgjGC4YLhguGC4YIxhTGC4YLhguGC4YMhguGC4YLhguGC4YMhguGC4YLhgjGCMYLhguGG8YUxgjGDIYLiU6Kls";
 const tangled = "gmwtPrZGVGFuZ2xlgu4A3KGlA7kbg0wEjQMFogKLrfiyCAEIAgUHqQKLrfiyBwUGBQYEBgUHBQYFBgQHBAgEBQWlAout-LIAAwACAAMAAgADBQevAout-LIIAQcBBgEHAQcCBwMHBAcDBwIIAggBCAAHAAcBCAEDBq8Ci634sgYABQAGAAUABgAGAQYABgEGAAYBBgAHAAgACAEIAng2GC4YMxguGC4YLhguGC4YLhguGDEYLhhTGC4YIxguGC4YLhguGC4YIxguGC4YbxguGC4YLhguGC4YLhgjGC4YMRguGCMYLhgyGC4YIxguGC4YIxguGC4YLhguGC4YLhg1GFMYLhhvGC4YLhgjDl_T6w";
 
+async function waitForWords(tab, selector, words) {
+  const deadline = Date.now() + 120_000;
+  const isShown = (it, text) => [...document.querySelectorAll(it)].some(part => part.textContent.includes(text));
+  while (!await tab.run(isShown, selector, words)) {
+    if (Date.now() > deadline) throw new Error(`the page never said "${words}"`);
+    await new Promise(resolve => setTimeout(resolve, 20));
+  }
+}
+
 // Does something, and waits for the words that it should lead to. A search on the page's own thread
 // would stop its timers for nearly all of that time.
 async function checkSearch(tab, what, begin, selector, words) {
@@ -16,12 +25,7 @@ async function checkSearch(tab, what, begin, selector, words) {
     window.ticker = setInterval(() => ticks.push(performance.now()), 5);
   });
   await begin();
-  const deadline = Date.now() + 120_000;
-  const isShown = (it, text) => [...document.querySelectorAll(it)].some(part => part.textContent.includes(text));
-  while (!await tab.run(isShown, selector, words)) {
-    if (Date.now() > deadline) throw new Error(`${what} never came to "${words}"`);
-    await new Promise(resolve => setTimeout(resolve, 20));
-  }
+  await waitForWords(tab, selector, words);
   const times = await tab.run(() => [...ticks, performance.now()]);
   const total = Math.round(times.at(-1) - times[0]);
   const pause = Math.round(Math.max(...times.slice(1).map((time, at) => time - times[at])));
@@ -47,4 +51,13 @@ withTab(process.env.SITE, async (address, send) => {
   await tab.click("main > header button");
   const edit = () => tab.click("[aria-label='Edit Tangle']");
   await checkSearch(tab, "a search to the limit", edit, ".score", "This shop is too tangled to check.");
+
+  // The worker's script is fetched at the first search, which may be after the network has gone.
+  await tab.run(() => localStorage.clear());
+  await send("Network.enable");
+  await send("Network.clearBrowserCache");
+  await load();
+  await send("Network.emulateNetworkConditions", { offline: true, latency: 0, downloadThroughput: -1, uploadThroughput: -1 });
+  await askForHint();
+  await waitForWords(tab, ".prompt", "The best thing to do now is wait.");
 });

@@ -4,7 +4,9 @@ import ./editor/editor_steps { edit_shop, par, put }
 import ./reading { trace_rows }
 import ./rules/design { Design, bare_shop, copy_of }
 import ./rules/levels { levels }
-import ./rules/samples { corner_shop, tangled_shop }
+import ./rules/playable { opening_of }
+import ./rules/samples { corner_shop, random_shop, tangled_shop }
+import ./rules/solver { solve }
 import ./steps {
   delete_shop, open_day, open_shop, open_tab_with, saved_stars, stacks, wait_turns, win_corner_shop,
   win_first_day, your_shops,
@@ -153,4 +155,27 @@ test "deleting the shop that's open goes back to the last day, as does one that 
   }
 
   expect tab.is_visible("Day 5 of 12") and stacks(tab) == "4 2 0 3"
+}
+
+fn playable_shop(shoppers: Int) -> Design {
+  for seed in 0..100 {
+    shop = random_shop(u32(seed), 4, 3, shoppers)
+    if solve(opening_of(shop.layout)) is :solved(_) { return shop }
+  }
+
+  panic("none of them can be won")
+}
+
+test "a shop made at random can be played to its end, and replayed" {
+  set_time_limit(120s)
+  shop = playable_shop(each(1, 3, 5, 7))
+  tab = open_tab_with([shop])
+  open_shop(tab, "My shop")
+  tab.click(css(".roster .who-0"))
+  while tab.is_visible("Wait") { wait_turns(tab, 1) }
+  expect tab.texts(css(".ledger b"))[..3].sum(bags => bags.to_int() else -99)
+    == shop.layout.floor().stock()
+  tab.click("Replay")
+  wait(2m)
+  expect tab.is_disabled("Next scene")
 }

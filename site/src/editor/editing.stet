@@ -25,7 +25,7 @@ pub live tool: Tool = if @chosen_tool is :route(who) and who >= @customers.size 
   @chosen_tool
 }
 
-var history = History<Design>.new()
+var history = History<Design>.new(max_steps: Size.largest())
 pub live can_undo = @history.can_undo()
 
 // A spell of typing in the title is one edit.

@@ -85,3 +85,10 @@ test "two tabs edit one shop, and neither erases the other's work or brings it b
     expect tab.is_visible("Day 1 of 12") and your_shops(tab) == []
   }
 }
+
+test "clicking at random in the editor breaks nothing" {
+  set_time_limit(120s)
+  tab = open_tab_with([corner_shop()])
+  edit_shop(tab, "Corner Shop")
+  tab.run_random_steps(80)
+}

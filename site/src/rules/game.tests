@@ -2,6 +2,7 @@ import random
 import ./helpers { at, days_and_variations, hidden_stock }
 import ./levels { levels }
 import ./model { Model }
+import ./samples { random_shop }
 import ./shop { on_shelves }
 
 fn played(moves: [Move]) -> Game {
@@ -104,7 +105,8 @@ fn expect_to_agree(game: Game, model: Model) {
 test "a game agrees with a plain model of the rules, and undo retraces it" (seed: u32) {
   set_time_limit(120s)
   var rng = random.new(seed)
-  for level in days_and_variations(seed) {
+  own_shop = random_shop(seed, 1 + seed % 5, seed % 4, 1 + seed % 6)
+  for level in days_and_variations(seed) + [own_shop.level(Cost { panics: 0, moves: 1 })] {
     var game = Game(Frozen.of(level)), model = Model(level)
     var decisions = List<Game>(), assured = List<Int>()
     expect_to_agree(game, model)
