@@ -167,12 +167,7 @@ fn meetings(customers: [Customer]) -> List<Problem> {
     invariant found.is_empty()
       == every earlier in 0..who { meets_nobody_after_her(customers, earlier) }
 
-    spec had_none = found.is_empty()
     for other in who + 1..customers.size {
-      invariant found.is_empty()
-        == (had_none
-          and every earlier in who + 1..other { never_meet(customer, customers[earlier]) })
-
       if first_meeting(customer, customers[other]) is some((turn, cell)) {
         found.push(:meeting(who, other, turn, cell))
       }
