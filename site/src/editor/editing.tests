@@ -1,4 +1,4 @@
-import test_tabs { css, open_tab }
+import test_tabs { css, open_tab, role, wait }
 import ../rules/samples { corner_shop }
 import ../steps { delete_shop, open_day, open_tab_with, your_shops }
 import ./editor_steps { edit_shop, new_shop, put, square, what_is_on }
@@ -23,6 +23,14 @@ test "a tile can be made any kind, which is kept at once, and undone" {
 
   tab.reload()
   expect what_is_on(tab, 9, 6) == "Shelf of 6" and tab.texts(css("#canvas .stack-size")) == ["6"]
+}
+
+test "a tooltip names each picture in the palette" {
+  tab = open_tab("/")
+  new_shop(tab)
+  tab.hover("Stand")
+  wait(1s)
+  expect tab.texts(role(:tooltip)) == ["Stand"]
 }
 
 test "a title has 1 to 30 characters, and a spell of typing is one edit" {

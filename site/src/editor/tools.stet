@@ -1,5 +1,6 @@
 // The strip under the editor's board, which has the things to put on it.
 import icons { Icon }
+import widgets/tooltips { Tooltips }
 import ../board/figures { DisplayScreen, SugarShelf }
 import ../board/scenery { Rack, Stand, Till }
 import ../rules/design { Tile, names }
@@ -9,11 +10,12 @@ pub view Tools() {
   <div class="tools">
     <div class="palette" role="radiogroup" aria-label="What to put on a tile">
       for tile in Tile.all {
-        <label title={tile.label}>
+        <label>
           <input
             type="radio"
             name="tile"
             aria-label={tile.label}
+            data-tip={tile.label}
             checked={editing.tool == :tile(tile)}
             on.change={editing.take_up(:tile(tile))}
           />
@@ -28,6 +30,7 @@ pub view Tools() {
     <button class="ghost" disabled={not editing.can_undo} on.click={editing.undo()}>
       <Icon name={icons.undo_2}/>"Undo"
     </button>
+    <Tooltips/>
   </div>
 }
 
