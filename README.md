@@ -7,10 +7,10 @@ shopper takes a step. You win when they have all left with sugar.
 Drag a stack or a screen, or choose it and then its new place. The line under the board says what
 the next turn will bring. Choose a shopper, or a tile on a route, to see the view from there. After
 a panic, "How the panic spread" takes you back to what each shopper saw. Hint shows the best
-move, and Rules has the keys. Under Days, you can also make shops of your own, and share them by link.
+move, and Rules has the keys. Under Days, you can also make shops of your own, and share them.
 
     stet run --watch    # serves it at http://127.0.0.1:8080
-    stet test --scripts # some tests need Chromium, and so does the script that checks the colors
+    stet test --scripts # some tests need Chromium, and so do the scripts
     stet prove
 
 It's written in Stet, whose pages are experimental, and it has only been tried in Chromium.
@@ -45,7 +45,8 @@ The brief is in SPEC.md. Where it was silent, these were decided.
   still, with nothing held. Undo, the trace and the replay reach back to its opening.
 - A lost game is kept too. A day that was won or settled opens afresh.
 - Restart doesn't ask, but Undo straight afterwards brings the whole game back. That offer ends at the
-  next move or wait, at a reload, or on opening another day. At a day's opening, Restart does nothing.
+  next move or wait, at a reload, or on opening another day, a shop or the editor. At a day's opening,
+  Restart does nothing.
 - A kept game that can't be read, or has a move that the rules don't allow, is dropped whole, and its
   day opens afresh.
 - If the browser can't save, play goes on, and the games last until the page is left. After that, a day
@@ -73,7 +74,24 @@ The brief is in SPEC.md. Where it was silent, these were decided.
   change and a deletion. A copy of a day shares neither with that day.
 - A link holds the whole shop, but no par, stars or game. Opening it checks the shop, adds it unless
   one has the same title, tiles and shoppers, and opens it. A bad link changes nothing.
-- A reload returns to the day, the shop or the editor that was last open.
+- A reload returns to the day, the shop or the editor that was last open, in any tab.
+
+Where the ticket was silent, these were decided.
+
+- In the editor, choose a picture and then its tiles. A second till takes the first away. To draw a
+  route, choose a shopper and then click or drag. She walks to the tile that you chose, across first
+  and then up or down, and may turn back. The arrows go from tile to tile, Enter chooses one,
+  Backspace takes back a step, and Z undoes an edit.
+- A new shopper arrives on turn 0, and needs 4 bags.
+- A spell of typing in the title is one edit. It's cut at 30 code points, and if it's left blank, the
+  shop keeps the title that it had.
+- Undo reaches back until a reload, an edit in another tab, or opening another shop's editor. An open
+  editor follows what other tabs do to its shop.
+- Choosing a shop that can't be played opens its editor. Deleting the one that's open goes back to
+  your last day.
+- If the browser can't save an edit, the editor says so, and it lasts until the page is left.
+- The search runs in a worker. If that can't be fetched, as when the network has gone, the page
+  searches by itself, and pauses meanwhile. A search to the limit took about two seconds here.
 
 ## What the board shows
 
@@ -124,16 +142,26 @@ that's too large. The proofs end at the values that the page is given. None says
   that was abandoned, unless a move was made in between.
 - The count for a shopper's next shelf is of just the shelves in sight from that tile. It's too few
   just when those would frighten her there. Finding the tile, and who gets a count, are only tested.
+- No problem is listed just when a shop keeps the first three rules for being played. Reading its floor
+  from the editor's tiles, and which problems are listed, are only tested.
+- A shop that's let through to be played keeps those three rules, and has a play that wins it at just
+  its par. That play is checked each time, by playing it. That no play is cheaper is only tested, and
+  so is that a shop which can be won is let through.
+- The code that's written for a shop reads back as exactly that shop. Carrying it in a link or in
+  storage, and refusing a damaged one, are only tested.
+- Two shops whose tiles or shoppers differ never have one name for their stars and games.
+- A shop is deleted only after a question has been answered with a yes.
 
 ## What's only tested
 
 - Which moves are allowed, the order of a turn's looks and grabs, how many bags a scene says were
-  taken, and how far undo goes back. Random games on the twelve days, and on variations of them, are
-  compared turn by turn with a plain model of the rules in rules/model.tests.
+  taken, and how far undo goes back. Random games on the twelve days, on variations of them and on
+  random shops are compared turn by turn with a plain model of the rules in rules/model.tests.
 - That a day is settled just when everyone has sugar and no panic is to come, and that it ends with the
   stars that were saved then, by that model and by examples.
-- That every level can be won, is lost by doing nothing, and has the best play as its par. The search
-  that finds this is compared with trying every game, on small shops.
+- That every day can be won and is lost by doing nothing, and that each day's and shop's par is the
+  best play. The search is compared with trying every game on small shops, and with following every
+  position of the model on random ones.
 - All that the page draws and says. One game on each day is played in Chromium and replayed. At every
   look, the racks, screens, stacks, shoppers, lines, caption and buttons' names are read back, and the
   lines are held against the racks and screens as drawn. The trace's tree is checked on each day too.
@@ -141,11 +169,14 @@ that's too large. The proofs end at the values that the page is given. None says
   and that a small window shows the board when the trace or a shopper is chosen.
 - When a game is saved and brought back, and that no star is lost. Random play, slips, reloads and
   changes of day are compared with a plain model. Bad saves, full storage and tabs are by examples.
-- That the tags have room, on every board that the twelve days can show. What's painted over a tag or
-  a number is read from Chromium, on each turn of two games a day. So are the routes' ends, and the
-  page's fit at eight widths.
+- That the tags have room, on every board that the twelve days can show, and that only the latest are
+  left out in random shops. What's painted over a tag or a number is read from Chromium, on each turn
+  of two games a day. So are the routes' ends, and the page's fit at eight widths.
 - The colors, by the pixels that Chromium paints in light and dark: the tags' contrast, how far apart
   the seven are, and which looks are red or green. That's test/colors.cjs, which needs `--scripts`.
+- The editor, by pointer, touch and keys, and links, and what a shop keeps, by examples.
+- That the page goes on answering during the longest searches, on a real clock. That's
+  test/searching.cjs, which also needs `--scripts`.
 - The forecast, the routes, the flying bags, the hints and the controls, by examples.
 
 ## The code
@@ -154,5 +185,11 @@ It's in site/src. rules/ has the rules and their claims, with no vars or views, 
 place to start. session.stet holds the state, progress.stet saves it, board/ draws the shop, and panels/
 has the rest. The claims about the lines of sight that are drawn are in board/sightlines.stet.
 
-The page uses Stet's look, icons, dialog, shortcuts, tree_view and sortable's dragging. It leaves out
-extra/undo, since a game already keeps its moves, and sortable's lists, since nothing is put in order.
+A shop of your own goes from rules/design.stet, through problems.stet and solver.stet, to playable.stet.
+editor/ changes it, shops.stet keeps it, sharing.stet has its links, and screens.stet says what's open.
+
+The page uses Stet's look, icons, dialog, shortcuts, tooltips, tree_view and sortable's dragging, and
+the editor uses extra/undo. A game leaves that out, since it already keeps its moves. Also left out are
+sortable's lists, since nothing is put in order, its dragging for routes, since that makes a finger rest
+first, and data_table, since the editor's shoppers are a form whose order is fixed. A bad link's notice
+isn't a toast, because it has to stay until the next link takes it down.
