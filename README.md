@@ -91,7 +91,7 @@ Where the ticket was silent, these were decided.
   your last day.
 - If the browser can't save an edit, the editor says so, and it lasts until the page is left.
 - The search runs in a worker. If that can't be fetched, as when the network has gone, the page
-  searches by itself, and pauses meanwhile. A search to the limit took about two seconds here.
+  searches by itself, and pauses meanwhile. A search to the limit takes a few seconds.
 
 ## What the board shows
 
@@ -190,6 +190,6 @@ editor/ changes it, shops.stet keeps it, sharing.stet has its links, and screens
 
 The page uses Stet's look, icons, dialog, shortcuts, tooltips, tree_view and sortable's dragging, and
 the editor uses extra/undo. A game leaves that out, since it already keeps its moves. Also left out are
-sortable's lists, since nothing is put in order, its dragging for routes, since that makes a finger rest
-first, and data_table, since the editor's shoppers are a form whose order is fixed. A bad link's notice
+sortable's lists, since nothing is put in order, its dragging for routes, since drawing one carries
+nothing, and data_table, since the editor's shoppers are a form whose order is fixed. A bad link's notice
 isn't a toast, because it has to stay until the next link takes it down.
