@@ -93,6 +93,22 @@ Where the ticket was silent, these were decided.
 - The search runs in a worker. If that can't be fetched, as when the network has gone, the page
   searches by itself, and pauses meanwhile. A search to the limit takes a few seconds.
 
+## Nervous shoppers
+
+- In the editor, each shopper has a Nervous switch, which is off for a new one. Switching it is one
+  edit. It's part of the shopper, so the par, the stars, the kept game and the link all follow it.
+  Nobody in the twelve days is nervous.
+- While a nervous shopper is in the shop and has no sugar, she panics if she sees a bare shelf near
+  her, at either of her looks. A shelf is bare when it has no bags, and near when it's at most two
+  columns and two rows from her tile.
+- **A bare shelf that a rack or a screen hides doesn't frighten her,** however near it is. The ticket
+  says only "near", but the brief says that a shopper panics only at something in her line of sight.
+- If a basket or too few bags frightens her at the same look, that's the cause instead.
+- The trace says that she "saw a bare shelf", however many there were, and the replay draws a line to
+  each. The count for her next shelf, and its color, take no notice of this fear.
+- A shop in which nobody is nervous has the link, the stars and the game that it had before anyone
+  could be.
+
 ## What the board shows
 
 - For a calm shopper with no sugar and a shelf still to come, the view says how many bags she can see
