@@ -30,6 +30,10 @@ pub fn glance_in(scene: Scene) -> Glance? {
       :panicked(who, :few_bags(_)) => result is some(glance)
         and glance.is_alarming
         and glance.takes_in_the_shelves(scene.shop, who)
+      :panicked(who, :bare_shelves(_)) => result is some(glance)
+        and glance.is_alarming
+        and scene.shop.shoppers[who].cell == glance.eye
+        and glance.targets == scene.shop.bare_shelves_seen_near(glance.eye).map(shelf => shelf.cell)
       :reassured(who) => result is some(glance)
         and not glance.is_alarming
         and glance.takes_in_the_shelves(scene.shop, who)
@@ -51,7 +55,7 @@ pub fn glance_in(scene: Scene) -> Glance? {
   eye = try shop.shoppers[who].cell
   targets: List<Cell> = match scene.event {
     :panicked(_, :hoard(owner)) => [try shop.shoppers[owner].cell]
-    :panicked(_, :few_bags(shelves)) => shelf_cells(shelves)
+    :panicked(_, :few_bags(shelves) | :bare_shelves(shelves)) => shelf_cells(shelves)
     else => shelf_cells(shop.shelves_in_sight(eye))
   }
 

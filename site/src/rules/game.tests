@@ -1,5 +1,5 @@
 import random
-import ./helpers { at, days_and_variations, hidden_stock }
+import ./helpers { at, days_and_variations, hidden_stock, with_nerves }
 import ./levels { levels }
 import ./model { Model }
 import ./samples { random_shop }
@@ -106,7 +106,9 @@ test "a game agrees with a plain model of the rules, and undo retraces it" (seed
   set_time_limit(120s)
   var rng = random.new(seed)
   own_shop = random_shop(seed, 1 + seed % 5, seed % 4, 1 + seed % 6)
-  for level in days_and_variations(seed) + [own_shop.level(Cost { panics: 0, moves: 1 })] {
+  own_level = own_shop.level(Cost { panics: 0, moves: 1 })
+  nervous_levels = [own_level, levels[seed % 12]].map(level => with_nerves(level, seed))
+  for level in days_and_variations(seed) + [own_level] + nervous_levels {
     var game = Game(Frozen.of(level)), model = Model(level)
     var decisions = List<Game>(), assured = List<Int>()
     expect_to_agree(game, model)

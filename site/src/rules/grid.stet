@@ -22,6 +22,16 @@ pub fn Cell.is_beside(self, other: Cell) -> Bool {
   (@x - other.x).abs() + (@y - other.y).abs() == 1
 }
 
+pub spec fn Cell.is_within_two_of(self, other: Cell) -> Bool {
+  other.x - 2 <= @x <= other.x + 2 and other.y - 2 <= @y <= other.y + 2
+}
+
+pub fn Cell.is_near(self, other: Cell) -> Bool {
+  claim result == @is_within_two_of(other)
+
+  max((@x - other.x).abs(), (@y - other.y).abs()) <= 2
+}
+
 // Whether the straight line between the middles of two tiles touches this one, if only at a corner.
 pub fn Cell.is_between(self, from: Cell, to: Cell) -> Bool {
   claim result == @touches_line(from, to)

@@ -18,6 +18,15 @@ pub fn walker(name: Str, arrives: Int, enough: Int, steps: Str = "RRRR") -> Cust
   Customer { name, route: route(0, 1, steps), arrives, enough }
 }
 
+pub fn nervous(customer: Customer) -> Customer { Customer { ..customer, is_nervous: true } }
+
+// The same level, with about two in three of its shoppers nervous.
+pub fn with_nerves(take level: Level, seed: u32) -> Level {
+  var rng = random.new(seed)
+  for edit customer in level.customers { customer.is_nervous = rng.below(3) > 0 }
+  level
+}
+
 // Ada passes a single bag on the second turn, and Bea on the fourth. Three more are out of sight.
 pub fn hidden_stock() -> Frozen<Level> {
   level_of("..1.##3\n.....#.", [walker("Ada", 0, 3), walker("Bea", 2, 3)])

@@ -7,8 +7,14 @@ pub type Bags = Int where 0 <= it <= shelf_capacity
 pub data Shelf { cell: Cell, bags: Bags }
 
 // She stands on the first tile of her route on the turn that she `arrives`. `enough` is how many
-// bags she has to see to stay calm.
-pub data Customer { name: Text, route: List<Cell>, arrives: Int, enough: Int }
+// bags she has to see to stay calm. If she's nervous, a bare shelf frightens her too.
+pub data Customer {
+  name: Text,
+  route: List<Cell>,
+  arrives: Int,
+  enough: Int,
+  is_nervous: Bool = false,
+}
 
 // What a day cost the grocer. Fewer panics is better, and then fewer moves.
 pub data Cost { panics: Int, moves: Int }

@@ -43,3 +43,5 @@ test "two shoppers never stand on one tile" {
     expect Set.of(cells).size == cells.size
   }
 }
+
+expect levels.all(day => day.customers.all(her => not her.is_nervous))

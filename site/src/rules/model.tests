@@ -104,10 +104,20 @@ fn Model.fright(self, who: Int) -> Cause? {
     if other.basket >= 2 and other.cell is some(cell) and @sees(eye, cell) { return :hoard(owner) }
   }
 
-  if @shoppers[who].basket > 0 or @shelf_by(who) is none { return none }
+  if @shoppers[who].basket > 0 { return none }
+  her = @level.customers[who]
   seen = @shelves.filter(shelf => @sees(eye, shelf.cell))
-  if seen.sum(shelf => shelf.bags) >= @level.customers[who].enough { return none }
-  :few_bags(seen)
+  if @shelf_by(who) is not none and seen.sum(shelf => shelf.bags) < her.enough {
+    return :few_bags(seen)
+  }
+
+  var bare = List<Shelf>()
+  for shelf in seen {
+    (columns, rows) = (shelf.cell.x - eye.x, shelf.cell.y - eye.y)
+    if shelf.bags == 0 and -2 <= columns <= 2 and -2 <= rows <= 2 { bare.push(shelf) }
+  }
+
+  if her.is_nervous and bare.size > 0 { :bare_shelves(bare) } else { none }
 }
 
 fn Model.grab(edit self, who: Int) {

@@ -10,8 +10,12 @@ pub const basket_size = 4
 pub type Move = wait | stack(from: Int, to: Int) | screen(which: Int, to: Cell)
 pub Move is Json
 
-// What frightened a shopper: all the shelves that she could see, or someone else's basket.
-pub type Cause = few_bags(shelves: List<Shelf>) | hoard(owner: Int)
+// What frightened a shopper: all the shelves that she could see, someone else's basket, or the bare
+// shelves that she could see near her.
+pub type Cause =
+  | few_bags(shelves: List<Shelf>)
+  | hoard(owner: Int)
+  | bare_shelves(shelves: List<Shelf>)
 
 // `cell` is none while she's outside. Her bags go from `basket` to `bought` when she leaves.
 pub data Shopper { cell: Cell?, basket: Int = 0, bought: Int = 0, is_worried: Bool = false }
@@ -174,6 +178,22 @@ pub fn Shop.shelves_in_sight(self, from: Cell) -> List<Shelf> {
   @shelves.filter(shelf => @is_in_sight(from, shelf.cell))
 }
 
+pub spec fn Shop.bare_shelves_seen_near(self, eye: Cell) -> [Shelf] {
+  @shelves.filter(
+    shelf => shelf.bags == 0
+      and shelf.cell.is_within_two_of(eye)
+      and @has_clear_line(eye, shelf.cell)
+  )
+}
+
+fn Shop.bare_shelves_near(self, eye: Cell) -> List<Shelf> {
+  claim result == @bare_shelves_seen_near(eye)
+
+  @shelves.filter(
+    shelf => shelf.bags == 0 and shelf.cell.is_near(eye) and @is_in_sight(eye, shelf.cell)
+  )
+}
+
 fn Shop.hoarder_in_sight(self, from: Cell) -> Int? {
   @shoppers.find_where(
     other => other.is_hoarding() and other.cell is some(cell) and @is_in_sight(from, cell)
@@ -217,6 +237,10 @@ pub spec fn Shop.shows(self, who: Int, cause: Cause) -> Bool {
       and other.basket >= 2
       and other.cell is some(cell)
       and @has_clear_line(eye, cell)
+    :bare_shelves(shelves) => customer.is_nervous
+      and shopper.basket + shopper.bought == 0
+      and shelves == @bare_shelves_seen_near(eye)
+      and shelves.size > 0
   }
 }
 
@@ -233,9 +257,15 @@ pub spec fn Shop.has_nothing_overlooked(self) -> Bool {
 fn Shop.cause_for_alarm(self, who: Int) -> Cause? {
   eye = try @shoppers[who].cell
   if @hoarder_in_sight(eye) is some(owner) { return :hoard(owner) }
-  if not @is_counting(who) { return none }
-  shelves = @shelves_in_sight(eye)
-  if on_shelves(shelves) < @level.customers[who].enough { :few_bags(shelves) } else { none }
+  customer = @level.customers[who]
+  if @is_counting(who) {
+    shelves = @shelves_in_sight(eye)
+    if on_shelves(shelves) < customer.enough { return :few_bags(shelves) }
+  }
+
+  if not customer.is_nervous or @shoppers[who].has_sugar() { return none }
+  bare = @bare_shelves_near(eye)
+  if bare.is_empty() { none } else { :bare_shelves(bare) }
 }
 
 // She looks around. If that makes her panic, this returns what she saw.

@@ -2,8 +2,8 @@ import random
 import ./design { Design }
 import ./game { Game }
 import ./grid { Cell }
-import ./helpers { hidden_stock, level_of, walker }
-import ./level { Bags, Customer, Shelf, route }
+import ./helpers { hidden_stock, level_of, walker, with_nerves }
+import ./level { Bags, Customer, Level, Shelf, route }
 import ./levels { levels }
 import ./model { Model }
 import ./samples { knottier_shop, random_shop, shop_of, tangled_shop, visit }
@@ -98,15 +98,28 @@ fn cheapest_by_the_model(opening: Model) -> Cost? {
   wins.min()
 }
 
-test "in a shop made at random, the search finds the cheapest win that the model has" (seed: u32) {
-  set_time_limit(120s)
+fn small_level(seed: u32) -> Level {
   (shelves, stands, shoppers) = [(2, 2, 4), (3, 0, 3), (3, 2, 2), (2, 0, 7)][seed % 4]
-  var game = Game(opening_of(random_shop(seed, shelves, stands, shoppers, steps: 7)).level)
-  cheapest = cheapest_by_the_model(Model(game.shop.level.value))
+  random_shop(seed, shelves, stands, shoppers, steps: 7).level(Cost { panics: 0, moves: 0 })
+}
+
+fn expect_the_models_cheapest_win(level: Level) {
+  var game = Game(Frozen.of(level))
+  cheapest = cheapest_by_the_model(Model(level))
   moves = best_play(game.shop)
   expect (moves is none) == (cheapest is none)
   for move in moves else return { game.play(move) }
   expect outcome(game.shop) == :won and cheapest == game.cost()
+}
+
+test "in a shop made at random, the search finds the cheapest win that the model has" (seed: u32) {
+  set_time_limit(120s)
+  expect_the_models_cheapest_win(small_level(seed))
+}
+
+test "the search finds the model's cheapest win when shoppers are nervous too" (seed: u32) {
+  set_time_limit(120s)
+  expect_the_models_cheapest_win(with_nerves(small_level(seed), seed))
 }
 
 test "the search gives up at its limit" {

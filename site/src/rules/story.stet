@@ -37,6 +37,7 @@ pub fn sight(shop: Shop, who: Int, cause: Cause) -> Text {
     :few_bags(shelves) =>
       "{on_shelves(shelves)} of the {bags(shop.level.customers[who].enough)} she hoped for"
     :hoard(owner) => "{shop.shoppers[owner].basket} bags in {name(shop, owner)}’s basket"
+    :bare_shelves(_) => "a bare shelf"
   }
 }
 

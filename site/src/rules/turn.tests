@@ -1,4 +1,5 @@
-import ./helpers { at, level_of, stacks, walker }
+import ./grid { Cell }
+import ./helpers { at, level_of, nervous, stacks, walker }
 import ./level { Customer, Shelf, route }
 
 // Ada and Bea come from the two ends of an aisle, and each reaches a shelf on the first turn.
@@ -40,4 +41,61 @@ test "a shopper who's alarmed after taking her bag raids the next shelf" {
   var shop = facing_pair(".2.6.", 9)
   for _ in 0..3 { _ = play(edit shop, :wait) }
   expect shop.shoppers.map(shopper => shopper.basket + shopper.bought) == [3, 4]
+}
+
+// Each panic of a day on which the grocer only waits, as its turn, its shopper and its cause.
+fn panics_on(plan: Str, customers: List<Customer>) -> List<(Int, Int, Cause)> {
+  var shop = Shop(level_of(plan, customers)), found = List<(Int, Int, Cause)>()
+  for _ in 0..10 {
+    for scene in play(edit shop, :wait) {
+      if scene.event is :panicked(who, cause) { found.push((shop.turn, who, cause)) }
+    }
+  }
+
+  found
+}
+
+fn bare(cells: [Cell]) -> Cause { :bare_shelves(cells.map(cell => Shelf { cell, bags: 0 })) }
+
+test "a bare shelf frightens a nervous shopper from two columns and two rows away, and no more" {
+  (x, y) = (each(0..7), each(0..7))
+  if (x, y) == (3, 3) { return }
+  plan = List.filled_by(7, row => if row == y { ".".repeat(x) + "0" } else { "." }).join("\n")
+
+  // She needs no bags, so her count can't be what frightens her.
+  ada = Customer { name: "Ada", route: [at(3, 3)], arrives: 1, enough: 0 }
+  expect panics_on(plan, [ada]) == []
+  expect panics_on(plan, [nervous(ada)])
+    == if 1 <= x <= 5 and 1 <= y <= 5 { [(1, 0, bare([at(x, y)]))] } else { [] }
+}
+
+test "a rack or a screen hides a bare shelf, until she has walked round it" {
+  ada = nervous(walker("Ada", 0, 1))
+  expect panics_on(".....\n.....\n.....\n.0...", [ada]) == [(1, 0, bare([at(1, 3)]))]
+  expect panics_on(".....\n.....\n.{each("#", "S")}...\n.0...", [ada]) == []
+  expect panics_on(".....\n.....\n.{each("#", "S")}...\n..0..", [ada]) == [(2, 0, bare([at(2, 3)]))]
+}
+
+test "the cause has every bare shelf that she sees near her, and no other shelf" {
+  plan = "0.10.0\n......\n.#....\n.0.0.."
+  expect panics_on(plan, [nervous(walker("Ada", 0, 1))]) == [(1, 0, bare([at(0, 0), at(3, 0)]))]
+}
+
+test "a bare shelf counts on her first tile, unless that's before the first step" {
+  plan = ".....\n.....\n.....\n0...."
+  ada = nervous(Customer { name: "Ada", route: route(2, 1, "RR"), arrives: 0, enough: 1 })
+  expect panics_on(plan, [ada]) == []
+  expect panics_on(plan, [Customer { ..ada, arrives: 1 }]) == [(1, 0, bare([at(0, 3)]))]
+}
+
+test "once she has her bag, no bare shelf frightens her" {
+  expect panics_on(".1..0", [nervous(walker("Ada", 0, 1))]) == []
+}
+
+test "a basket or too few bags is the cause, if she sees a bare shelf at the same look" {
+  expect panics_on(".0...1", [nervous(walker("Ada", 0, 1))]) == [(1, 0, bare([at(1, 0)]))]
+  expect panics_on(".0...1", [nervous(walker("Ada", 0, 2))]) is [(1, 0, :few_bags(_))]
+  pair: List<Customer> = [walker("Ada", 0, 9), nervous(walker("Bea", 1, 1))]
+  expect panics_on(".1...", pair)[1] == (1, 1, bare([at(1, 0)]))
+  expect panics_on(".2...", pair)[1] == (1, 1, :hoard(0))
 }
