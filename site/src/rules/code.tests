@@ -1,22 +1,24 @@
 import ./design { bare_shop, copy_of }
 import ./grid
 import ./levels { levels }
-import ./samples { corner_shop, random_shop, tile }
+import ./samples { corner_shop, made_nervous, random_shop, tile }
 
 test "a shop comes back from its code, finished or not" (seed: u32, title: Text) {
   var shop = if seed % 5 == 0 { bare_shop() } else { random_shop(seed, 4, 3, 3) }
   shop.apply(:retitle(design.Title.of(title) else "Café 🍬 #1 & 100%"))
   shop.apply(:add_shopper)
   expect design_in(code_of(shop)) == shop
+  shop.apply(:set_nervous(seed % shop.layout.visits.size, true))
+  expect design_in(code_of(shop)) == shop
 }
 
 test "a code that's cut short anywhere is no shop" {
-  code = code_of(each(corner_shop(), copy_of(levels[11])))
+  code = code_of(each(corner_shop(), copy_of(levels[11]), made_nervous(corner_shop(), [1])))
   for size in 0..code.size { expect design_in(code[..size]) is none }
 }
 
 test "a code with any one character changed is no shop" {
-  code = code_of(corner_shop())
+  code = code_of(each(corner_shop(), made_nervous(corner_shop(), [1])))
   for at in 0..code.size {
     for typo in ["A", "b", "7", "_", "="] {
       damaged = "{code[..at]}{typo}{code[at + 1..]}"
@@ -66,6 +68,19 @@ test "Corner Shop's code and name never change" {
     == "gmwtPrZLQ29ybmVyIFNob3CC7gDcoaIDuRuDTASNAASpAout-LIAAQEBAgEDAQQBBQEGAQcBCAECA6kCi634sgABAQECAQMBBAEFAQYBBwEIAXg2GC4YLhgxGC4YIxguGDQYLhguGC4YLhguGC4YLhguGC4YLhguGC4YLhguGC4YLhguGC4YLhguGC4YLhguGC4YLhguGC4YLhguGC4YLhguGC4YLhguGC4YLhguGC4YLhguGC4YLhguGC4YLhgus9D6gA"
   expect name_of(corner_shop().layout)
     == "layout/gu4A3KGiA7kbg0wEjQAEqQKLrfiyAAEBAQIBAwEEAQUBBgEHAQgBAgOpAout-LIAAQEBAgEDAQQBBQEGAQcBCAF4NhguGC4YMRguGCMYLhg0GC4YLhguGC4YLhguGC4YLhguGC4YLhguGC4YLhguGC4YLhguGC4YLhguGC4YLhguGC4YLhguGC4YLhguGC4YLhguGC4YLhguGC4YLhguGC4YLhguGC4YLhguGC4YLg"
+}
+
+test "nor do they with a nervous shopper" {
+  shop = made_nervous(corner_shop(), [1])
+  expect code_of(shop)
+    == "gmwtPrZLQ29ybmVyIFNob3CC7gDcoaIEuRuDTAqJBI0ABACpAout-LIAAQEBAgEDAQQBBQEGAQcBCAECAwGpAout-LIAAQEBAgEDAQQBBQEGAQcBCAF4NhguGC4YMRguGCMYLhg0GC4YLhguGC4YLhguGC4YLhguGC4YLhguGC4YLhguGC4YLhguGC4YLhguGC4YLhguGC4YLhguGC4YLhguGC4YLhguGC4YLhguGC4YLhguGC4YLhguGC4YLhguGC4YLlk8fWk"
+  expect name_of(shop.layout)
+    == "layout/gu4A3KGiBLkbg0wKiQSNAAQAqQKLrfiyAAEBAQIBAwEEAQUBBgEHAQgBAgMBqQKLrfiyAAEBAQIBAwEEAQUBBgEHAQgBeDYYLhguGDEYLhgjGC4YNBguGC4YLhguGC4YLhguGC4YLhguGC4YLhguGC4YLhguGC4YLhguGC4YLhguGC4YLhguGC4YLhguGC4YLhguGC4YLhguGC4YLhguGC4YLhguGC4YLhguGC4YLhguGC4"
+}
+
+test "a shop has a name for each choice of who's nervous" {
+  shops = [[], [0], [1], [0, 1]].map(shoppers => made_nervous(corner_shop(), shoppers))
+  expect Set.of(shops.map(shop => name_of(shop.layout))).size == 4
 }
 
 expect levels.all(day => not day.title.contains("/"))

@@ -36,7 +36,7 @@ pub type Need = Int where 1 <= it <= greatest_need
 pub type Square = Cell where 0 <= it.x < columns and 0 <= it.y < rows
 
 // A shopper has no name of her own, but takes the one for her place in the list.
-pub data Visit { route: List<Square>, arrives: Arrival, needs: Need }
+pub data Visit { route: List<Square>, arrives: Arrival, needs: Need, is_nervous: Bool = false }
 
 // The tiles go a row at a time, from the top.
 pub type Tiles = List<Tile> where it.size == columns * rows and it.count(tile => tile == :till) <= 1
@@ -64,6 +64,7 @@ pub fn copy_of(day: Level) -> Design {
     route: her.route.map(cell => Square(cell)),
     arrives: her.arrives,
     needs: her.enough,
+    is_nervous: her.is_nervous,
   })
 
   Design { title: day.title, layout: Layout { tiles, visits } }
@@ -90,12 +91,13 @@ pub fn Layout.floor(self) -> Floor {
 
 pub fn Layout.customers(self) -> List<Customer> {
   List.filled_by(@visits.size, who => {
-    Visit { route, arrives, needs } = @visits[who]
+    Visit { route, arrives, needs, is_nervous } = @visits[who]
     Customer {
       name: names[who],
       route: route.map(square => Cell { x: square.x, y: square.y }),
       arrives,
       enough: needs,
+      is_nervous,
     }
   })
 }
@@ -112,6 +114,7 @@ pub type Change =
   | remove_shopper(who: Int)
   | set_arrival(who: Int, turn: Arrival)
   | set_need(who: Int, bags: Need)
+  | set_nervous(who: Int, is_nervous: Bool)
   | walk_to(who: Int, square: Square)
   | step_back(who: Int)
   | clear_route(who: Int)
@@ -124,6 +127,7 @@ pub fn Design.apply(edit self, change: Change) {
     :remove_shopper(who) => _ = @layout.visits.remove(who)
     :set_arrival(who, turn) => @layout.visits[who].arrives = turn
     :set_need(who, bags) => @layout.visits[who].needs = bags
+    :set_nervous(who, is_nervous) => @layout.visits[who].is_nervous = is_nervous
     :walk_to(who, square) => @layout.visits[who].walk_to(square)
     :step_back(who) => _ = @layout.visits[who].route.pop()
     :clear_route(who) => @layout.visits[who].route.clear()

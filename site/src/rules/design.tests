@@ -1,6 +1,6 @@
 import ./level { route }
 import ./levels { levels }
-import ./samples { corner_shop, tile }
+import ./samples { corner_shop, made_nervous, tile }
 
 test "a copy of a day has its title, its floor and its shoppers" {
   day = levels[each(0..levels.size)]
@@ -28,6 +28,14 @@ test "the shoppers are named in order from Ada, whoever is removed" {
   var shop = corner_shop()
   shop.apply(:remove_shopper(0))
   expect shop.layout.customers().map(her => (her.name, her.arrives, her.enough)) == [("Ada", 2, 3)]
+}
+
+test "a shopper stays nervous when the one before her is removed, and a new one isn't" {
+  var shop = made_nervous(corner_shop(), [1])
+  shop.apply(:remove_shopper(0))
+  shop.apply(:add_shopper)
+  expect shop.layout.customers().map(her => her.is_nervous) == [true, false]
+  expect copy_of(shop.level(levels[0].par)) == shop
 }
 
 test "a second till takes the place of the first" {

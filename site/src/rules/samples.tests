@@ -22,6 +22,11 @@ pub fn corner_shop() -> Design {
   shop_of("..1.#.4..", shoppers, title: "Corner Shop")
 }
 
+pub fn made_nervous(take shop: Design, shoppers: [Int]) -> Design {
+  for who in shoppers { shop.apply(:set_nervous(who, true)) }
+  shop
+}
+
 // Seven shoppers stop at one tile.
 pub fn long_queue() -> Design {
   shoppers = List.filled_by(7, turn => visit(1, 2, "RRRRRRRR", turn, 6))
