@@ -7,6 +7,10 @@ li, .captions { display: grid; grid-template-columns: minmax(0, 1fr) 3.75rem 4.2
 .captions span { padding-left: 0.3rem; }
 select { width: 100%; min-width: 0; }
 
+/* At 320 pixels, a row has no room for the switch, so that goes under her numbers. */
+.nervous { grid-area: 2 / 2 / auto / -1; justify-self: start; margin: 0; font-size: 0.9rem; }
+li + li { padding-top: 0.3rem; border-top: 1px solid var(--rule); }
+
 .draw { display: flex; align-items: center; gap: 0.25rem; padding: 0.1rem 0.3rem; border-radius: 10px; text-align: left; }
 .draw:hover { background: var(--backdrop); }
 .draw[aria-pressed="true"] { background: var(--backdrop); box-shadow: inset 0 0 0 2px var(--coat); }

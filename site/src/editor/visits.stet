@@ -1,4 +1,4 @@
-// The shop's shoppers, with when each arrives and what she needs.
+// The shop's shoppers, with when each arrives, what she needs and whether she's nervous.
 import icons { Icon }
 import ../board/figures { Face }
 import ../rules/design { Arrival, Need, greatest_need, last_arrival, names }
@@ -22,7 +22,12 @@ pub view Visits() {
     }
     <ul aria-label="Shoppers">
       for who, visit in visits key who {
-        <Visitor who={who} arrives={visit.arrives} needs={visit.needs}/>
+        <Visitor
+          who={who}
+          arrives={visit.arrives}
+          needs={visit.needs}
+          is_nervous={visit.is_nervous}
+        />
       }
     </ul>
     <button disabled={visits.size == names.size} on.click={add_shopper()}>
@@ -31,7 +36,7 @@ pub view Visits() {
   </section>
 }
 
-view Visitor(who: Int, arrives: Arrival, needs: Need) {
+view Visitor(who: Int, arrives: Arrival, needs: Need, is_nervous: Bool) {
   name = names[who]
 
   <li class="who-{who}">
@@ -61,6 +66,16 @@ view Visitor(who: Int, arrives: Arrival, needs: Need) {
     >
       for bags in 1..=greatest_need { <option value={bags}>"{bags}"</option> }
     </select>
+    <label class="nervous">
+      <input
+        type="checkbox"
+        role="switch"
+        aria-label="Nervous: {name}"
+        checked={is_nervous}
+        on.change={editing.make(:set_nervous(who, checked))}
+      />
+      "Nervous"
+    </label>
     <button class="ghost icon" aria-label="Remove {name}" on.click={editing.remove_shopper(who)}>
       <Icon name={icons.x}/>
     </button>

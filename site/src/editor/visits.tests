@@ -1,4 +1,4 @@
-import test_tabs { css, open_tab }
+import test_tabs { BrowserTab, css, open_tab }
 import ../rules/samples { corner_shop }
 import ../steps { open_tab_with }
 import ./editor_steps { edit_shop, new_shop }
@@ -30,4 +30,26 @@ test "when Ada is removed, the next shopper is Ada, until that's undone" {
   tab.click("Undo")
   expect tab.value("Ada arrives on turn") == "0" and tab.value("Bags that Ada needs") == "5"
   expect tab.value("Bea arrives on turn") == "2" and tab.value("Bags that Bea needs") == "3"
+}
+
+fn switches(tab: BrowserTab) -> List<Bool> {
+  tab.texts(css(".visits b")).map(name => tab.is_checked("Nervous: {name}"))
+}
+
+test "a new shopper isn't nervous, and switching that is one edit" {
+  tab = open_tab_with([corner_shop()])
+  edit_shop(tab, "Corner Shop")
+  tab.click("Nervous: Bea")
+  tab.click("Add a shopper")
+  expect switches(tab) == [false, true, false]
+  tab.click("Remove Ada")
+  expect switches(tab) == [true, false]
+  tab.click("Nervous: Ada")
+  expect switches(tab) == [false, false]
+
+  // The focus is still on the switch.
+  tab.press("z")
+  expect switches(tab) == [true, false]
+  for _ in 0..3 { tab.click("Undo") }
+  expect switches(tab) == [false, false] and tab.is_disabled("Undo")
 }

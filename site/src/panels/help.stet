@@ -23,6 +23,9 @@ pub view Help(on.close) {
     <Rule text="If she sees fewer, she panics, and grabs until she has four. Anyone who sees a basket with two or more bags panics too.">
       <Example who={1} shopper={Shopper { cell: none, basket: 4, is_worried: true }}/>
     </Rule>
+    <Rule text="Until she has sugar, a nervous shopper also panics if she sees a bare shelf within two columns and two rows of her.">
+      <SugarShelf bags={0}/>
+    </Rule>
     <Rule text="Screens and tall racks hide both shelves and baskets. Choose a shopper, or a tile on a route, to see the view from there. The arrow keys go from tile to tile.">
       <DisplayScreen/>
     </Rule>

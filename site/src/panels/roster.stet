@@ -20,7 +20,10 @@ pub view Roster(shop: Shop) {
           }
         >
           <svg viewBox="-27 -31 54 52" aria-hidden="true"><Face who={who} shopper={shopper}/></svg>
-          <b>{customer.name}</b>
+          <span class="name">
+            <b>{customer.name}</b>
+            if customer.is_nervous { " "<small>"Nervous"</small> }
+          </span>
           <span class="news" class.danger={shopper.is_worried}>{story.news(shop, who)}</span>
           if next_stop(shop, who) is some(stop) { <span class="due">"in {stop.turns}"</span> }
         </button>

@@ -1,5 +1,6 @@
 import test_tabs { css, open_tab }
-import ../steps { line_ends, wait_turns }
+import ../rules/samples { corner_shop, made_nervous }
+import ../steps { line_ends, open_shop, open_tab_with, wait_turns }
 
 with test_tabs
 
@@ -28,4 +29,14 @@ test "choosing a shopper or a tile shows what can be seen from there" {
   expect tab.is_visible("From there, a shopper can see 0 bags.")
   tab.click(css(`.aisle[x="-50"][y="50"]`))
   expect tab.count(css(".blind-spots")) == 0
+}
+
+test "the roster says who's nervous, and Rules says what that means" {
+  tab = open_tab_with([made_nervous(corner_shop(), [1])])
+  open_shop(tab, "Corner Shop")
+  expect tab.texts(css(".roster .name")) == ["Ada", "Bea Nervous"]
+  tab.click("Rules")
+  expect tab.is_visible(
+    "Until she has sugar, a nervous shopper also panics if she sees a bare shelf within two columns and two rows of her."
+  )
 }
