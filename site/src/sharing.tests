@@ -3,25 +3,13 @@ import ./editor/editor_steps { edit_shop, par }
 import ./rules/design { bare_shop }
 import ./rules/samples { corner_shop, long_queue, tangled_shop, tile }
 import ./steps {
-  delete_shop, open_day, open_shop, open_tab_with, stacks, wait_turns, win_corner_shop, your_shops,
+  delete_shop, open_day, open_shop, open_tab_with, shared_address, stacks, wait_turns,
+  win_corner_shop, your_shops,
 }
 
 with test_tabs
 
 const refusal = "That link isn't a shop that can be played."
-
-// This leaves out the link's scheme and host.
-fn shared_address(tab: BrowserTab) -> Text {
-  wait(1s)
-  tab.click("Share")
-  wait(1s)
-  link = tab.value("Link")
-  expect tab.is_visible("The link is copied. It holds the whole shop.") and tab.copied() == link
-  tab.click("Close")
-  (site, some(fragment)) = link.cut_text("/#") else panic("the link has no shop")
-  expect site.starts_with("http") and site.split('/').list().size == 3
-  "/#{fragment}"
-}
 
 fn address_of(shop: Design) -> Text { "/#shop={code_of(shop)}" }
 

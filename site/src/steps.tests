@@ -97,6 +97,45 @@ pub fn win_corner_shop(tab: BrowserTab) {
   wait_turns(tab, 3)
 }
 
+// Chooses the shelf or the stand that's under one end of the arrow.
+fn choose_end(tab: BrowserTab, end: Int) {
+  corner = ["x", "y"].map(axis => {
+    middle = tab.attribute(css(".hint line"), "{axis}{end}")?.to_int() else panic("no arrow")
+    middle - 49
+  })
+
+  tab.press_in(css(".handle[x='{corner[0]}'][y='{corner[1]}']"), "enter")
+}
+
+pub fn follow_hints(tab: BrowserTab) {
+  while tab.is_visible("Hint") {
+    tab.click("Hint")
+    wait(1s)
+    if tab.is_visible("The best thing to do now is wait.") {
+      tab.click("Wait")
+    } else {
+      choose_end(tab, 1)
+      choose_end(tab, 2)
+    }
+
+    expect tab.count(css(".hint")) == 0
+    wait(10s)
+  }
+}
+
+// This leaves out the link's scheme and host.
+pub fn shared_address(tab: BrowserTab) -> Text {
+  wait(1s)
+  tab.click("Share")
+  wait(1s)
+  link = tab.value("Link")
+  expect tab.is_visible("The link is copied. It holds the whole shop.") and tab.copied() == link
+  tab.click("Close")
+  (site, some(fragment)) = link.cut_text("/#") else panic("the link has no shop")
+  expect site.starts_with("http") and site.split('/').list().size == 3
+  "/#{fragment}"
+}
+
 pub fn expect_to_fit(tab: BrowserTab, parts: Str = ".counter, .roster, .ledger") {
   // These include each side of the widths at which the layout changes.
   for width in [320, 340, 384, 385, 600, 960, 961, 1280] {

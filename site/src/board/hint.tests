@@ -1,34 +1,8 @@
-import test_tabs { BrowserTab, css, open_tab, wait }
+import test_tabs { css, open_tab, wait }
 import ../rules/samples { knotty_shop, long_queue, unforgiving_shop }
-import ../steps { open_day, open_shop, open_tab_with, wait_turns }
+import ../steps { follow_hints, open_day, open_shop, open_tab_with, wait_turns }
 
 with test_tabs
-
-// Chooses the shelf or the stand that's under one end of the arrow.
-fn choose_end(tab: BrowserTab, end: Int) {
-  corner = ["x", "y"].map(axis => {
-    middle = tab.attribute(css(".hint line"), "{axis}{end}")?.to_int() else panic("no arrow")
-    middle - 49
-  })
-
-  tab.press_in(css(".handle[x='{corner[0]}'][y='{corner[1]}']"), "enter")
-}
-
-fn follow_hints(tab: BrowserTab) {
-  while tab.is_visible("Hint") {
-    tab.click("Hint")
-    wait(1s)
-    if tab.is_visible("The best thing to do now is wait.") {
-      tab.click("Wait")
-    } else {
-      choose_end(tab, 1)
-      choose_end(tab, 2)
-    }
-
-    expect tab.count(css(".hint")) == 0
-    wait(10s)
-  }
-}
 
 test "following the hints earns three stars" {
   set_time_limit(120s)
