@@ -274,6 +274,15 @@ pub fn Shop.look(edit self, who: Int) -> Cause? {
   claim if result is none { identical(self, old self) }
   claim if old @shoppers[who].is_worried { result is none }
 
+  // Only a basket can frighten a shopper who has sugar, and a bare shelf only one who's nervous.
+  claim if @shoppers[who].has_sugar() { result is none or result is some(:hoard(_)) }
+  claim if result is some(:bare_shelves(_)) { @level.customers[who].is_nervous }
+
+  // A bare shelf is the cause only when nothing else is.
+  claim if result is some(:bare_shelves(_)) {
+    every cause: Cause { cause is :bare_shelves(_) or not @shows(who, cause) }
+  }
+
   // Nothing that should frighten her is overlooked.
   claim @shoppers[who].is_worried or @shows_nothing_alarming(who)
 
