@@ -130,13 +130,17 @@ that's too large. The proofs end at the values that the page is given. None says
 - Bags on shelves, in baskets and sold always add up to the starting stock. No count is negative,
   no shelf or basket is overfilled, and a calm shopper never has more than one bag.
 - A shopper panics only because of something in her line of sight. For each worried shopper, the
-  game's history has a scene that names the cause: either a basket of two or more bags, or all the
-  shelves she could see, which held too few, when she was beside a shelf and had no sugar. That scene
-  has the screens and the shoppers where they stood on that turn.
+  game's history has a scene that names the cause. It's a basket of two or more bags; or all the
+  shelves she could see, which held too few, when she was beside a shelf and had no sugar; or all the
+  bare shelves that she could see near her, when she was nervous and had no sugar. That scene has the
+  screens and the shoppers where they stood on that turn.
+- Only a basket can frighten a shopper who has sugar. A bare shelf is the cause of a look's panic only
+  if she's nervous, and no basket or count frightens her at that look.
 - Something is in sight just when no point of the line to it is on a rack's or a screen's tile, edges
   and corners included. What blocks the view one way blocks it the other way too.
-- Every look in a scene has lines to draw. They go from her tile to the basket that she saw, or to all
-  the shelves that she could see, and never through a rack or a screen.
+- Every look in a scene has lines to draw. They go from her tile to the basket that she saw, to all
+  the shelves that she could see, or to the bare ones that frightened her, and never through a rack or
+  a screen.
 - The history has one panic for each worried shopper, and no other. The list that the trace is made
   from has each of those once, in order, with whom it was caught from.
 - Nobody is worried or has sugar before the first step. Each turn then gives everyone her look: when
@@ -172,12 +176,13 @@ that's too large. The proofs end at the values that the page is given. None says
 
 - Which moves are allowed, the order of a turn's looks and grabs, how many bags a scene says were
   taken, and how far undo goes back. Random games on the twelve days, on variations of them and on
-  random shops are compared turn by turn with a plain model of the rules in rules/model.tests.
+  random shops, with and without nervous shoppers, are compared turn by turn with a plain model of the
+  rules in rules/model.tests.
 - That a day is settled just when everyone has sugar and no panic is to come, and that it ends with the
   stars that were saved then, by that model and by examples.
 - That every day can be won and is lost by doing nothing, and that each day's and shop's par is the
   best play. The search is compared with trying every game on small shops, and with following every
-  position of the model on random ones.
+  position of the model on random ones, with and without nervous shoppers.
 - All that the page draws and says. One game on each day is played in Chromium and replayed. At every
   look, the racks, screens, stacks, shoppers, lines, caption and buttons' names are read back, and the
   lines are held against the racks and screens as drawn. The trace's tree is checked on each day too.
@@ -191,6 +196,8 @@ that's too large. The proofs end at the values that the page is given. None says
 - The colors, by the pixels that Chromium paints in light and dark: the tags' contrast, how far apart
   the seven are, and which looks are red or green. That's test/colors.cjs, which needs `--scripts`.
 - The editor, by pointer, touch and keys, and links, and what a shop keeps, by examples.
+- That the Nervous switch reaches the game, that nobody in the twelve days is nervous, and that a shop
+  with nobody nervous has the link and the name for its stars that it had before, by examples.
 - That the page goes on answering during the longest searches, on a real clock. That's
   test/searching.cjs, which also needs `--scripts`.
 - The forecast, the routes, the flying bags, the hints and the controls, by examples.
