@@ -124,53 +124,68 @@ Where the ticket was silent, these were decided.
 
 ## What's proved
 
-These hold for any level and any play, unless the program stops on a failed guard, such as a number
-that's too large. The proofs end at the values that the page is given. None says what it draws.
+These hold on any day, in any shop and for any play, unless the program stops on a failed check, such
+as a number that's too large. They're about the game's rules, and the history that the replay is made
+from. **What the page draws, and how it passes things to and from those rules, is only tested.** That
+includes your clicks, the browser's storage, links, and turning the editor's tiles and shoppers into a
+shop to check and play.
+
+**Bags and turns**
 
 - Bags on shelves, in baskets and sold always add up to the starting stock. No count is negative,
   no shelf or basket is overfilled, and a calm shopper never has more than one bag.
-- A shopper panics only because of something in her line of sight. For each worried shopper, the
-  game's history has a scene that names the cause. It's a basket of two or more bags; or all the
-  shelves she could see, which held too few, when she was beside a shelf and had no sugar; or all the
-  bare shelves that she could see near her, when she was nervous and had no sugar. That scene has the
-  screens and the shoppers where they stood on that turn.
-- Only a basket can frighten a shopper who has sugar. A bare shelf is the cause of a look's panic only
-  if she's nervous, and no basket or count frightens her at that look.
-- Something is in sight just when no point of the line to it is on a rack's or a screen's tile, edges
-  and corners included. What blocks the view one way blocks it the other way too.
-- Every look in a scene has lines to draw. They go from her tile to the basket that she saw, to all
-  the shelves that she could see, or to the bare ones that frightened her, and never through a rack or
-  a screen.
-- The history has one panic for each worried shopper, and no other. The list that the trace is made
-  from has each of those once, in order, with whom it was caught from.
-- Nobody is worried or has sugar before the first step. Each turn then gives everyone her look: when
-  it ends, no calm shopper has anything in sight that should frighten her. A worried one stays worried.
+- A turn begins with your move. Moving a stack empties its shelf or fills the other, and a screen goes
+  to a free stand. Neither changes anything else.
+- Each turn takes everyone one tile along her route. She buys what's in her basket when she steps out
+  of the door, and not when she takes it.
 - At a shelf, a calm shopper takes her one bag and a worried one fills her basket to four, unless the
-  shelf runs out. Nobody ends a turn beside a bag that she wants, except a shopper who has one bag and
-  panicked on that turn. Whether she panicked too late to take more is only tested.
-- A turn begins with the move that the game was given. Moving a stack empties its shelf or fills the
-  other, and a screen goes to a free stand. Neither changes anything else. Each turn takes everyone one
-  tile along her route. A step out of the door buys what's in her basket, and a grab buys nothing.
-- A day is won just when every shopper has bought a bag, and lost just when one has left with none.
-  It earns the stars that the rules give, measured against the level's par.
-- A day never counts as settled, so that the shoppers leave by themselves, while anyone has no sugar.
-- All of that holds for a game that was kept, too, whatever text the browser hands back.
-- Given the text that was written for a game, its day opens with exactly that game, and all of its
-  history, or afresh if it was settled. Any other game that comes back is the whole list of moves in
-  its text, all of them allowed. Writing and fetching that text is only tested.
-- A restart goes to the opening, or does nothing if it's there. Undo then gives back exactly the game
-  that was abandoned, unless a move was made in between.
-- The count for a shopper's next shelf is of just the shelves in sight from that tile. It's too few
-  just when those would frighten her there. Finding the tile, and who gets a count, are only tested.
-- No problem is listed just when a shop keeps the first three rules for being played. Reading its floor
-  from the editor's tiles, and which problems are listed, are only tested.
-- A shop that's let through to be played keeps those three rules, and has a play that wins it at just
-  its par. That play is checked each time, by playing it. That no play is cheaper is only tested, and
-  so is that a shop which can be won is let through.
-- The code that's written for a shop reads back as exactly that shop. Carrying it in a link or in
-  storage, and refusing a damaged one, are only tested.
-- Two shops whose tiles or shoppers differ never have one name for their stars and games.
-- A shop is deleted only after a question has been answered with a yes.
+  shelf runs out. So nobody ends a turn beside a bag that she wants, except a shopper who has one bag
+  and panicked on that turn. That she panicked too late to take more is only tested.
+- A day is won exactly when every shopper has bought a bag, and lost exactly when one has left with
+  none. It earns the stars that the rules give, measured against its par.
+- A day isn't settled while anyone has no sugar. The rest of what makes it settled is only tested.
+
+**Panic**
+
+- A shopper panics only because of something in her line of sight. It's one of these:
+  - Someone's basket of two or more bags. Nothing else can frighten a shopper who has sugar.
+  - Too few bags on all the shelves that she can see, when she's beside a shelf.
+  - A bare shelf near her, if she's nervous, and neither of the others frightens her at that look.
+- Something is in sight exactly when the straight line to it touches no rack's or screen's tile, even
+  at an edge or a corner. What blocks the view one way blocks it the other way too.
+- Nobody is worried or has sugar before the first step. When a turn ends, no calm shopper has anything
+  in sight that should frighten her. A worried one stays worried.
+- The history has one panic for each worried shopper, and no other. Each names its cause, and has the
+  screens and the shoppers where they stood on that turn. The trace is given each once, in order, with
+  whose basket it was caught from, if anyone's.
+- For each panic and each count, the replay is given lines from her tile to what she saw: the basket,
+  all the shelves in sight, or the bare ones that frightened her. None goes through a rack or a screen.
+- The count for a shopper's next shelf is of the bags in sight from there, as the shelves and screens
+  now stand. It's too few exactly when it's less than she needs, so it doesn't promise that she'll stay
+  calm. Finding that shelf, and who gets a count, are only tested.
+
+**Kept games**
+
+- All of the above holds for a game that was kept, too, whatever the browser hands back.
+- If the browser hands back what was saved, you get exactly the game that you left, with all of its
+  history, or a fresh one if it was settled. A damaged game never comes back in part.
+- Restart goes to the opening, or does nothing if you're there. Undo straight afterwards gives back
+  exactly the game that you abandoned. It doesn't after a move, a wait, a reload or opening something
+  else.
+
+**Your shops**
+
+- The editor's list of problems is empty exactly when a shop keeps the rules for its supplies, its
+  routes and its shoppers never meeting. Which problems it lists is only tested.
+- A shop that you're allowed to play keeps those rules, and can be won at its par. That's checked each
+  time, by playing the win that the search found. **That no play beats the par is only tested,** and so
+  is that a shop which can be won is allowed, unless it's too tangled.
+- The text that's written for a shop, in a link or in storage, reads back as exactly that shop.
+  Refusing a damaged one is only tested.
+- Two shops whose tiles or shoppers differ get different names to keep their stars and games under.
+  That no shop gets a day's name is only tested.
+- A shop is deleted only after you've answered a question with a yes. That it's the shop you were asked
+  about is only tested.
 
 ## What's only tested
 
