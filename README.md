@@ -82,6 +82,9 @@ Where the ticket was silent, these were decided.
   route, choose a shopper and then click or drag. She walks to the tile that you chose, across first
   and then up or down, and may turn back. The arrows go from tile to tile, Enter chooses one,
   Backspace takes back a step, and Z undoes an edit.
+- On any touch screen from 320 by 568, held either way, choosing a route or adding a shopper brings
+  every tile into view, with a strip under the board to scroll by. Only a drag from a tile draws.
+  Meanwhile a link's notice scrolls with the page, so that it hides no tile.
 - A new shopper arrives on turn 0, and needs 4 bags.
 - A spell of typing in the title is one edit. It's cut at 30 code points, and if it's left blank, the
   shop keeps the title that it had.
@@ -211,6 +214,8 @@ shop to check and play.
 - The colors, by the pixels that Chromium paints in light and dark: the tags' contrast, how far apart
   the seven are, and which looks are red or green. That's test/colors.cjs, which needs `--scripts`.
 - The editor, by pointer, touch and keys, and links, and what a shop keeps, by examples.
+- That a route's tiles come into view with room to scroll, on touch screens of random sizes. Those are
+  Chromium's emulation, and not real phones.
 - That the Nervous switch reaches the game, that nobody in the twelve days is nervous, and that a shop
   with nobody nervous has the link and the name for its stars that it had before, by examples.
 - That the page goes on answering during the longest searches, on a real clock. That's

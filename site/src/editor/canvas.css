@@ -1,7 +1,8 @@
-#canvas { display: block; width: 100%; user-select: none; -webkit-user-select: none; touch-action: manipulation; }
+/* The board is 10 by 7, and always leaves a strip of the window under it, to scroll by. */
+#canvas { --strip: 48px; display: block; width: min(100%, (100svh - var(--strip)) * 10 / 7); margin-inline: auto; scroll-margin-bottom: var(--strip); user-select: none; -webkit-user-select: none; touch-action: manipulation; }
 
-/* A finger scrolls the page, unless it's drawing a route. */
-#canvas.drawing { touch-action: none; }
+/* A finger scrolls the page, unless it's on a tile and is drawing a route. */
+#canvas.drawing { touch-action: none; pointer-events: none; }
 
 .route polyline { fill: none; stroke: var(--coat); stroke-width: 5; stroke-linecap: round; stroke-linejoin: round; }
 .route .end { fill: var(--coat); }
@@ -14,7 +15,7 @@
 
 .ruler { fill: white; stroke: #27463d; stroke-width: 6; paint-order: stroke; font-size: 26px; font-weight: 700; text-anchor: middle; }
 
-.square { fill: transparent; outline: none; cursor: pointer; -webkit-tap-highlight-color: transparent; }
+.square { fill: transparent; pointer-events: all; outline: none; cursor: pointer; -webkit-tap-highlight-color: transparent; }
 .square:focus-visible { stroke: #f08c00; stroke-width: 8; }
 
 @media (hover: hover) {
