@@ -1,18 +1,9 @@
 #!/usr/bin/env node
 // Checks the colors by the pixels that Chromium paints, so it doesn't matter which style sets them.
 const { Tab, expect, withTab } = require("./chromium.cjs");
+const { contrast, dot, linear } = require("./pixels.cjs");
 
 const names = ["Ada", "Bea", "Cora", "Dot", "Edie", "Flo", "Gwen"];
-
-// A color is [red, green, blue], each from 0 to 255.
-const linear = color => color.map(it => it / 255).map(it => it <= 0.04045 ? it / 12.92 : ((it + 0.055) / 1.055) ** 2.4);
-const dot = (a, b) => a.reduce((sum, it, at) => sum + it * b[at], 0);
-
-// This is WCAG 2's ratio.
-function contrast(a, b) {
-  const lights = [a, b].map(color => dot(linear(color), [0.2126, 0.7152, 0.0722]) + 0.05);
-  return Math.max(...lights) / Math.min(...lights);
-}
 
 // In Oklab, the distance between two colors is how different they look.
 function oklab(color) {
