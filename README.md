@@ -123,6 +123,8 @@ Where the ticket was silent, these were decided.
 - Each route ends inside the board, at her door.
 - Red means panic, and green means calm. Every tag has a contrast of 4.5 or more, and the seven
   shoppers' colors are easy to tell apart.
+- With forced colors, light or dark, every number is shown whole, and text off the board has a contrast
+  of 4.5 or more, except on a disabled control. What's chosen is in the theme's own highlight.
 - The page fits any window from 320 pixels wide.
 
 ## What's proved
@@ -213,6 +215,8 @@ shop to check and play.
   of two games a day. So are the routes' ends, and the page's fit at eight widths.
 - The colors, by the pixels that Chromium paints in light and dark: the tags' contrast, how far apart
   the seven are, and which looks are red or green. That's test/colors.cjs, which needs `--scripts`.
+- Forced colors, by the pixels too, in the editor, in play and in the dialogs, at two widths. That's
+  test/high_contrast.cjs, which has only Chromium's two emulated themes.
 - The editor, by pointer, touch and keys, and links, and what a shop keeps, by examples.
 - That a route's tiles come into view with room to scroll, on touch screens of random sizes. Those are
   Chromium's emulation, and not real phones.

@@ -34,6 +34,23 @@ dialog.confirm { overflow-wrap: anywhere; }
 .who-5 { --coat: #566078; --skin: #a56d47; --hair: #d9d5cf; }
 .who-6 { --coat: #785e08; --skin: #efc39c; --hair: #4d3421; }
 
+@media (forced-colors: active) {
+  /* The browser draws a list's arrow itself, beside the padding that was left for the look's. */
+  select { padding-inline-end: 0; }
+
+  /* What's chosen is all in the theme's own pair of colors, whatever it wears otherwise. */
+  button:is([aria-pressed="true"], [aria-current="true"]), [role="treeitem"]:has([aria-current="true"]) {
+    forced-color-adjust: none;
+    color: HighlightText !important;
+    background: Highlight !important;
+    box-shadow: none !important;
+    outline-color: CanvasText !important;
+
+    * { color: inherit !important; }
+    span { background: none !important; }
+  }
+}
+
 @media (prefers-reduced-motion: reduce) {
   * { animation-duration: 0s !important; transition-duration: 0s !important; }
 }
