@@ -1,7 +1,7 @@
 import test_tabs { BrowserTab, css, open_tab, wait }
-import ./editor/editor_steps { edit_shop, par }
+import ./editor/editor_steps { edit_shop, new_shop, par }
 import ./rules/design { bare_shop }
-import ./rules/samples { corner_shop, long_queue, tangled_shop, tile }
+import ./rules/samples { corner_shop, knotty_shop, long_queue, tangled_shop, tile }
 import ./steps {
   delete_shop, open_day, open_shop, open_tab_with, shared_address, stacks, wait_turns,
   win_corner_shop, your_shops,
@@ -100,6 +100,39 @@ test "a link that's opened while another is being checked takes its place" {
   expect tab.is_visible("Checking the shop in that link…")
   follow(tab, address_of(corner_shop()))
   expect your_shops(tab) == ["Corner Shop, 0 of 3 stars"] and not tab.is_visible(refusal)
+}
+
+test "while a link is checked, no board is on show, and the keys leave the last day alone" {
+  tab = open_tab("/")
+  open_day(tab, 4)
+  wait_turns(tab, 1)
+  due = tab.texts(css(".due"))
+  tab.visit(address_of(knotty_shop()))
+  tab.press(each("w", "z", "r"))
+  expect tab.is_visible("Checking the shop in that link…") and tab.count(css("#board")) == 0
+  wait(1s)
+  expect tab.texts(css(".brief h2")) == ["Knotty"] and tab.count(css("#board")) == 1
+  open_day(tab, 4)
+  expect tab.texts(css(".due")) == due
+}
+
+test "an editor that's opened during a link's check stays open, and keeps the focus" {
+  set_time_limit(120s)
+  (shop, notice, titles) = each(
+    (knotty_shop(), "“Knotty”, from that link, is under Days.", "Corner Shop/Knotty"),
+    (tangled_shop(), refusal, "Corner Shop"),
+  )
+  tab = open_tab(address_of(shop))
+  new_shop(tab)
+  tab.type("Title", "Corner S")
+  expect tab.is_visible("Checking the shop in that link…")
+  wait(1s)
+  expect tab.is_visible("Editing your shop") and tab.is_focused("Title")
+  for key in ["h", "o", "p"] { tab.press(key) }
+  expect tab.value("Title") == "Corner Shop" and tab.is_visible(notice)
+  expect your_shops(tab) == titles.split('/').list().map(title => "{title}, 0 of 3 stars")
+  tab.reload()
+  expect tab.value("Title") == "Corner Shop" and tab.count(css(".notice")) == 0
 }
 
 test "two tabs that open one link at once add its shop once" {
