@@ -33,6 +33,25 @@ async function checkSearch(tab, what, begin, selector, words) {
   expect(pause < Math.max(total / 2, 250), `${what} froze the page`);
 }
 
+// The player types a title, some way down the page, before and after a link's check ends.
+async function checkTypingGoesOn(tab, follow) {
+  // The worker's script comes late, so that the check is slow on any machine.
+  const delay = latency => tab.send("Network.emulateNetworkConditions", { offline: false, latency, downloadThroughput: -1, uploadThroughput: -1 });
+  await delay(4000);
+  await follow(knottier);
+  await waitForWords(tab, ".notice", "Checking");
+  await tab.click("main > header button");
+  await tab.click(".your-shops .primary");
+  await tab.waitFor(".brief input");
+  await tab.run(() => { document.querySelector(".brief input").select(); scrollTo(0, 60); });
+  await tab.send("Input.insertText", { text: "Corner S" });
+  await delay(0);
+  await waitForWords(tab, ".notice", "“Knottier”, from that link, is under Days.");
+  await tab.send("Input.insertText", { text: "hop" });
+  const [title, scrolled] = await tab.run(() => [document.activeElement.value, scrollY]);
+  expect(title === "Corner Shop" && scrolled > 0, `a link's check left the title "${title}", scrolled to ${scrolled}`);
+}
+
 withTab(process.env.SITE, async (address, send) => {
   const tab = new Tab(send);
   const follow = code => tab.run(it => { location.hash = `shop=${it}`; }, code);
@@ -41,6 +60,11 @@ withTab(process.env.SITE, async (address, send) => {
     await tab.waitFor("#board");
   };
 
+  await send("Network.enable");
+  await load();
+  await checkTypingGoesOn(tab, follow);
+
+  await tab.run(() => localStorage.clear());
   await load();
   await checkSearch(tab, "a link to a hard shop", () => follow(knottier), ".score", "3 moves, 1 panic");
   const askForHint = () => tab.click(".counter .ghost:nth-of-type(3)");
@@ -54,7 +78,6 @@ withTab(process.env.SITE, async (address, send) => {
 
   // The worker's script is fetched at the first search, which may be after the network has gone.
   await tab.run(() => localStorage.clear());
-  await send("Network.enable");
   await send("Network.clearBrowserCache");
   await load();
   await send("Network.emulateNetworkConditions", { offline: true, latency: 0, downloadThroughput: -1, uploadThroughput: -1 });

@@ -3,8 +3,8 @@ import ./editor/editor_steps { edit_shop, new_shop, par }
 import ./rules/design { bare_shop }
 import ./rules/samples { corner_shop, knotty_shop, long_queue, tangled_shop, tile }
 import ./steps {
-  delete_shop, open_day, open_shop, open_tab_with, shared_address, stacks, wait_turns,
-  win_corner_shop, your_shops,
+  delete_shop, expect_to_fit, open_day, open_shop, open_tab_with, shared_address, stacks,
+  wait_turns, win_corner_shop, your_shops,
 }
 
 with test_tabs
@@ -133,6 +133,23 @@ test "an editor that's opened during a link's check stays open, and keeps the fo
   expect your_shops(tab) == titles.split('/').list().map(title => "{title}, 0 of 3 stars")
   tab.reload()
   expect tab.value("Title") == "Corner Shop" and tab.count(css(".notice")) == 0
+}
+
+test "a link that was passed over opens its shop the next time, and Back gives up its check" {
+  title = "W".repeat(30)
+  address = address_of(Design { ..corner_shop(), title })
+  tab = open_tab(address)
+  open_day(tab, 2)
+  wait(1s)
+  expect tab.is_visible("“{title}”, from that link, is under Days.")
+  expect_to_fit(tab, parts: ".notice")
+
+  tab.visit(address_of(long_queue()))
+  tab.back()
+  wait(1s)
+  expect tab.is_visible("Day 2 of 12") and your_shops(tab) == ["{title}, 0 of 3 stars"]
+  follow(tab, address)
+  expect tab.texts(css(".brief h2")) == [title] and tab.count(css(".notice")) == 0
 }
 
 test "two tabs that open one link at once add its shop once" {
