@@ -73,7 +73,11 @@ The brief is in SPEC.md. Where it was silent, these were decided.
 - Stars and a kept game belong to a shop's tiles and shoppers, and not to its title. They outlast a
   change and a deletion. A copy of a day shares neither with that day.
 - A link holds the whole shop, but no par, stars or game. Opening it checks the shop, adds it unless
-  one has the same title, tiles and shoppers, and opens it. A bad link changes nothing.
+  one has the same title, tiles and shoppers, and opens it.
+- During a link's check, the page says so, and neither shows nor changes what was open before. Days and
+  Rules still work. A day, a shop or an editor that you open meanwhile stays open. The linked shop is
+  then only added, and a notice says that it's under Days.
+- A bad link gives its notice, and leaves you with what you last had open, as it was.
 - A reload returns to the day, the shop or the editor that was last open, in any tab.
 
 Where the ticket was silent, these were decided.
@@ -92,6 +96,8 @@ Where the ticket was silent, these were decided.
   editor follows what other tabs do to its shop.
 - Choosing a shop that can't be played opens its editor. Deleting the one that's open goes back to
   your last day.
+- A link stays in the address until its check ends, so a reload before then opens it afresh, and Back
+  gives it up. Its notice stays until you dismiss it, reload, or open another link.
 - If the browser can't save an edit, the editor says so, and it lasts until the page is left.
 - The search runs in a worker. If that can't be fetched, as when the network has gone, the page
   searches by itself, and pauses meanwhile. A search to the limit takes a few seconds.
@@ -218,6 +224,8 @@ shop to check and play.
 - Forced colors, by the pixels too, in the editor, in play and in the dialogs, at two widths. That's
   test/high_contrast.cjs, which has only Chromium's two emulated themes.
 - The editor, by pointer, touch and keys, and links, and what a shop keeps, by examples.
+- That a link's check disturbs nothing else. Five kinds of thing that may be open, and eight that you
+  may do meanwhile, are compared with a browser that never got the link.
 - That a route's tiles come into view with room to scroll, on touch screens of random sizes. Those are
   Chromium's emulation, and not real phones.
 - That the Nervous switch reaches the game, that nobody in the twelve days is nervous, and that a shop
@@ -238,5 +246,5 @@ editor/ changes it, shops.stet keeps it, sharing.stet has its links, and screens
 The page uses Stet's look, icons, dialog, shortcuts, tooltips, tree_view and sortable's dragging, and
 the editor uses extra/undo. A game leaves that out, since it already keeps its moves. Also left out are
 sortable's lists, since nothing is put in order, its dragging for routes, since drawing one carries
-nothing, and data_table, since the editor's shoppers are a form whose order is fixed. A bad link's notice
+nothing, and data_table, since the editor's shoppers are a form whose order is fixed. A link's notice
 isn't a toast, because it has to stay until the next link takes it down.

@@ -47,6 +47,7 @@ view Page() {
         :game => <Play/>
         :opening(id) => <Opening id={id}/>
         :editor(id) => <Editor key={id} id={id}/>
+        :checking_link => <CheckingLink/>
       }
     </main>
     if @is_reading_help { <Help on.close={@is_reading_help = false}/> }
@@ -76,6 +77,12 @@ view Opening(id: Int) {
     <h2>{design.title}</h2>
     <p role="status">"Finding the best play…"</p>
     <EditButton id={id}/>
+  </section>
+}
+
+view CheckingLink() {
+  <section class="stage opening">
+    <p class="muted">"A hard shop may take a few seconds. Days and Rules work meanwhile."</p>
   </section>
 }
 

@@ -1,30 +1,55 @@
 // What the page has open, and the ways from one thing to another.
+import router
 import ./editor/editing
 import ./progress { OpenShop }
 import ./searching
 import ./session
+import ./sharing
 import ./shops
 
 // A shop is `opening` while its par is being found.
-pub type Screen = game | opening(id: Int) | editor(id: Int)
+pub type Screen = game | opening(id: Int) | editor(id: Int) | checking_link
 
-pub var screen = Screen.game
+var opened = Screen.game
 
-// This is none on one of the twelve days.
+// The link that was being checked when something was last opened, if any.
+var passed_link = ""
+
+// A link hides what was open until its check ends, or the player opens something.
+pub live screen: Screen = if sharing.is_checking and router.fragment() != @passed_link {
+  :checking_link
+} else {
+  @opened
+}
+
+fn show(screen: Screen) {
+  @opened = screen
+  @passed_link = router.fragment()
+}
+
+// The same link may come again.
+task forget_passed_link {
+  restart on router.fragment()
+
+  @passed_link = ""
+}
+
+// This is none on one of the twelve days, and behind a link.
 pub live shop_id: Int? = match @screen {
   :game => session.own_shop?.id
   :opening(id) | :editor(id) => id
+  :checking_link => none
 }
 
 pub fn open_day(index: Int) {
   session.open_level(index)
-  @screen = :game
+  show(:game)
 }
 
 // A shop that can't be played opens in the editor, which says why.
 pub fn open_shop(id: Int) {
   progress.record_shop(OpenShop { id, is_editing: false })
-  @screen = :opening(id)
+  show(:opening(id))
 }
 
 task finish_opening {
@@ -35,19 +60,21 @@ task finish_opening {
   await searching.check(design.layout)
   playable = searching.playable(design) else return open_editor(id)
   session.open_shop(id, playable)
-  @screen = :game
+  show(:game)
 }
 
 pub fn open_editor(id: Int) {
   editing.open(id, shops.get(id) else return)
   session.put_away()
   progress.record_shop(OpenShop { id, is_editing: true })
-  @screen = :editor(id)
+  show(:editor(id))
 }
 
+// The player didn't ask for this, so it stays behind any link that the page was loaded with.
 task return_to_latest_shop {
   OpenShop { id, is_editing } = progress.latest_shop() else return
   if is_editing { open_editor(id) } else { open_shop(id) }
+  @passed_link = ""
 }
 
 // It may have been deleted in another tab.

@@ -12,6 +12,7 @@ import ./rules/playable { Playable }
 import ./rules/shop { Move }
 import ./rules/stops { Prospect, next_stop, prospect_of }
 import ./rules/turn { Event, Scene }
+import ./screens
 import ./searching
 
 // The player can ask what's in sight of a shopper, or of any tile on a route.
@@ -244,6 +245,7 @@ action roll() {
     if @shown == @last_scene { return }
     @shown += 1
     await sleep(time_on_show(@game.scenes[@shown].event))
+    await until screens.screen != :checking_link
   }
 }
 

@@ -31,19 +31,28 @@ pub fn close_offer() {
 fn address_without_link() -> Text { router.url.cut('#').0 }
 
 pub live is_checking = not router.fragment().is_empty()
-pub var has_refused = false
 
-pub fn dismiss_refusal() { @has_refused = false }
+// What became of the latest link, if it didn't open its shop.
+pub type Outcome = refused | under_days(id: Int)
+
+pub var outcome: Outcome? = none
+
+pub fn dismiss_notice() { @outcome = none }
 
 task open_link {
   run while @is_checking
   restart on router.fragment()
 
-  @has_refused = false
+  @outcome = none
   if await playable_shop_in(router.fragment()) is some(design) {
-    screens.open_shop(shops.find(design) else shops.add(design))
+    id = shops.find(design) else shops.add(design)
+    if screens.screen == :checking_link {
+      screens.open_shop(id)
+    } else {
+      @outcome = :under_days(id)
+    }
   } else {
-    @has_refused = true
+    @outcome = :refused
   }
 
   // Otherwise a reload would open the link again, and not what was last open.

@@ -3,6 +3,7 @@ import icons { Icon }
 import widgets/dialog { Dialog }
 import ../rules/design { Design }
 import ../sharing { Copying }
+import ../shops
 
 // `design` is none if the shop can't be played.
 pub view ShareButton(design: Design?) {
@@ -35,10 +36,17 @@ pub view ShareDialog() {
 pub view LinkNotice() {
   if sharing.is_checking {
     <p class="notice alert" role="status">"Checking the shop in that link…"</p>
-  } else if sharing.has_refused {
+  } else if sharing.outcome == :refused {
     <div class="notice alert danger" role="alert">
-      <span>"That link isn't a shop that can be played."</span>
-      <button class="ghost small" on.click={sharing.dismiss_refusal()}>"Dismiss"</button>
+      <span>"That link isn't a shop that can be played."</span><Dismiss/>
+    </div>
+  } else if sharing.outcome is some(:under_days(id)) and shops.get(id) is some(design) {
+    <div class="notice alert" role="status">
+      <span>"“{design.title}”, from that link, is under Days."</span><Dismiss/>
     </div>
   }
+}
+
+view Dismiss() {
+  <button class="ghost small" on.click={sharing.dismiss_notice()}>"Dismiss"</button>
 }
