@@ -59,15 +59,17 @@ test "a nervous Bea comes in to see the shelf that Ada has just emptied" {
     == ["Ada, on turn 2 saw 1 of the 4 bags she hoped for", "Bea, on turn 2 saw a bare shelf"]
 }
 
-test "a bare shelf two rows away is forecast to frighten her, but isn't in her count" {
+test "a bare shelf two rows away is forecast to frighten her, and turns her view red" {
   tab = play_with_nervous("Ada", shop_of(".......6./././....0", [crossing(0, 1)]))
   expect par(tab) == "0 moves, 1 panic"
   wait_turns(tab, 1)
   expect tab.texts(css(".forecast.danger")) == ["If you wait, Ada will panic."]
   expect lines_in(tab, ".foresight .alarming") == lines_from(tile(3, 2), [tile(5, 4)])
   tab.click(css(".roster .who-0"))
-  expect tab.is_visible("From her next shelf, Ada can see 6 bags, and needs 1.")
-  expect tab.count(css(".glance")) == 1 and tab.count(css(".glance.alarming")) == 0
+  expect tab.texts(css(".prompt")) == [
+    "From her next shelf, Ada can see 6 bags, and needs 1. She will see a bare shelf in 1 turn.",
+  ]
+  expect tab.count(css(".glance")) == 1 and tab.count(css(".glance.alarming")) == 1
 
   wait_to_the_end(tab)
   expect trace_rows(tab) == ["Ada, on turn 2 saw a bare shelf"]

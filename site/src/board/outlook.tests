@@ -4,8 +4,9 @@ import ../rules/game { Game, outcome }
 import ../rules/grid { Cell }
 import ../rules/levels { levels }
 import ../rules/model { is_touched_on_foot }
+import ../rules/samples { made_nervous, shop_of, visit }
 import ../rules/shop { Shop }
-import ../steps { carry, make_move, open_day }
+import ../steps { carry, make_move, open_day, open_shop, open_tab_with, wait_turns }
 
 with test_tabs
 
@@ -22,6 +23,41 @@ test "Ada's view on day 4 is red until the screen is moved" {
   carry(tab, "Stand 2, screen", "Stand 1, empty")
   expect view_of(tab, 0) == (["From her next shelf, Ada can see 8 bags, and needs 7."], false)
   expect tab.count(css(".glance")) == 1
+}
+
+const plenty = "From her next shelf, Ada can see 6 bags, and needs 1."
+
+fn open_with_ada(plan: Str, arrives: Int = 0, is_nervous: Bool = true) -> BrowserTab {
+  shop = shop_of(plan, [visit(1, 2, "RRRRRRRR", arrives, 1)])
+  tab = open_tab_with([if is_nervous { made_nervous(shop, [0]) } else { shop }])
+  open_shop(tab, "Test")
+  tab
+}
+
+test "a nervous Ada's view is red, and counts down to the bare shelf that she'll see" {
+  tab = open_with_ada(".......6./././....0")
+  expect view_of(tab, 0) == (["{plenty} She will see a bare shelf in 2 turns."], true)
+  wait_turns(tab, 1)
+  expect view_of(tab, 0) == (["{plenty} She will see a bare shelf in 1 turn."], true)
+  tab.click("Restart")
+  carry(tab, "Shelf 1, 6 bags", "Shelf 2, 0 bags")
+  expect view_of(tab, 0) == (["{plenty} She will see a bare shelf in 4 turns."], true)
+}
+
+test "that counts the turns before she comes in, and the tile beside her shelf" {
+  (plan, arrives, turns) = each((".......6./././....0", 3, 5), ("..6/././....0", 0, 2))
+  expect view_of(open_with_ada(plan, arrives: arrives), 0)
+    == (["{plenty} She will see a bare shelf in {turns} turns."], true)
+}
+
+test "it's green if she isn't nervous, or the bare shelf is far, hidden or after her own" {
+  (plan, is_nervous) = each(
+    (".......6./././....0", false),
+    (".......6././././....0", true),
+    (".......6././...###/....0", true),
+    (".6/././....0", true),
+  )
+  expect view_of(open_with_ada(plan, is_nervous: is_nervous), 0) == ([Text(plenty)], false)
 }
 
 fn next_shelf(shop: Shop, who: Int) -> Cell? {
