@@ -33,7 +33,7 @@ pub view Board() {
       // A move that's being aimed is drawn as if it had been made.
       <Stock shop={if forecast is some(next) { next.scenes[0].shop } else { shop }}/>
       if session.viewpoint is some(eye) {
-        <Outlook shop={shop} eye={eye} is_alarming={session.prospect?.is_too_few() else false}/>
+        <Outlook shop={shop} eye={eye} is_alarming={session.prospect?.is_alarming() else false}/>
       } else if glance_in(scene) is some(glance) {
         if glance.is_alarming { <BlindSpots shop={shop} eye={glance.eye}/> }
         <Sightlines glance={glance}/>

@@ -2,10 +2,13 @@
 import test_tabs { BrowserTab, css, open_tab, wait }
 import ../rules/game { Game, outcome }
 import ../rules/grid { Cell }
+import ../rules/level { Level }
 import ../rules/levels { levels }
 import ../rules/model { is_touched_on_foot }
-import ../rules/samples { made_nervous, shop_of, visit }
+import ../rules/playable { Playable, opening_of }
+import ../rules/samples { made_nervous, random_shop, shop_of, visit }
 import ../rules/shop { Shop }
+import ../rules/solver { best_play }
 import ../steps { carry, make_move, open_day, open_shop, open_tab_with, wait_turns }
 
 with test_tabs
@@ -66,7 +69,24 @@ fn next_shelf(shop: Shop, who: Int) -> Cell? {
   ahead.first_where(cell => shop.shelves.any(shelf => shelf.cell.is_beside(cell)))
 }
 
-// This is worked out from README.md's words, and not by the code that it checks.
+// These are worked out from README.md's words, and not by the code that they check.
+fn turns_to_a_bare_shelf(shop: Shop, who: Int, eye: Cell) -> Int? {
+  (her, obstacles) = (shop.level.customers[who], shop.level.floor.racks + shop.screens)
+  if not her.is_nervous { return none }
+  var turns = 0
+  loop {
+    turns += 1
+    here = her.cell_on(shop.turn + turns) else continue
+    for shelf in shop.shelves {
+      is_near = (shelf.cell.x - here.x).abs() <= 2 and (shelf.cell.y - here.y).abs() <= 2
+      is_hidden = obstacles.any(tile => is_touched_on_foot(tile, here, shelf.cell))
+      if shelf.bags == 0 and is_near and not is_hidden { return turns }
+    }
+
+    if here == eye { return none }
+  }
+}
+
 fn expect_true_views(tab: BrowserTab, shop: Shop) {
   obstacles = shop.level.floor.racks + shop.screens
   for who, shopper in shop.shoppers {
@@ -77,20 +97,21 @@ fn expect_true_views(tab: BrowserTab, shop: Shop) {
         .filter(shelf => not obstacles.any(tile => is_touched_on_foot(tile, eye, shelf.cell)))
         .sum(shelf => shelf.bags)
       bags = count.with_noun("bag", "bags")
-      expect words == ["From her next shelf, {her.name} can see {bags}, and needs {her.enough}."]
-      expect is_red == (count < her.enough)
+      var expected = "From her next shelf, {her.name} can see {bags}, and needs {her.enough}."
+      bare = turns_to_a_bare_shelf(shop, who, eye)
+      if bare is some(turns) {
+        expected.add(" She will see a bare shelf in {turns.with_noun("turn", "turns")}.")
+      }
+
+      expect words == [expected] and is_red == (count < her.enough or bare is not none)
     } else {
       expect not words.any(line => line.starts_with("From her")) and not is_red
     }
   }
 }
 
-test "on every day, a view is red just when a calm shopper will see too few bags" {
-  set_time_limit(120s)
-  day = each(1..=levels.size)
-  var game = Game(Frozen.of(levels[day - 1]))
-  tab = open_tab("/")
-  open_day(tab, day)
+fn expect_true_views_all_day(tab: BrowserTab, level: Level) {
+  var game = Game(Frozen.of(level))
   for turn in 0..3 {
     expect_true_views(tab, game.shop)
     moves = game.shop.legal_moves()
@@ -108,4 +129,25 @@ test "on every day, a view is red just when a calm shopper will see too few bags
   tab.click("Replay")
   tab.type("Scene", "2")
   expect_true_views(tab, game.scenes[2].shop)
+}
+
+test "on every day, a view is red just when a calm shopper will see too few bags" {
+  set_time_limit(120s)
+  day = each(1..=levels.size)
+  tab = open_tab("/")
+  open_day(tab, day)
+  expect_true_views_all_day(tab, levels[day - 1])
+}
+
+test "in random shops, it's also red when a nervous one will see a bare shelf by then" {
+  set_time_limit(120s)
+  var seed = u32(100 * each(1..=8))
+  loop {
+    seed += 1
+    shop = made_nervous(random_shop(seed, 3, Int(seed % 2) * 2, 4), [0, 1, 3])
+    playable = Playable.of(shop, best_play(opening_of(shop.layout)) else continue) else continue
+    tab = open_tab_with([shop])
+    open_shop(tab, shop.title)
+    return expect_true_views_all_day(tab, playable.level)
+  }
 }
