@@ -114,7 +114,7 @@ Where the ticket was silent, these were decided.
   says only "near", but the brief says that a shopper panics only at something in her line of sight.
 - If a basket or too few bags frightens her at the same look, that's the cause instead.
 - The trace says that she "saw a bare shelf", however many there were, and the replay draws a line to
-  each. The count for her next shelf, and its color, take no notice of this fear.
+  each.
 - A shop in which nobody is nervous has the link, the stars and the game that it had before anyone
   could be.
 
@@ -122,7 +122,12 @@ Where the ticket was silent, these were decided.
 
 - For a calm shopper with no sugar and a shelf still to come, the view says how many bags she can see
   from that shelf, as the shelves and screens on show stand, and how many she needs. It's red if
-  that's too few. Every other view that you ask for is green.
+  that's too few.
+- A nervous shopper's count is also red if she would see a near bare shelf from any tile of her route,
+  from her next step up to and including the one beside that shelf. It then adds "She will see a bare
+  shelf in 2 turns.", for the first such tile.
+- **The view ignores baskets, and what others may take first,** so a shopper whose view is green can
+  still panic. Every other view that you ask for is green.
 - Whenever the shop stands still, which includes a paused replay, nothing on the board is over a tag
   or a bubble's number. If someone is on a tag's tile, it goes beside her, or in a crowd over her coat.
   Where a tile can't fit all its tags, the latest are left to the list of shoppers.
@@ -172,8 +177,11 @@ shop to check and play.
 - For each panic and each count, the replay is given lines from her tile to what she saw: the basket,
   all the shelves in sight, or the bare ones that frightened her. None goes through a rack or a screen.
 - The count for a shopper's next shelf is of the bags in sight from there, as the shelves and screens
-  now stand. It's too few exactly when it's less than she needs, so it doesn't promise that she'll stay
-  calm. Finding that shelf, and who gets a count, are only tested.
+  now stand. It's too few exactly when it's less than she needs. It warns of a bare shelf exactly when
+  one would frighten her on a step up to there, and gives the first such turn.
+- A count is green only if neither too few bags nor a bare shelf would frighten her, from her next step
+  to her next shelf, as the shelves and screens stand. Who gets a count, and that it's red only for
+  those two reasons, are only tested.
 
 **Kept games**
 
@@ -212,6 +220,7 @@ shop to check and play.
 - All that the page draws and says. One game on each day is played in Chromium and replayed. At every
   look, the racks, screens, stacks, shoppers, lines, caption and buttons' names are read back, and the
   lines are held against the racks and screens as drawn. The trace's tree is checked on each day too.
+- The words and the color of each shopper's view, on the twelve days and in random nervous shops.
 - That the shortcuts work wherever the focus is during play, that the keys reach every tile of a route,
   and that a small window shows the board when the trace or a shopper is chosen.
 - When a game is saved and brought back, and that no star is lost. Random play, slips, reloads and

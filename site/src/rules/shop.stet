@@ -186,7 +186,7 @@ pub spec fn Shop.bare_shelves_seen_near(self, eye: Cell) -> [Shelf] {
   )
 }
 
-fn Shop.bare_shelves_near(self, eye: Cell) -> List<Shelf> {
+pub fn Shop.bare_shelves_near(self, eye: Cell) -> List<Shelf> {
   claim result == @bare_shelves_seen_near(eye)
 
   @shelves.filter(

@@ -58,7 +58,9 @@ pub fn caption(scene: Scene) -> Text {
 
 pub fn outlook(shop: Shop, prospect: Prospect) -> Text {
   her = name(shop, prospect.who)
-  "From her next shelf, {her} can see {bags(prospect.bags)}, and needs {prospect.needs}."
+  count = "From her next shelf, {her} can see {bags(prospect.bags)}, and needs {prospect.needs}."
+  turns = prospect.bare_in else return count
+  "{count} She will see a bare shelf in {turns.with_noun("turn", "turns")}."
 }
 
 pub fn news(shop: Shop, who: Int) -> Text {
