@@ -3,7 +3,7 @@ import test_tabs { BoundingBox, BrowserTab, css, open_tab, wait }
 import ../reading { tiles_under }
 import ../rules/game { Game, is_settled, outcome }
 import ../rules/levels { levels }
-import ../rules/samples { long_queue }
+import ../rules/samples { long_queue, made_nervous, shop_of, tile, visit }
 import ../rules/shop { Move, Shop }
 import ../rules/solver { best_play }
 import ../rules/stops { next_stop }
@@ -22,12 +22,17 @@ fn boxes(tab: BrowserTab, selector: Str) -> List<BoundingBox> {
 }
 
 // What comes later in a drawing is painted on top.
-fn expect_nothing_over(tab: BrowserTab, marks: Str) {
-  painted = boxes(tab, "{shapes}, {marks}")
+fn expect_nothing_over(tab: BrowserTab, marks: Str, others: Str = shapes) {
+  painted = boxes(tab, "{others}, {marks}")
   for mark in boxes(tab, marks) {
     place = painted.find(mark) else panic("a mark isn't painted")
     expect painted[place + 1..].filter(box => box.overlaps(mark)) == []
   }
+}
+
+// Shading may be over a shelf's count.
+fn expect_counts_to_be_clear(tab: BrowserTab) {
+  expect_nothing_over(tab, ".stack-size", others: "{shapes}:not(.blind-spots *)")
 }
 
 fn is_within(inner: BoundingBox, outer: BoundingBox) -> Bool {
@@ -65,6 +70,31 @@ test "a need of two digits can be read in its bubble" {
   open_shop(tab, "Long Queue")
   expect tab.texts(css(".hope"))[..2] == ["12", "10"]
   expect_nothing_over(tab, ".hope")
+}
+
+test "on day 4, Ada's red outline is under her shelf's count, in her view and in the replay" {
+  tab = open_tab("/")
+  open_day(tab, 4)
+  if each(true, false) {
+    tab.click(css(".roster .who-0"))
+  } else {
+    wait_turns(tab, 2)
+    tab.click(css(".entry b", text: "Ada, on turn 2"))
+  }
+
+  wait(1s)
+  expect tiles_under(tab, ".alarming > rect") == [tile(7, 1)]
+  expect_counts_to_be_clear(tab)
+}
+
+test "a nervous Ada's view has no outline or line over the 6 or the 0" {
+  shop = shop_of(".......6./././....0", [visit(1, 2, "RRRRRRRR", 0, 1)])
+  tab = open_tab_with([made_nervous(shop, [0])])
+  open_shop(tab, "Test")
+  tab.click(css(".roster .who-0"))
+  wait(1s)
+  expect tiles_under(tab, ".alarming > rect") == [tile(8, 1), tile(5, 4)]
+  expect_counts_to_be_clear(tab)
 }
 
 test "Gwen's route ends on the board" {
