@@ -1,5 +1,6 @@
-// The tags, the bubbles' numbers and the routes' ends, where the browser has really put them.
+// The tags, the numbers and the routes' ends, where the browser has really put them.
 import test_tabs { BoundingBox, BrowserTab, css, open_tab, wait }
+import ../editor/editor_steps { edit_shop, square, what_is_on }
 import ../reading { tiles_under }
 import ../rules/game { Game, is_settled, outcome }
 import ../rules/levels { levels }
@@ -7,7 +8,7 @@ import ../rules/samples { long_queue, made_nervous, shop_of, tile, visit }
 import ../rules/shop { Move, Shop }
 import ../rules/solver { best_play }
 import ../rules/stops { next_stop }
-import ../steps { make_move, open_day, open_shop, open_tab_with, wait_turns }
+import ../steps { handle, make_move, open_day, open_shop, open_tab_with, wait_turns }
 
 with test_tabs
 
@@ -17,7 +18,7 @@ const shapes = ":is(path, circle, ellipse, rect, line, polyline)"
 const unseen = ".outside:not(.next-in) *, .flying *"
 
 fn boxes(tab: BrowserTab, selector: Str) -> List<BoundingBox> {
-  things = css("#board :is({selector}):not({unseen})")
+  things = css(":is(#board, #canvas) :is({selector}):not({unseen})")
   if tab.count(things) == 0 { [] } else { tab.bounding_boxes(things) }
 }
 
@@ -105,6 +106,7 @@ test "Gwen's route ends on the board" {
 
 fn expect_marks_to_be_clear(tab: BrowserTab, shop: Shop) {
   expect_nothing_over(tab, ".stop rect, .hope")
+  expect_counts_to_be_clear(tab)
   expect tab.count(css(".faded .stop")) == 0
 
   // A tag is on its own tile, and hides nothing that the player has to read.
@@ -113,7 +115,7 @@ fn expect_marks_to_be_clear(tab: BrowserTab, shop: Shop) {
   for tag in boxes(tab, ".stop rect") { expect others.filter(box => box.overlaps(tag)) == [] }
 }
 
-test "whenever the shop stands still, nothing is over a tag or a bubble's number" {
+test "whenever the shop stands still, nothing is over a tag, a bubble's number or a count" {
   set_time_limit(120s)
   day = each(1..=levels.size)
   var game = Game(Frozen.of(levels[day - 1]))
@@ -145,6 +147,42 @@ test "the marks are as clear in a replay that's paused at a panic, or with a vie
     wait(3s)
     expect_marks_to_be_clear(tab, scene.shop)
   }
+}
+
+test "on every day, no view, hint or aimed move draws over a shelf's count" {
+  set_time_limit(120s)
+  day = each(1..=levels.size)
+  tab = open_tab("/")
+  open_day(tab, day)
+  shelves = levels[day - 1].floor.shelves
+  views = List.filled_by(levels[day - 1].customers.size, who => css(".roster .who-{who}"))
+  for target in views
+      + [Text("Hint"), handle(shelves.max_by(it => it.bags)?.cell else panic("no shelf"))] {
+    tab.click(target)
+    wait(250ms)
+    expect_counts_to_be_clear(tab)
+  }
+
+  for shelf in shelves {
+    tab.hover(handle(shelf.cell))
+    expect_counts_to_be_clear(tab)
+  }
+}
+
+test "nor does the editor, with a route, a problem's mark or the focus on a shelf" {
+  tab = open_tab_with([long_queue()])
+  edit_shop(tab, "Long Queue")
+  tab.click("Draw Gwen’s route")
+  tab.press_in(square(8, 1), "enter")
+  expect tab.name_of(square(8, 1)).ends_with("has a problem") and tab.is_focused(square(8, 1))
+  expect_counts_to_be_clear(tab)
+
+  // A count doesn't keep a click from its tile.
+  tab.click("Floor")
+  tab.point_at(css("#canvas"), 739.0, -42.0)
+  tab.pointer_down()
+  tab.pointer_up()
+  expect what_is_on(tab, 8, 1) == "Floor"
 }
 
 test "on every day, each route ends on the mat at her own door" {
