@@ -131,6 +131,7 @@ Where the ticket was silent, these were decided.
 - Whenever the shop stands still, which includes a paused replay, nothing on the board is over a tag
   or a bubble's number. If someone is on a tag's tile, it goes beside her, or in a crowd over her coat.
   Where a tile can't fit all its tags, the latest are left to the list of shoppers.
+- While the shop stands still, no outline or line is over a shelf's count, in play or in the editor.
 - Each route ends inside the board, at her door.
 - Red means panic, and green means calm. Every tag has a contrast of 4.5 or more, and the seven
   shoppers' colors are easy to tell apart.
@@ -226,8 +227,8 @@ shop to check and play.
 - When a game is saved and brought back, and that no star is lost. Random play, slips, reloads and
   changes of day are compared with a plain model. Bad saves, full storage and tabs are by examples.
 - That the tags have room, on every board that the twelve days can show, and that only the latest are
-  left out in random shops. What's painted over a tag or a number is read from Chromium, on each turn
-  of two games a day. So are the routes' ends, and the page's fit at eight widths.
+  left out in random shops. What's painted over a tag, a number or a shelf's count is read from
+  Chromium, on each turn of two games a day. So are the routes' ends, and the page's fit at eight widths.
 - The colors, by the pixels that Chromium paints in light and dark: the tags' contrast, how far apart
   the seven are, and which looks are red or green. That's test/colors.cjs, which needs `--scripts`.
 - Forced colors, by the pixels too, in the editor, in play and in the dialogs, at two widths. That's

@@ -2,7 +2,7 @@
 import ../rules/shop { Shop }
 import ../session
 import ./carrying { Load }
-import ./figures { DisplayScreen, Lady, SugarShelf, Thought }
+import ./figures { Counts, DisplayScreen, Lady, Shelving, Thought }
 import ./flight { Flight }
 import ./handles { Handles }
 import ./hint { HintArrow }
@@ -20,6 +20,9 @@ pub view Board() {
   outer = frame(shop.level.floor)
   is_panic = scene.event is :panicked(_, _)
 
+  // A move that's being aimed is drawn as if it had been made.
+  arranged = if forecast is some(next) { next.scenes[0].shop } else { shop }
+
   <svg
     id="board"
     viewBox="{outer.left} {outer.top} {outer.width} {outer.height}"
@@ -30,8 +33,7 @@ pub view Board() {
     <Handles/>
     <g class="actors" aria-hidden="true">
       <g class="markings" class.faded={is_panic}><Routes shop={shop}/></g>
-      // A move that's being aimed is drawn as if it had been made.
-      <Stock shop={if forecast is some(next) { next.scenes[0].shop } else { shop }}/>
+      <Stock shop={arranged}/>
       if session.viewpoint is some(eye) {
         <Outlook shop={shop} eye={eye} is_alarming={session.prospect?.is_alarming() else false}/>
       } else if glance_in(scene) is some(glance) {
@@ -45,6 +47,7 @@ pub view Board() {
       <Flight key={scene.event} scene={scene}/>
       if session.hint is some(:best(move)) { <HintArrow shop={shop} move={move}/> }
       // What has to be read is drawn over everything that stands in the shop.
+      <Counts shelves={arranged.shelves}/>
       <g class="markings" class.faded={is_panic and session.is_rolling}><Stops shop={shop}/></g>
       for who, shopper in shop.shoppers key who {
         <Walker shop={shop} who={who}>
@@ -58,7 +61,7 @@ pub view Board() {
 
 view Stock(shop: Shop) {
   for shelf in shop.shelves key shelf.cell {
-    <At point={middle(shelf.cell)} class="shelf"><SugarShelf bags={shelf.bags}/></At>
+    <At point={middle(shelf.cell)} class="shelf"><Shelving bags={shelf.bags}/></At>
   }
   for which, cell in shop.screens key which {
     point = middle(cell)

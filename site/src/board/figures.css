@@ -9,6 +9,7 @@ path { stroke-linecap: round; stroke-linejoin: round; }
 .shelf-back { fill: #f7dfae; stroke: #c08c48; stroke-width: 4; }
 .plank { stroke: #c08c48; stroke-width: 6; }
 .gap { fill: #c08c482b; }
+.counts { pointer-events: none; }
 .ticket { fill: #173c80; stroke: white; stroke-width: 2.5; }
 .stack-size { fill: white; font-size: 20px; }
 

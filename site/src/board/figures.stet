@@ -1,6 +1,8 @@
 // The things that move. Each is drawn around the origin, to fit one tile.
-import ../rules/level { shelf_capacity }
+import ../rules/level { Shelf, shelf_capacity }
 import ../rules/shop { Shopper }
+import ./layout { middle }
+import ./scenery { At }
 
 pub view Bag(x: Int = 0, y: Int = 0) {
   <g class="bag" transform="translate({x} {y})">
@@ -11,6 +13,10 @@ pub view Bag(x: Int = 0, y: Int = 0) {
 }
 
 pub view SugarShelf(bags: Int) {
+  <Shelving bags={bags}/><Count bags={bags}/>
+}
+
+pub view Shelving(bags: Int) {
   <rect class="shade" x="-44" y="34" width="88" height="14" rx="6"/>
   <rect class="shelf-back" x="-44" y="-42" width="88" height="84" rx="7"/>
   <path class="plank" d="M-43 -2H43M-43 36H43"/>
@@ -22,6 +28,18 @@ pub view SugarShelf(bags: Int) {
       <rect class="gap" x={x - 9} y={y - 10} width="18" height="22" rx="3"/>
     }
   }
+}
+
+// A board draws these apart from its shelves, and after every outline and line.
+pub view Counts(shelves: [Shelf]) {
+  <g class="counts" aria-hidden="true">
+    for shelf in shelves key shelf.cell {
+      <At point={middle(shelf.cell)}><Count bags={shelf.bags}/></At>
+    }
+  </g>
+}
+
+view Count(bags: Int) {
   <circle class="ticket" cx="39" cy="-42" r="14"/>
   <text class="stack-size" x="39" y="-35">"{bags}"</text>
 }

@@ -14,8 +14,9 @@ with test_tabs
 
 const shapes = ":is(path, circle, ellipse, rect, line, polyline)"
 
-// Those who are outside and not next in are see-through, and so are bags that have landed.
-const unseen = ".outside:not(.next-in) *, .flying *"
+// Those who are outside and not next in are see-through, and so are bags that have landed. An
+// arrow's head has no box, and is painted with its line.
+const unseen = ".outside:not(.next-in) *, .flying *, marker *"
 
 fn boxes(tab: BrowserTab, selector: Str) -> List<BoundingBox> {
   things = css(":is(#board, #canvas) :is({selector}):not({unseen})")

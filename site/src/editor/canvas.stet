@@ -1,5 +1,5 @@
 // The editor's board, on which each tile is a button.
-import ../board/figures { DisplayScreen, Face, SugarShelf }
+import ../board/figures { Counts, DisplayScreen, Face, Shelving }
 import ../board/layout { Point, cell_at, frame, middle }
 import ../board/routes { lane_of }
 import ../board/scenery { At, Scenery }
@@ -85,7 +85,7 @@ pub view Canvas() {
     <Scenery floor={floor} customers={editing.customers}/>
     <g aria-hidden="true">
       for shelf in floor.shelves key shelf.cell {
-        <At point={middle(shelf.cell)} class="shelf"><SugarShelf bags={shelf.bags}/></At>
+        <At point={middle(shelf.cell)} class="shelf"><Shelving bags={shelf.bags}/></At>
       }
       for cell in floor.screens key cell { <At point={middle(cell)}><DisplayScreen/></At> }
       for who, customer in editing.customers key who { <Route who={who} customer={customer}/> }
@@ -99,6 +99,7 @@ pub view Canvas() {
     for square in squares() key square {
       <SquareButton square={square} is_marked={marked.has(square)}/>
     }
+    <Counts shelves={floor.shelves}/>
   </svg>
 }
 
