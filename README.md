@@ -40,7 +40,8 @@ The brief is in SPEC.md. Where it was silent, these were decided.
 ## What's kept
 
 - The browser keeps your stars, your day, and each day's own game, from the moment of each move, wait,
-  undo or restart. Stars that you've earned are never lost.
+  undo or restart. Stars that you've earned are never lost, so long as there's room in storage. If it's
+  full, the page says so, and new stars last only until it's left.
 - A reload, Days and Next day bring back exactly the game that you left, at its latest turn, standing
   still, with nothing held. Undo, the trace and the replay reach back to its opening.
 - A lost game is kept too. A day that was won or settled opens afresh.
@@ -136,8 +137,8 @@ Where the ticket was silent, these were decided.
 - Red means panic, and green means calm. Every tag has a contrast of 4.5 or more, and the seven
   shoppers' colors are easy to tell apart.
 - With forced colors, light or dark, every number is shown whole, and text off the board has a contrast
-  of 4.5 or more, except on a disabled control. What's chosen is in the theme's own highlight.
-- The page fits any window from 320 pixels wide.
+  of 4.5 or more, except on a disabled control. What's chosen is still marked.
+- The page fits any window from 320 pixels wide, with the usual size of text. Larger text needs more.
 
 ## What's proved
 
@@ -240,8 +241,8 @@ shop to check and play.
   Chromium's emulation, and not real phones.
 - That the Nervous switch reaches the game, that nobody in the twelve days is nervous, and that a shop
   with nobody nervous has the link and the name for its stars that it had before, by examples.
-- That the page goes on answering during the longest searches, on a real clock. That's
-  test/searching.cjs, which also needs `--scripts`.
+- That the page goes on answering during the longest searches, and that typing outlasts a link's check,
+  on a real clock. That's test/searching.cjs, which also needs `--scripts`.
 - The forecast, the routes, the flying bags, the hints and the controls, by examples.
 
 ## The code
