@@ -11,15 +11,16 @@ with test_tabs
 
 type Before = day | restarted_day | replay | shop | editor
 
-table Meanwhile | opens_something: Bool {
-  keys          | false
-  rules         | false
-  deleting      | false
-  same_day      | true
-  another_day   | true
-  shop          | true
-  editor        | true
-  new_shop      | true
+table Meanwhile   | opens_something: Bool {
+  keys            | false
+  rules           | false
+  deleting        | false
+  same_day        | true
+  another_day     | true
+  shop            | true
+  editor          | true
+  new_shop        | true
+  reloaded_editor | true
 }
 
 type Link = new | owned | unwinnable
@@ -84,6 +85,10 @@ fn carry_out(tab: BrowserTab, step: Meanwhile, has_link: Bool) {
     :shop => choose_corner_shop(tab)
     :editor => edit_shop(tab, "Corner Shop")
     :new_shop => new_shop(tab)
+    :reloaded_editor => {
+      new_shop(tab)
+      tab.reload()
+    }
   }
 }
 
@@ -135,13 +140,13 @@ fn expect_to_match_twin(before: Before, step: Meanwhile) {
 test "a link's check never changes another game, or takes away what has been opened since" {
   set_time_limit(120s)
   before = each(Before.day, Before.restarted_day, Before.shop, Before.editor)
-  expect_to_match_twin(before, Meanwhile.all[each(0..8)])
+  expect_to_match_twin(before, Meanwhile.all[each(0..Meanwhile.all.size)])
 }
 
 // This is apart from the rest because its trace needs Chromium, which is far slower.
 test "nor does it disturb a paused replay" {
   set_time_limit(120s)
-  expect_to_match_twin(:replay, Meanwhile.all[each(0..8)])
+  expect_to_match_twin(:replay, Meanwhile.all[each(0..Meanwhile.all.size)])
 }
 
 test "a replay that's playing waits behind a link's check, and then goes on" {
