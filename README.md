@@ -97,8 +97,9 @@ Where the ticket was silent, these were decided.
   editor follows what other tabs do to its shop.
 - Choosing a shop that can't be played opens its editor. Deleting the one that's open goes back to
   your last day.
-- A link stays in the address until its check ends, so a reload before then opens it afresh, and Back
-  gives it up. Its notice stays until you dismiss it, reload, or open another link.
+- A link stays in the address until its check ends, so a reload goes on with it, and Back gives it up.
+  Once you've opened something else, its `#shop=` there becomes `#add=`, which only adds the shop.
+- A link's notice stays until you dismiss it, reload, or open another link.
 - If the browser can't save an edit, the editor says so, and it lasts until the page is left.
 - The search runs in a worker. If that can't be fetched, as when the network has gone, the page
   searches by itself, and pauses meanwhile. A search to the limit takes a few seconds.
@@ -235,7 +236,7 @@ shop to check and play.
 - Forced colors, by the pixels too, in the editor, in play and in the dialogs, at two widths. That's
   test/high_contrast.cjs, which has only Chromium's two emulated themes.
 - The editor, by pointer, touch and keys, and links, and what a shop keeps, by examples.
-- That a link's check disturbs nothing else. Five kinds of thing that may be open, and eight that you
+- That a link's check disturbs nothing else. Five kinds of thing that may be open, and nine that you
   may do meanwhile, are compared with a browser that never got the link.
 - That a route's tiles come into view with room to scroll, on touch screens of random sizes. Those are
   Chromium's emulation, and not real phones.

@@ -1,7 +1,7 @@
 // What the page has open, and the ways from one thing to another.
-import router
 import ./editor/editing
 import ./progress { OpenShop }
+import ./rules/design { Design }
 import ./searching
 import ./session
 import ./sharing
@@ -12,26 +12,12 @@ pub type Screen = game | opening(id: Int) | editor(id: Int) | checking_link
 
 var opened = Screen.game
 
-// The link that was being checked when something was last opened, if any.
-var passed_link = ""
-
 // A link hides what was open until its check ends, or the player opens something.
-pub live screen: Screen = if sharing.is_checking and router.fragment() != @passed_link {
-  :checking_link
-} else {
-  @opened
-}
+pub live screen = if sharing.is_awaited { Screen.checking_link } else { @opened }
 
 fn show(screen: Screen) {
   @opened = screen
-  @passed_link = router.fragment()
-}
-
-// The same link may come again.
-task forget_passed_link {
-  restart on router.fragment()
-
-  @passed_link = ""
+  sharing.stop_awaiting()
 }
 
 // This is none on one of the twelve days, and behind a link.
@@ -63,9 +49,13 @@ task finish_opening {
   show(:game)
 }
 
-pub fn open_editor(id: Int) {
-  editing.open(id, shops.get(id) else return)
+fn prepare_editor(id: Int, design: Design) {
+  editing.open(id, design)
   session.put_away()
+}
+
+pub fn open_editor(id: Int) {
+  prepare_editor(id, shops.get(id) else return)
   progress.record_shop(OpenShop { id, is_editing: true })
   show(:editor(id))
 }
@@ -73,8 +63,8 @@ pub fn open_editor(id: Int) {
 // The player didn't ask for this, so it stays behind any link that the page was loaded with.
 task return_to_latest_shop {
   OpenShop { id, is_editing } = progress.latest_shop() else return
-  if is_editing { open_editor(id) } else { open_shop(id) }
-  @passed_link = ""
+  if is_editing { prepare_editor(id, shops.get(id) else return) }
+  @opened = if is_editing { :editor(id) } else { :opening(id) }
 }
 
 // It may have been deleted in another tab.

@@ -12,8 +12,8 @@ import ./rules/playable { Playable }
 import ./rules/shop { Move }
 import ./rules/stops { Prospect, next_stop, prospect_of }
 import ./rules/turn { Event, Scene }
-import ./screens
 import ./searching
+import ./sharing
 
 // The player can ask what's in sight of a shopper, or of any tile on a route.
 pub type Watch = shopper(Int) | tile(Cell)
@@ -245,7 +245,9 @@ action roll() {
     if @shown == @last_scene { return }
     @shown += 1
     await sleep(time_on_show(@game.scenes[@shown].event))
-    await until screens.screen != :checking_link
+
+    // Nothing moves while a link's check hides the board.
+    await until not sharing.is_awaited
   }
 }
 

@@ -91,6 +91,7 @@ pub fn prospect_of(shop: Shop, who: Int) -> Prospect? {
     }
   }
 
+  // It never warns of one that she'd see only after her shelf.
   claim if result is some(prospect) and prospect.bare_in is some(steps) {
     1 <= steps <= prospect.turns
   }
