@@ -22,6 +22,16 @@ test "the keyboard can ask for the view from a tile" {
   expect tab.is_visible("From there, a shopper can see 2 bags.")
 }
 
+test "the arrows go round from a route's first tile to its last, but not with Ctrl" {
+  (first, last) = ("The view from row 2, column 1", "The view from row 6, column 6")
+  tab = open_tab("/")
+  tab.focus(first)
+  for (key, tile) in [("left", last), ("right", first), ("ctrl+right", first)] {
+    tab.press(key)
+    expect tab.is_focused(tile)
+  }
+}
+
 test "on every day, the keys can choose every tile that the mouse can" {
   set_time_limit(120s)
   tab = open_tab("/")

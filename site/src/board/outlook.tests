@@ -1,5 +1,6 @@
 // The view that the player gets by choosing a shopper.
 import test_tabs { BrowserTab, css, open_tab, wait }
+import ../reading { trace_rows }
 import ../rules/game { Game, outcome }
 import ../rules/grid { Cell }
 import ../rules/level { Level }
@@ -30,8 +31,13 @@ test "Ada's view on day 4 is red until the screen is moved" {
 
 const plenty = "From her next shelf, Ada can see 6 bags, and needs 1."
 
-fn open_with_ada(plan: Str, arrives: Int = 0, is_nervous: Bool = true) -> BrowserTab {
-  shop = shop_of(plan, [visit(1, 2, "RRRRRRRR", arrives, 1)])
+fn open_with_ada(
+  plan: Str,
+  arrives: Int = 0,
+  needs: Int = 1,
+  is_nervous: Bool = true,
+) -> BrowserTab {
+  shop = shop_of(plan, [visit(1, 2, "RRRRRRRR", arrives, needs)])
   tab = open_tab_with([if is_nervous { made_nervous(shop, [0]) } else { shop }])
   open_shop(tab, "Test")
   tab
@@ -61,6 +67,24 @@ test "it's green if she isn't nervous, or the bare shelf is far, hidden or after
     (".6/././....0", true),
   )
   expect view_of(open_with_ada(plan, is_nervous: is_nervous), 0) == ([Text(plenty)], false)
+}
+
+test "a nervous Ada's view turns red when a screen no longer hides a bare shelf, until Undo" {
+  tab = open_with_ada(".......6././...#S#/....0/./o")
+  expect view_of(tab, 0) == ([Text(plenty)], false)
+  carry(tab, "Stand 1, screen", "Stand 2, empty")
+  expect view_of(tab, 0) == (["{plenty} She will see a bare shelf in 3 turns."], true)
+  tab.click("Undo")
+  expect view_of(tab, 0) == ([Text(plenty)], false)
+}
+
+test "a view gives both too few bags and a bare shelf, and is green once she has panicked" {
+  tab = open_with_ada(".......6./././....0", needs: 7)
+  too_few = "From her next shelf, Ada can see 6 bags, and needs 7."
+  expect view_of(tab, 0) == (["{too_few} She will see a bare shelf in 2 turns."], true)
+  wait_turns(tab, 2)
+  expect trace_rows(tab) == ["Ada, on turn 2 saw a bare shelf"]
+  expect view_of(tab, 0) == (["From there, a shopper can see 6 bags."], false)
 }
 
 fn next_shelf(shop: Shop, who: Int) -> Cell? {

@@ -33,6 +33,16 @@ test "a route is drawn by the keys, which stop at the board's edge" {
   expect drawn_route(tab, 0) == "12 22"
 }
 
+test "the arrows don't go round the editor's board, and do nothing with Ctrl" {
+  tab = open_tab("/")
+  for button in ["Days", "Copy day"] { tab.click(button) }
+  tab.focus("(1, 2), Floor")
+  for (key, column) in [("left", 1), ("ctrl+right", 1), ("right", 2)] {
+    tab.press(key)
+    expect tab.is_focused("({column}, 2), Floor")
+  }
+}
+
 test "a route is drawn by dragging, which ends wherever the pointer is let go" {
   tab = open_tab("/")
   begin_route(tab)
