@@ -44,7 +44,7 @@ view Page() {
         </button>
       </header>
       match screens.screen {
-        :game => <Play/>
+        :day(_) | :shop(_, _) => <Play/>
         :opening(id) => <Opening id={id}/>
         :editor(id) => <Editor key={id} id={id}/>
         :checking_link => <CheckingLink/>
@@ -113,11 +113,7 @@ view Brief() {
 
   <section class="brief">
     <p class="day">
-      if session.own_shop is none {
-        "Day {session.level_index + 1} of {levels.size}"
-      } else {
-        "Your shop"
-      }
+      if screens.screen is :day(index) { "Day {index + 1} of {levels.size}" } else { "Your shop" }
     </p>
     <h2>{level.title}</h2>
     <p>{level.brief}</p>
@@ -125,11 +121,11 @@ view Brief() {
       <div><dt>"So far"</dt><dd>{story.cost(session.game.cost())}</dd></div>
       <div><dt>"For three stars"</dt><dd>{story.cost(level.par)}</dd></div>
     </dl>
-    if session.own_shop is some(own) {
+    if screens.screen is :shop(id, design) {
       <div class="actions">
-        <ShareButton design={own.design}/>
+        <ShareButton design={design}/>
         // After a win, Edit is on the counter.
-        if not session.shows_win { <EditButton id={own.id}/> }
+        if not session.shows_win { <EditButton id={id}/> }
       </div>
     }
   </section>

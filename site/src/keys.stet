@@ -20,7 +20,7 @@ var listener = Listener()
 pub fn press(event: KeyEvent) {
   chosen = @listener.press(event, commands) else return
   event.stop_propagation()
-  if screens.screen != :game {
+  if screens.screen is not :day(_) | :shop(_, _) {
     if screens.screen is :editor(_) and chosen == :undo { editing.undo() }
     return
   }

@@ -1,41 +1,59 @@
-// What the page has open, and the ways from one thing to another.
+// What the page has open, and the ways from one thing to another. Other files read `screen`, and
+// change it only through the three `open_` functions.
+import ./address
 import ./editor/editing
 import ./progress { OpenShop }
+import ./rules/code { name_of }
 import ./rules/design { Design }
+import ./rules/game { is_settled }
+import ./rules/level { Level }
+import ./rules/levels { levels }
 import ./searching
 import ./session
-import ./sharing
 import ./shops
 
-// A shop is `opening` while its par is being found.
-pub type Screen = game | opening(id: Int) | editor(id: Int) | checking_link
+// A shop is played by the design that it had when it was opened, whatever another tab does to it.
+// It's `opening` while its par is being found.
+pub type Screen =
+  | day(index: Int)
+  | shop(id: Int, design: Design)
+  | editor(id: Int)
+  | opening(id: Int)
+  | checking_link
 
-var opened = Screen.game
-
-// A link hides what was open until its check ends, or the player opens something.
-pub live screen = if sharing.is_awaited { Screen.checking_link } else { @opened }
-
-fn show(screen: Screen) {
-  @opened = screen
-  sharing.stop_awaiting()
+pub fn Screen.shop_id(self) -> Int? {
+  match self {
+    :shop(id, _) | :editor(id) | :opening(id) => id
+    :day(_) | :checking_link => none
+  }
 }
 
-// This is none on one of the twelve days, and behind a link.
-pub live shop_id: Int? = match @screen {
-  :game => session.own_shop?.id
-  :opening(id) | :editor(id) => id
-  :checking_link => none
+// The day that's open, or else the last that was.
+pub var last_day = progress.latest_level()
+
+// This is a day, a shop or an editor. The other two screens are waits, which only hide it.
+var opened = Screen.day(@last_day)
+var shop_to_open: Int? = none
+
+pub live screen = if address.asks_to_open {
+  Screen.checking_link
+} else if @shop_to_open is some(id) {
+  Screen.opening(id)
+} else {
+  @opened
 }
 
 pub fn open_day(index: Int) {
-  session.open_level(index)
-  show(:game)
+  @last_day = index
+  progress.record_visit(levels[index].title)
+  show_game(:day(index), levels[index].title, levels[index])
 }
 
 // A shop that can't be played opens in the editor, which says why.
 pub fn open_shop(id: Int) {
   progress.record_shop(OpenShop { id, is_editing: false })
-  show(:opening(id))
+  @shop_to_open = id
+  address.make_add_only()
 }
 
 task finish_opening {
@@ -45,31 +63,52 @@ task finish_opening {
   design = shops.get(id) else return
   await searching.check(design.layout)
   playable = searching.playable(design) else return open_editor(id)
-  session.open_shop(id, playable)
-  show(:game)
-}
-
-fn prepare_editor(id: Int, design: Design) {
-  editing.open(id, design)
-  session.put_away()
+  show_game(:shop(id, design), name_of(design.layout), playable.level)
 }
 
 pub fn open_editor(id: Int) {
-  prepare_editor(id, shops.get(id) else return)
+  editing.open(id, shops.get(id) else return)
+  session.catch_up()
   progress.record_shop(OpenShop { id, is_editing: true })
   show(:editor(id))
+}
+
+// Choosing what's being played goes on with it, so a restart can still be undone. Any other game is
+// fetched again, since another tab may have gone on with it.
+fn show_game(screen: Screen, name: Str, level: Level) {
+  if screen != @opened or is_settled(session.game.shop) { session.resume(name, level) }
+  session.catch_up()
+  show(screen)
+}
+
+// What the player opens stays open, whatever comes of a link that's being checked.
+fn show(screen: Screen) {
+  @opened = screen
+  @shop_to_open = none
+  address.make_add_only()
 }
 
 // The player didn't ask for this, so it stays behind any link that the page was loaded with.
 task return_to_latest_shop {
   OpenShop { id, is_editing } = progress.latest_shop() else return
-  if is_editing { prepare_editor(id, shops.get(id) else return) }
-  @opened = if is_editing { :editor(id) } else { :opening(id) }
+  if is_editing {
+    editing.open(id, shops.get(id) else return)
+    @opened = :editor(id)
+  } else {
+    @shop_to_open = id
+  }
 }
 
 // It may have been deleted in another tab.
 task leave_deleted_shop {
-  run while @shop_id is some(id) and shops.get(id) is none
+  run while @screen.shop_id() is some(id) and shops.get(id) is none
 
-  open_day(session.level_index)
+  open_day(@last_day)
+}
+
+// A bad link has to leave the game as it was.
+task freeze_game_behind_link {
+  restart on @screen
+
+  session.set_frozen(@screen == :checking_link)
 }

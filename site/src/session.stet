@@ -1,47 +1,33 @@
 // The game that's being played, the scene of it that's on show, and what's in the grocer's hands.
 import ./progress
-import ./rules/code { name_of }
-import ./rules/design { Design }
 import ./rules/forecast { Forecast }
 import ./rules/game { is_settled, outcome }
 import ./rules/grid { Cell }
 import ./rules/handling { can_lift, move_between }
 import ./rules/level { Level }
 import ./rules/levels { levels }
-import ./rules/playable { Playable }
 import ./rules/shop { Move }
 import ./rules/stops { Prospect, next_stop, prospect_of }
 import ./rules/turn { Event, Scene }
 import ./searching
-import ./sharing
 
 // The player can ask what's in sight of a shopper, or of any tile on a route.
 pub type Watch = shopper(Int) | tile(Cell)
 
 pub type Hint = thinking | unsure | hopeless | best(Move)
 
-pub data OwnShop { id: Int, design: Design }
-
-// The game is of one of the player's own shops, or else of this day, which is the last she opened.
-pub var own_shop: OwnShop? = none
-pub var level_index = progress.latest_level()
-
 // What the game and its stars are kept under.
-pub live name: Text = if @own_shop is some(own) {
-  name_of(own.design.layout)
-} else {
-  levels[@level_index].title
-}
+pub var name: Text = levels[progress.latest_level()].title
 
-pub var sitting = progress.resume(@name, levels[@level_index])
+pub var sitting = progress.resume(@name, levels[progress.latest_level()])
 pub live game = @sitting.game
-
-// Another tab may go on with a game that's put away, so that's fetched again when it's next opened.
-var is_put_away = false
 
 // A move takes effect at once, and the board then catches up, a scene at a time.
 pub var shown = @game.scenes.size - 1
 pub var is_replaying = false
+
+// While this is true, the scene on show stays there.
+var is_frozen = false
 
 pub var held: Cell? = none
 pub var hint: Hint? = none
@@ -89,35 +75,12 @@ table time_on_show(event: Event) -> Duration {
   else            => 340ms
 }
 
-pub fn open_level(index: Int) {
-  is_same = @own_shop is none and index == @level_index
-  @own_shop = none
-  @level_index = index
-  progress.record_visit(levels[index].title)
-  sit_down(levels[index], is_same)
+pub fn resume(name: Str, level: Level) {
+  @name = name
+  @sitting = progress.resume(name, level)
 }
 
-pub fn open_shop(id: Int, playable: Playable) {
-  own = OwnShop { id, design: playable.design }
-  is_same = @own_shop == own
-  @own_shop = own
-  sit_down(playable.level, is_same)
-}
-
-// Choosing what's being played goes on with it, so a restart can still be undone.
-fn sit_down(level: Level, is_same: Bool) {
-  if not is_same or @is_put_away or is_settled(@game.shop) {
-    @sitting = progress.resume(@name, level)
-  }
-
-  @is_put_away = false
-  catch_up()
-}
-
-pub fn put_away() {
-  @is_put_away = true
-  catch_up()
-}
+pub fn set_frozen(is_frozen: Bool) { @is_frozen = is_frozen }
 
 pub fn restart() {
   if not @sitting.can_restart() { return }
@@ -225,7 +188,7 @@ pub fn end_replay() {
 }
 
 // Brings the board back to the present.
-fn catch_up() {
+pub fn catch_up() {
   roll.stop()
   @is_replaying = false
   @hint = none
@@ -245,9 +208,7 @@ action roll() {
     if @shown == @last_scene { return }
     @shown += 1
     await sleep(time_on_show(@game.scenes[@shown].event))
-
-    // Nothing moves while a link's check hides the board.
-    await until not sharing.is_awaited
+    await until not @is_frozen
   }
 }
 

@@ -98,12 +98,12 @@ view Won(on.choose_day) {
   <div class="buttons">
     <TakeBack/>
     <button class="ghost" on.click={session.replay()}><Icon name={icons.play}/>"Replay"</button>
-    if session.own_shop is some(own) {
-      <button class="primary" on.click={screens.open_editor(own.id)}>
+    if screens.screen is :shop(id, _) {
+      <button class="primary" on.click={screens.open_editor(id)}>
         <Icon name={icons.pencil}/>"Edit"
       </button>
-    } else if session.level_index + 1 < levels.size {
-      <button class="primary" on.click={session.open_level(session.level_index + 1)}>
+    } else if screens.screen is :day(index) and index + 1 < levels.size {
+      <button class="primary" on.click={screens.open_day(index + 1)}>
         "Next day"<Icon name={icons.arrow_right}/>
       </button>
     } else {

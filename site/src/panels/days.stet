@@ -4,13 +4,10 @@ import widgets/dialog { Dialog }
 import ../progress
 import ../rules/levels { levels }
 import ../screens
-import ../session
 import ./plan { Plan, Stars }
 import ./your_shops { YourShops }
 
 pub view Days(on.close) {
-  is_on_a_day = screens.screen == :game and session.own_shop is none
-
   <Dialog class="chooser" aria-label="Choose a day" on.close={on.close()}>
     <header>
       <h2>"Choose a day"</h2>
@@ -23,7 +20,7 @@ pub view Days(on.close) {
         <li>
           <button
             class="plain choice"
-            aria-current={is_on_a_day and index == session.level_index}
+            aria-current={screens.screen == :day(index)}
             on.click={
               screens.open_day(index)
               on.close()

@@ -1,6 +1,7 @@
 // What the page shows of a link that's being shared, or opened.
 import icons { Icon }
 import widgets/dialog { Dialog }
+import ../address
 import ../rules/design { Design }
 import ../sharing { Copying }
 import ../shops
@@ -34,7 +35,7 @@ pub view ShareDialog() {
 }
 
 pub view LinkNotice() {
-  if sharing.is_checking {
+  if address.has_link {
     <p class="notice alert" role="status">"Checking the shop in that link…"</p>
   } else if sharing.outcome == :refused {
     <div class="notice alert danger" role="alert">

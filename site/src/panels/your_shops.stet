@@ -6,7 +6,6 @@ import ../rules/code { name_of }
 import ../rules/design { Design, bare_shop, copy_of }
 import ../rules/levels { levels }
 import ../screens
-import ../session
 import ../shops
 import ./plan { Plan, Stars }
 
@@ -25,7 +24,7 @@ action ask_to_delete(id: Int, title: Str) {
 }
 
 pub view YourShops(on.choose) {
-  var day = session.level_index
+  var day = screens.last_day
 
   fn open_shop(id: Int) {
     screens.open_shop(id)
@@ -65,7 +64,7 @@ pub view YourShops(on.choose) {
         <li>
           <button
             class="plain choice"
-            aria-current={screens.shop_id == id}
+            aria-current={screens.screen.shop_id() == id}
             on.click={open_shop(id)}
           >
             <Plan floor={design.layout.floor()} customers={design.layout.customers()}/>
