@@ -16,11 +16,12 @@ import ./panels/ledger { Ledger }
 import ./panels/links { LinkNotice, ShareButton, ShareDialog }
 import ./panels/roster { Roster }
 import ./panels/trace { Trace }
+import ./play/current
+import ./play/playback
 import ./rules/game { outcome }
 import ./rules/levels { levels }
 import ./rules/story
 import ./screens
-import ./session
 import ./shops
 
 claim before shops.delete(_) { dialog.confirm returned true }
@@ -60,13 +61,13 @@ view Page() {
 view Play() {
   <Brief/>
   <section class="stage">
-    <Board key={session.name}/>
+    <Board key={current.name}/>
     <Counter on.choose_day={@is_choosing_day = true}/>
   </section>
-  <aside class.closed={outcome(session.game.shop) != :open}>
-    <Roster shop={session.scene.shop}/>
+  <aside class.closed={outcome(current.game.shop) != :open}>
+    <Roster shop={playback.scene.shop}/>
     <Trace/>
-    <Ledger shop={session.scene.shop}/>
+    <Ledger shop={playback.scene.shop}/>
   </aside>
 }
 
@@ -109,7 +110,7 @@ view Editor(id: Int) {
 }
 
 view Brief() {
-  level = session.game.shop.level
+  level = current.game.shop.level
 
   <section class="brief">
     <p class="day">
@@ -118,14 +119,14 @@ view Brief() {
     <h2>{level.title}</h2>
     <p>{level.brief}</p>
     <dl class="score">
-      <div><dt>"So far"</dt><dd>{story.cost(session.game.cost())}</dd></div>
+      <div><dt>"So far"</dt><dd>{story.cost(current.game.cost())}</dd></div>
       <div><dt>"For three stars"</dt><dd>{story.cost(level.par)}</dd></div>
     </dl>
     if screens.screen is :shop(id, design) {
       <div class="actions">
         <ShareButton design={design}/>
         // After a win, Edit is on the counter.
-        if not session.shows_win { <EditButton id={id}/> }
+        if not playback.shows_win { <EditButton id={id}/> }
       </div>
     }
   </section>

@@ -1,6 +1,7 @@
 // The keyboard's shortcuts.
 import widgets/shortcuts { Command, Listener }
 import ./editor/editing
+import ./play/playback
 import ./screens
 import ./session
 
@@ -30,6 +31,6 @@ pub fn press(event: KeyEvent) {
     :undo => session.undo()
     :restart => session.restart()
     :hint => session.ask_for_hint()
-    :cancel => if session.is_replaying { session.end_replay() } else { session.put_back() }
+    :cancel => if playback.is_replaying { session.end_replay() } else { session.put_back() }
   }
 }

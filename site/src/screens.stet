@@ -2,6 +2,8 @@
 // change it only through the three `open_` functions.
 import ./address
 import ./editor/editing
+import ./play/current
+import ./play/playback
 import ./progress { OpenShop }
 import ./rules/code { name_of }
 import ./rules/design { Design }
@@ -76,7 +78,7 @@ pub fn open_editor(id: Int) {
 // Choosing what's being played goes on with it, so a restart can still be undone. Any other game is
 // fetched again, since another tab may have gone on with it.
 fn show_game(screen: Screen, name: Str, level: Level) {
-  if screen != @opened or is_settled(session.game.shop) { session.resume(name, level) }
+  if screen != @opened or is_settled(current.game.shop) { current.resume(name, level) }
   session.catch_up()
   show(screen)
 }
@@ -110,5 +112,5 @@ task leave_deleted_shop {
 task freeze_game_behind_link {
   restart on @screen
 
-  session.set_frozen(@screen == :checking_link)
+  playback.set_frozen(@screen == :checking_link)
 }

@@ -1,6 +1,9 @@
 // The shop, seen from above.
+import ../play/hand
+import ../play/hinting
+import ../play/playback
+import ../play/watching
 import ../rules/shop { Shop }
-import ../session
 import ./carrying { Load }
 import ./figures { Counts, DisplayScreen, Lady, Shelving, Thought }
 import ./flight { Flight }
@@ -15,7 +18,7 @@ import ./sightlines { BlindSpots, Foresight, Outlook, Sightlines, glance_in }
 pub fn bring_into_view() { Window.scroll_into_view("board") }
 
 pub view Board() {
-  (scene, forecast) = (session.scene, session.forecast)
+  (scene, forecast) = (playback.scene, hand.forecast)
   shop = scene.shop
   outer = frame(shop.level.floor)
   is_panic = scene.event is :panicked(_, _)
@@ -34,8 +37,8 @@ pub view Board() {
     <g class="actors" aria-hidden="true">
       <g class="markings" class.faded={is_panic}><Routes shop={shop}/></g>
       <Stock shop={arranged}/>
-      if session.viewpoint is some(eye) {
-        <Outlook shop={shop} eye={eye} is_alarming={session.prospect?.is_alarming() else false}/>
+      if watching.viewpoint is some(eye) {
+        <Outlook shop={shop} eye={eye} is_alarming={watching.prospect?.is_alarming() else false}/>
       } else if glance_in(scene) is some(glance) {
         if glance.is_alarming { <BlindSpots shop={shop} eye={glance.eye}/> }
         <Sightlines glance={glance}/>
@@ -43,12 +46,12 @@ pub view Board() {
       for who, shopper in shop.shoppers key who {
         <Walker shop={shop} who={who}><Lady who={who} shopper={shopper}/></Walker>
       }
-      if forecast is some(next) and session.viewpoint is none { <Foresight forecast={next}/> }
+      if forecast is some(next) and watching.viewpoint is none { <Foresight forecast={next}/> }
       <Flight key={scene.event} scene={scene}/>
-      if session.hint is some(:best(move)) { <HintArrow shop={shop} move={move}/> }
+      if hinting.hint is some(:best(move)) { <HintArrow shop={shop} move={move}/> }
       // What has to be read is drawn over everything that stands in the shop.
       <Counts shelves={arranged.shelves}/>
-      <g class="markings" class.faded={is_panic and session.is_rolling}><Stops shop={shop}/></g>
+      <g class="markings" class.faded={is_panic and playback.is_rolling}><Stops shop={shop}/></g>
       for who, shopper in shop.shoppers key who {
         <Walker shop={shop} who={who}>
           <Thought enough={shop.level.customers[who].enough} shopper={shopper}/>

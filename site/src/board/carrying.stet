@@ -1,6 +1,8 @@
 // Dragging, which is another way to pick something up and put it down.
 import page
 import extra/sortable/dragging
+import ../play/current
+import ../play/hand
 import ../rules/grid { Cell }
 import ../session
 import ./figures { Bag, DisplayScreen }
@@ -15,7 +17,7 @@ live drag = dragging.drag<Cell>(
 )
 
 // Where the pointer is in the drawing, while it's dragging.
-var hand: Point? = none
+var pointer: Point? = none
 
 pub fn begin(cell: Cell, event: PointerEvent) { @drag.begin(cell, event.handle, on_handle: true) }
 
@@ -23,33 +25,33 @@ pub live is_pressed = @drag.is_pressed
 
 fn follow() {
   box = page.rect("#board") else return
-  outer = frame(session.game.shop.level.floor)
+  outer = frame(current.game.shop.level.floor)
   scale = F64(outer.width) / box.width
   x = ((@drag.pointer.x - box.x) * scale).to_int() else return
   y = ((@drag.pointer.y - box.y) * scale).to_int() else return
-  @hand = Point { x: outer.left + x, y: outer.top + y }
-  session.aim_at(@hand.map(cell_at))
+  @pointer = Point { x: outer.left + x, y: outer.top + y }
+  hand.aim_at(@pointer.map(cell_at))
 }
 
 fn put_down() {
   follow()
-  if @hand is some(point) and session.move_to(cell_at(point)) is some(move) { session.play(move) }
+  if @pointer is some(point) and hand.move_to(cell_at(point)) is some(move) { session.play(move) }
   let_go()
 }
 
 fn let_go() {
-  @hand = none
-  session.aim_at(none)
+  @pointer = none
+  hand.aim_at(none)
   session.put_back()
 }
 
 // What's being dragged, drawn under the pointer.
 pub view Load() {
-  point = @hand else return
-  source = session.held else return
+  point = @pointer else return
+  source = hand.held else return
 
   <At point={point} class="load">
-    if session.game.shop.shelves.first_where(shelf => shelf.cell == source) is some(shelf) {
+    if current.game.shop.shelves.first_where(shelf => shelf.cell == source) is some(shelf) {
       for slot in 0..shelf.bags { <Bag x={slot % 3 * 24 - 24} y={-10 - slot / 3 * 30}/> }
     } else {
       <g transform="scale(0.7)"><DisplayScreen/></g>

@@ -1,8 +1,10 @@
 // A button over each shelf and each stand, by which the grocer moves things, and one over each tile
 // of a route, which shows the view from there.
 import widgets/list_keys { Axis }
+import ../play/hand
+import ../play/playback
+import ../play/watching
 import ../rules/grid { Cell }
-import ../rules/handling { can_lift }
 import ../rules/level { Level }
 import ../rules/story { bags }
 import ../session
@@ -10,7 +12,7 @@ import ./carrying
 import ./layout { middle }
 
 pub view Handles() {
-  shop = session.scene.shop
+  shop = playback.scene.shop
 
   for index, shelf in shop.shelves key shelf.cell {
     <Handle cell={shelf.cell} label="Shelf {index + 1}, {bags(shelf.bags)}"/>
@@ -26,8 +28,8 @@ pub view Handles() {
 
 view Handle(cell: Cell, label: Str) {
   point = middle(cell)
-  is_target = session.move_to(cell) is not none
-  is_liftable = session.can_move and can_lift(session.game.shop, cell)
+  is_target = hand.move_to(cell) is not none
+  is_liftable = hand.can_lift(cell)
 
   <rect
     class="handle"
@@ -40,14 +42,14 @@ view Handle(cell: Cell, label: Str) {
     role="button"
     tabindex="0"
     aria-label={label}
-    aria-pressed={session.held == cell}
+    aria-pressed={hand.held == cell}
     aria-disabled={not is_target and not is_liftable}
     on.pointerdown={if is_liftable { carrying.begin(cell, event) }}
     on.touchmove={if carrying.is_pressed { event.prevent_default() }}
-    on.pointerenter={session.aim_at(cell)}
-    on.pointerleave={session.aim_at(none)}
-    on.focus={session.aim_at(cell)}
-    on.blur={session.aim_at(none)}
+    on.pointerenter={hand.aim_at(cell)}
+    on.pointerleave={hand.aim_at(none)}
+    on.focus={hand.aim_at(cell)}
+    on.blur={hand.aim_at(none)}
     on.click={session.choose(cell)}
     on.keydown.enter.prevent={session.choose(cell)}
     on.keydown.space.prevent={session.choose(cell)}
@@ -88,7 +90,7 @@ view Aisles(level: Level) {
       role="button"
       tabindex={if cell == @tab_stop { 0 } else { -1 }}
       aria-label="The view from row {cell.y + 1}, column {cell.x + 1}"
-      aria-pressed={session.watched == :tile(cell)}
+      aria-pressed={watching.watched == :tile(cell)}
       on.focus={@tab_stop = cell}
       on.click={session.watch(:tile(cell))}
       on.keydown.enter.prevent={session.watch(:tile(cell))}

@@ -1,9 +1,9 @@
 // The lines on the floor that show where each shopper has still to go.
+import ../play/watching
 import ../rules/grid { Cell }
 import ../rules/level { Floor }
 import ../rules/shop { Shop }
 import ../rules/stops { next_stop }
-import ../session
 import ./layout { Point, middle, toward_wall }
 import ./scenery { At }
 import ./tags
@@ -33,7 +33,7 @@ pub view Routes(shop: Shop) {
     <g
       class="route who-{who}"
       class.expected={shop.turn < customer.arrives}
-      class.watched={session.watched == :shopper(who)}
+      class.watched={watching.watched == :shopper(who)}
     >
       <polyline points={points.map(point => "{point.x},{point.y}").join(" ")}/>
       <circle cx={exit.x} cy={exit.y} r="6"/>

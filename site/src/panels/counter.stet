@@ -1,5 +1,10 @@
 // The strip under the board, which says what's going on and has the buttons for it.
 import icons { Icon }
+import ../play/current
+import ../play/hand
+import ../play/hinting
+import ../play/playback
+import ../play/watching
 import ../rules/game { has_left_empty_handed }
 import ../rules/levels { levels }
 import ../rules/shop { Shop, on_shelves }
@@ -9,22 +14,22 @@ import ../session
 import ./plan { Stars }
 import ./replay { ReplayControls }
 
-live prompt: Text = if session.prospect is some(prospect) {
-  story.outlook(session.scene.shop, prospect)
-} else if session.viewpoint is some(eye) {
-  bags = on_shelves(session.scene.shop.shelves_in_sight(eye))
+live prompt: Text = if watching.prospect is some(prospect) {
+  story.outlook(playback.scene.shop, prospect)
+} else if watching.viewpoint is some(eye) {
+  bags = on_shelves(playback.scene.shop.shelves_in_sight(eye))
   "From there, a shopper can see {story.bags(bags)}."
-} else if session.is_rolling or session.is_replaying {
-  story.caption(session.scene)
-} else if session.held is some(cell) {
-  if session.game.shop.screens.has(cell) {
+} else if playback.is_rolling or playback.is_replaying {
+  story.caption(playback.scene)
+} else if hand.held is some(cell) {
+  if current.game.shop.screens.has(cell) {
     "Choose a stand for the screen."
   } else {
     "Choose a shelf for the stack."
   }
-} else if session.hint is some(hint) {
+} else if hinting.hint is some(hint) {
   advice(hint)
-} else if session.game.shop.screens.is_empty() {
+} else if current.game.shop.screens.is_empty() {
   "Pick up a stack of sugar, or wait."
 } else {
   "Pick up a stack or a screen, or wait."
@@ -34,7 +39,7 @@ fn unserved_names(shop: Shop) -> Text {
   story.names(shop, shop.everyone().filter(who => has_left_empty_handed(shop, who)))
 }
 
-table advice(hint: session.Hint) -> Str {
+table advice(hint: hinting.Hint) -> Str {
   :thinking    => "Looking for the best move…"
   :unsure      => "Hint can’t tell what’s best here. It’s too tangled."
   :hopeless    => "There’s no saving the day from here. Undo, or restart."
@@ -50,11 +55,11 @@ table verdict(stars: Int) -> Str {
 
 pub view Counter(on.choose_day) {
   <div class="counter">
-    if session.is_replaying {
+    if playback.is_replaying {
       <Replaying/>
-    } else if not session.is_over {
+    } else if not playback.is_over {
       <Playing/>
-    } else if session.shows_win {
+    } else if playback.shows_win {
       <Won on.choose_day={on.choose_day()}/>
     } else {
       <Lost/>
@@ -65,16 +70,16 @@ pub view Counter(on.choose_day) {
 view Playing() {
   <div class="words" role="status">
     <p class="prompt">{@prompt}</p>
-    if session.forecast is some(forecast) {
+    if hand.forecast is some(forecast) {
       <p class="forecast" class.danger={forecast.is_bad()}>{forecast.summary()}</p>
     }
   </div>
   <div class="buttons">
     <TakeBack/>
-    <button class="ghost" disabled={not session.can_move} on.click={session.ask_for_hint()}>
+    <button class="ghost" disabled={not hand.can_move} on.click={session.ask_for_hint()}>
       <Icon name={icons.lightbulb}/>"Hint"
     </button>
-    <button class="primary" disabled={not session.can_move} on.click={session.play(:wait)}>
+    <button class="primary" disabled={not hand.can_move} on.click={session.play(:wait)}>
       <Icon name={icons.footprints}/>"Wait"
     </button>
   </div>
@@ -82,7 +87,7 @@ view Playing() {
 
 view Replaying() {
   <div class="words" role="status">
-    <p class="muted">"Replay, turn {session.scene.turn()} of {session.game.shop.turn}"</p>
+    <p class="muted">"Replay, turn {playback.scene.turn()} of {current.game.shop.turn}"</p>
     <p class="prompt">{@prompt}</p>
   </div>
   <div class="buttons"><ReplayControls/></div>
@@ -91,9 +96,9 @@ view Replaying() {
 view Won(on.choose_day) {
   <div class="words" role="alert">
     <h2>
-      <span class="success">"Sugar for everyone!"</span>" "<Stars earned={session.game.stars()}/>
+      <span class="success">"Sugar for everyone!"</span>" "<Stars earned={current.game.stars()}/>
     </h2>
-    <p>{verdict(session.game.stars())}</p>
+    <p>{verdict(current.game.stars())}</p>
   </div>
   <div class="buttons">
     <TakeBack/>
@@ -114,8 +119,8 @@ view Won(on.choose_day) {
 
 view Lost() {
   <div class="words" role="alert">
-    <h2 class="danger">"{unserved_names(session.game.shop)} left without sugar."</h2>
-    if session.prospect is not none { <p class="prompt">{@prompt}</p> }
+    <h2 class="danger">"{unserved_names(current.game.shop)} left without sugar."</h2>
+    if watching.prospect is not none { <p class="prompt">{@prompt}</p> }
   </div>
   <div class="buttons">
     <TakeBack/>
@@ -124,10 +129,10 @@ view Lost() {
 }
 
 view TakeBack() {
-  <button class="ghost" disabled={not session.sitting.can_undo()} on.click={session.undo()}>
+  <button class="ghost" disabled={not current.sitting.can_undo()} on.click={session.undo()}>
     <Icon name={icons.undo_2}/>"Undo"
   </button>
-  <button class="ghost" disabled={not session.sitting.can_restart()} on.click={session.restart()}>
+  <button class="ghost" disabled={not current.sitting.can_restart()} on.click={session.restart()}>
     <Icon name={icons.rotate_ccw}/>"Restart"
   </button>
 }

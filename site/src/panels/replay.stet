@@ -1,28 +1,29 @@
 // The controls for going back over the day.
 import icons { Icon }
+import ../play/playback
 import ../session
 
 pub view ReplayControls() {
   <button
     class="ghost icon"
     aria-label="Previous scene"
-    disabled={session.shown == 0}
-    on.click={session.review(session.shown - 1)}
+    disabled={playback.shown == 0}
+    on.click={session.review(playback.shown - 1)}
   >
     <Icon name={icons.chevron_left}/>
   </button>
   <button
     class="icon"
-    aria-label={if session.is_rolling { "Pause" } else { "Play" }}
+    aria-label={if playback.is_rolling { "Pause" } else { "Play" }}
     on.click={session.play_or_pause()}
   >
-    <Icon name={if session.is_rolling { icons.pause } else { icons.play }}/>
+    <Icon name={if playback.is_rolling { icons.pause } else { icons.play }}/>
   </button>
   <button
     class="ghost icon"
     aria-label="Next scene"
-    disabled={session.shown == session.last_scene}
-    on.click={session.review(session.shown + 1)}
+    disabled={playback.shown == playback.last_scene}
+    on.click={session.review(playback.shown + 1)}
   >
     <Icon name={icons.chevron_right}/>
   </button>
@@ -30,8 +31,8 @@ pub view ReplayControls() {
     type="range"
     aria-label="Scene"
     min="0"
-    max={session.last_scene}
-    value={session.shown}
+    max={playback.last_scene}
+    value={playback.shown}
     style.width="8rem"
     on.input={session.review(value)}
   />

@@ -1,6 +1,7 @@
 // The day's shoppers, and how each of them is getting on.
 import ../board/board
 import ../board/figures { Face }
+import ../play/watching
 import ../rules/shop { Shop }
 import ../rules/stops { next_stop }
 import ../rules/story
@@ -13,7 +14,7 @@ pub view Roster(shop: Shop) {
       <li>
         <button
           class="plain who-{who}"
-          aria-pressed={session.watched == :shopper(who)}
+          aria-pressed={watching.watched == :shopper(who)}
           on.click={
             session.watch(:shopper(who))
             board.bring_into_view()

@@ -2,13 +2,15 @@
 import extra/tree_view { Item, Tree }
 import ../board/board
 import ../keys
+import ../play/current
+import ../play/playback
 import ../rules/spread { Panic, panics_in }
 import ../rules/story
 import ../session
 
 fn branches(panics: [Panic], source: Int?) -> List<Item> {
   panics.filter(it => it.source() == source).map(it => {
-    shop = session.game.scenes[it.scene].shop
+    shop = current.game.scenes[it.scene].shop
     Item {
       id: "{it.scene}",
       label: "{story.name(shop, it.who)}, on turn {shop.turn}",
@@ -25,8 +27,8 @@ fn show_panic(scene: Int) {
 
 pub view Trace() {
   // During play, a panic isn't listed until the board has shown it.
-  latest = if session.is_replaying { session.last_scene } else { session.shown }
-  panics = panics_in(session.game.scenes[..latest + 1])
+  latest = if playback.is_replaying { playback.last_scene } else { playback.shown }
+  panics = panics_in(current.game.scenes[..latest + 1])
 
   if panics.is_empty() { return }
 
@@ -43,7 +45,7 @@ pub view Trace() {
     >
       view text(row) {
         // This isn't the tree's `selected`, which would scroll a replay away from the board.
-        is_on_show = session.is_replaying and row.id == "{session.shown}"
+        is_on_show = playback.is_replaying and row.id == "{playback.shown}"
         <span class="entry" aria-current={is_on_show}>
           <b>{row.label}</b>" "<small>{row.detail}</small>
         </span>
