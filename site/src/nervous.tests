@@ -3,7 +3,6 @@ import test_tabs { BrowserTab, css, open_tab, wait }
 import ./editor/editor_steps { edit_shop, par, put }
 import ./reading { lines_from, lines_in, trace_rows }
 import ./rules/design { Design }
-import ./rules/level { Customer }
 import ./rules/samples { corner_shop, long_queue, made_nervous, shop_of, tile, visit }
 import ./steps {
   carry, expect_to_fit, follow_hints, open_shop, open_tab_with, shared_address, stacks, wait_turns,
@@ -11,8 +10,6 @@ import ./steps {
 }
 
 with test_tabs
-
-fn crossing(arrives: Int, needs: Int) -> Customer { visit(1, 2, "RRRRRRRR", arrives, needs) }
 
 fn play(tab: BrowserTab) {
   wait(1s)
@@ -60,7 +57,7 @@ test "a nervous Bea comes in to see the shelf that Ada has just emptied" {
 }
 
 test "a bare shelf two rows away is forecast to frighten her, and turns her view red" {
-  tab = play_with_nervous("Ada", shop_of(".......6./././....0", [crossing(0, 1)]))
+  tab = play_with_nervous("Ada", shop_of(".......6./././....0", [visit(1, 2, "RRRRRRRR", 0, 1)]))
   expect par(tab) == "0 moves, 1 panic"
   wait_turns(tab, 1)
   expect tab.texts(css(".forecast.danger")) == ["If you wait, Ada will panic."]
@@ -82,7 +79,9 @@ test "a bare shelf two rows away is forecast to frighten her, and turns her view
 }
 
 test "a shelf that's emptied after her first look frightens her at her second" {
-  tab = play_with_nervous("Ada", shop_of("..1....3.", [crossing(1, 1), crossing(0, 1)]))
+  tab = play_with_nervous("Ada", shop_of("..1....3.", [
+    visit(1, 2, "RRRRRRRR", 1, 1), visit(1, 2, "RRRRRRRR", 0, 1),
+  ]))
   expect par(tab) == "1 move, no panic"
   wait_turns(tab, 2)
   expect stacks(tab) == "0 3" and tab.texts(css(".news")) == ["Worried, has nothing", "Has her bag"]
@@ -90,13 +89,15 @@ test "a shelf that's emptied after her first look frightens her at her second" {
 }
 
 test "she stays calm when she takes the last bag herself" {
-  tab = play_with_nervous("Ada", shop_of("..1", [crossing(0, 1)]))
+  tab = play_with_nervous("Ada", shop_of("..1", [visit(1, 2, "RRRRRRRR", 0, 1)]))
   wait_to_the_end(tab)
   expect stacks(tab) == "0" and trace_rows(tab) == [] and stars_won(tab) == 3
 }
 
 test "the replay draws a line to each bare shelf that frightened her, and none past a rack" {
-  tab = play_with_nervous("Ada", shop_of("...0...6././.#/.0...0/.0", [crossing(0, 1)]))
+  tab = play_with_nervous("Ada", shop_of("...0...6././.#/.0...0/.0", [
+    visit(1, 2, "RRRRRRRR", 0, 1),
+  ]))
   wait_turns(tab, 1)
   tab.click(css(".entry"))
   expect lines_in(tab, ".alarming") == lines_from(tile(2, 2), [tile(4, 1)])
@@ -110,7 +111,9 @@ test "the replay draws a line to each bare shelf that frightened her, and none p
   expect lines_in(tab, ".alarming") == lines_from(tile(2, 2), [tile(4, 1), tile(2, 4)])
 }
 
-fn shop_with_a_gap() -> Design { shop_of(".......3./././..0", [crossing(0, 3)]) }
+fn shop_with_a_gap() -> Design {
+  shop_of(".......3./././..0", [visit(1, 2, "RRRRRRRR", 0, 3)])
+}
 
 test "the par, the stars and the kept game follow the switch" {
   tab = open_tab_with([shop_with_a_gap()])

@@ -1,6 +1,6 @@
 import test_tabs { css, open_tab }
 import ../reading { tiles_under }
-import ../rules/helpers { at }
+import ../rules/samples { tile }
 import ../steps { open_day, wait_turns }
 
 with test_tabs
@@ -13,7 +13,7 @@ test "each shopper has her own hope, and a tag on the tile where she'll next cou
 
   // Ada starts beside a shelf, but nobody looks before the first step.
   expect tab.texts(css(".stop")) == ["in 2", "in 6", "in 2", "in 9", "in 6"]
-  expect tiles_under(tab, ".stop") == [at(1, 3), at(7, 2), at(0, 2), at(1, 3), at(8, 3)]
+  expect tiles_under(tab, ".stop") == [tile(2, 4), tile(8, 3), tile(1, 3), tile(2, 4), tile(9, 4)]
 }
 
 test "a worried shopper has a tag until her basket is full, and her route shortens" {
@@ -21,7 +21,8 @@ test "a worried shopper has a tag until her basket is full, and her route shorte
   open_day(tab, 11)
   wait_turns(tab, 2)
   expect tab.texts(css(".news"))[..2] == ["Worried, has 2 bags", "Worried, has 4 bags"]
-  expect tiles_under(tab, ".stop.who-0") == [at(1, 3)] and tab.texts(css(".stop.who-0")) == ["in 3"]
+  expect tiles_under(tab, ".stop.who-0") == [tile(2, 4)]
+    and tab.texts(css(".stop.who-0")) == ["in 3"]
   expect tab.count(css(".stop.who-1")) == 0
   expect tab.attribute(css(".route.who-1 polyline"), "points")
     == "588,88 588,188 588,288 688,288 688,388 688,488 688,563"

@@ -1,8 +1,9 @@
 import ./game { Game }
-import ./helpers { level_of, walker }
+import ./samples { level_of, visit }
 
 fn summaries(top_row: Str, enough: Int) -> List<Text> {
-  var game = Game(level_of("{top_row}\n.....", [walker("Ada", 0, enough), walker("Bea", 1, 1)]))
+  var game =
+    Game(level_of("{top_row}/.....", [visit(1, 2, "RRRR", 0, enough), visit(1, 2, "RRRR", 1, 1)]))
   var found = List<Text>()
   for _ in 0..6 {
     found.push(Forecast(game.shop, :wait).summary().replace("If you wait, ", ""))
@@ -24,7 +25,7 @@ expect summaries(".2.1.", 9) == [
 expect summaries(".01..", 1)[1] == "Bea will panic; Ada will take one bag."
 
 test "a forecast is bad just when someone will panic or go without" {
-  var game = Game(level_of(".2.1.\n.....", [walker("Ada", 0, 9), walker("Bea", 1, 1)]))
+  var game = Game(level_of(".2.1./.....", [visit(1, 2, "RRRR", 0, 9), visit(1, 2, "RRRR", 1, 1)]))
   for is_bad in [true, false, false, false, false, true] {
     expect Forecast(game.shop, :wait).is_bad() == is_bad
     game.play(:wait)

@@ -1,8 +1,7 @@
 import random
-import ./helpers { at, days_and_variations, hidden_stock, with_nerves }
 import ./levels { levels }
 import ./model { Model }
-import ./samples { random_shop }
+import ./samples { days_and_variations, hidden_stock, random_shop, tile, with_nerves }
 import ./shop { on_shelves }
 
 fn played(moves: [Move]) -> Game {
@@ -34,11 +33,11 @@ test "nobody looks before the first step, even if she starts beside a shelf" {
 
 test "a shopper who comes in later does count on her first tile" {
   var game = day(9)
-  expect game.shop.shoppers[0].cell == at(0, 2)
+  expect game.shop.shoppers[0].cell == tile(1, 3)
   game.play(:wait)
   expect not has_looked(game, 2)
   game.play(:wait)
-  expect game.shop.shoppers[2].cell == at(0, 2) and has_looked(game, 2)
+  expect game.shop.shoppers[2].cell == tile(1, 3) and has_looked(game, 2)
 }
 
 test "the day is lost as soon as someone leaves with nothing" {
@@ -56,7 +55,7 @@ test "the day isn't won until the last shopper is out of the door" {
 
 test "the day isn't settled while a panic is still to come, however far off" {
   var game = day(4)
-  for move in [Move.wait, :screen(0, at(2, 2)), :stack(3, 0), :wait, :wait] { game.play(move) }
+  for move in [Move.wait, :screen(0, tile(3, 3)), :stack(3, 0), :wait, :wait] { game.play(move) }
   expect game.shop.shoppers.all(shopper => shopper.has_sugar())
 
   // On turn 8, Bea will fill her basket at the last shelf, where Ada can see her.

@@ -1,5 +1,5 @@
-import ./helpers { at, level_of }
 import ./levels { levels }
+import ./samples { level_of, tile }
 
 test "every legal move can be made by pointing at its two tiles" {
   shop = Shop(Frozen.of(levels[each(0..levels.size)]))
@@ -11,9 +11,9 @@ test "every legal move can be made by pointing at its two tiles" {
 
 test "nothing else can be lifted, or put down" {
   shop = Shop(level_of("2.0SSo", []))
-  expect [0, 1, 2, 3, 4, 5].filter(x => can_lift(shop, at(x, 0))) == [0, 3, 4]
-  expect [0, 1, 2, 3, 4, 5].filter_map(x => move_between(shop, at(0, 0), at(x, 0)))
+  expect [1, 2, 3, 4, 5, 6].filter(x => can_lift(shop, tile(x, 1))) == [1, 4, 5]
+  expect [1, 2, 3, 4, 5, 6].filter_map(x => move_between(shop, tile(1, 1), tile(x, 1)))
     == [:stack(0, 1)]
-  expect [0, 1, 2, 3, 4, 5].filter_map(x => move_between(shop, at(4, 0), at(x, 0)))
-    == [:screen(1, at(5, 0))]
+  expect [1, 2, 3, 4, 5, 6].filter_map(x => move_between(shop, tile(5, 1), tile(x, 1)))
+    == [:screen(1, tile(6, 1))]
 }

@@ -1,6 +1,6 @@
 import random
 import ./game { outcome }
-import ./helpers { days_and_variations, hidden_stock }
+import ./samples { days_and_variations, hidden_stock }
 
 test "a game comes back as it was, after every turn" (seed: u32) {
   set_time_limit(120s)

@@ -1,30 +1,80 @@
-// Shops that the tests share. Their tiles count from (1, 1), as a player's do.
+// Shops and levels that the tests share, and the means to write more. Their tiles count from (1,
+// 1), as a player's do.
 import random
-import ./design { Design, Tile, bare_shop, copy_of, squares }
+import ./design { Design, Tile, bare_shop, copy_of, names, squares }
 import ./grid { Cell }
 import ./level { Cost, Customer, Level, floor_plan, route }
+import ./levels { levels }
 import ./problems { has_room_for_door, problems }
+import ./shop { Shop }
 
 pub fn tile(column: Int, row: Int) -> Cell { Cell { x: column - 1, y: row - 1 } }
 
-pub fn visit(column: Int, row: Int, steps: Str, arrives: Int, needs: Int) -> Customer {
-  Customer { name: "", route: route(column - 1, row - 1, steps), arrives, enough: needs }
+// She gets her name from her place in a level's list.
+pub fn visit(
+  column: Int,
+  row: Int,
+  steps: Str,
+  arrives: Int,
+  needs: Int,
+  is_nervous: Bool = false,
+) -> Customer {
+  Customer {
+    name: "",
+    route: route(column - 1, row - 1, steps),
+    arrives,
+    enough: needs,
+    is_nervous,
+  }
 }
 
-// The plan's rows have a slash between them, and any that are left out are bare.
+// The plan's rows have a slash between them. A level needn't keep to the editor's size or limits.
+pub fn level_of(plan: Str, take customers: List<Customer>) -> Frozen<Level> {
+  for who in 0..customers.size { customers[who].name = names[who] }
+  (floor, par) = (floor_plan(plan.replace("/", "\n")), Cost { panics: 0, moves: 1 })
+  Frozen.of(Level { title: "Test", brief: "", floor, customers, par })
+}
+
+// The same as a shop of your own, in which any tiles that the plan leaves out are bare.
 pub fn shop_of(plan: Str, customers: List<Customer>, title: Str = "Test") -> Design {
-  floor = floor_plan(plan.replace("/", "\n"))
-  copy_of(Level { title, brief: "", floor, customers, par: Cost { panics: 0, moves: 0 } })
-}
-
-pub fn corner_shop() -> Design {
-  shoppers = [visit(1, 2, "RRRRRRRR", 0, 4), visit(1, 2, "RRRRRRRR", 2, 3)]
-  shop_of("..1.#.4..", shoppers, title: "Corner Shop")
+  copy_of(Level { ..level_of(plan, customers).value, title })
 }
 
 pub fn made_nervous(take shop: Design, shoppers: [Int]) -> Design {
   for who in shoppers { shop.apply(:set_nervous(who, true)) }
   shop
+}
+
+// The same level, with about two in three of its shoppers nervous.
+pub fn with_nerves(take level: Level, seed: u32) -> Level {
+  var rng = random.new(seed)
+  for edit customer in level.customers { customer.is_nervous = rng.below(3) > 0 }
+  level
+}
+
+pub fn stacks(shop: Shop) -> List<Int> { shop.shelves.map(shelf => shelf.bags) }
+
+// Ada passes a single bag on the second turn, and Bea on the fourth. Three more are out of sight.
+pub fn hidden_stock() -> Frozen<Level> {
+  level_of("..1.##3/.....#.", [visit(1, 2, "RRRR", 0, 3), visit(1, 2, "RRRR", 2, 3)])
+}
+
+// The twelve days, and each again with other stacks and needs. Random play seldom wins a real day,
+// but often wins one of those.
+pub fn days_and_variations(seed: u32) -> List<Level> {
+  var rng = random.new(seed)
+  var varied = copy levels
+  for edit level in varied {
+    for edit shelf in level.floor.shelves { shelf.bags = 2 + rng.below(5) }
+    for edit customer in level.customers { customer.enough = rng.below(7) }
+  }
+
+  levels + varied
+}
+
+pub fn corner_shop() -> Design {
+  shoppers = [visit(1, 2, "RRRRRRRR", 0, 4), visit(1, 2, "RRRRRRRR", 2, 3)]
+  shop_of("..1.#.4..", shoppers, title: "Corner Shop")
 }
 
 // Seven shoppers stop at one tile.

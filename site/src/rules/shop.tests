@@ -1,4 +1,4 @@
-import ./helpers { at, level_of, stacks, walker }
+import ./samples { level_of, stacks, tile, visit }
 
 test "a stack moves whole, except for the bags that don't fit" {
   var shop = Shop(level_of("3.2.4", []))
@@ -16,14 +16,15 @@ test "a move has to shift at least one bag" {
 
 test "a screen goes only to a free stand" {
   var shop = Shop(level_of("SSo.", []))
-  expect not shop.allows(:screen(0, at(each(0, 1, 3), 0)))
-  shop.rearrange(:screen(1, at(2, 0)))
-  expect shop.screens == [at(0, 0), at(2, 0)]
+  expect not shop.allows(:screen(0, tile(each(1, 2, 4), 1)))
+  shop.rearrange(:screen(1, tile(3, 1)))
+  expect shop.screens == [tile(1, 1), tile(3, 1)]
 }
 
 // Ada has just stepped under the plan's second column, and Bea is in the doorway behind her.
 fn after_one_step(top_row: Str, enough: Int) -> Shop {
-  var shop = Shop(level_of("{top_row}\n.....", [walker("Ada", 0, enough), walker("Bea", 1, 1)]))
+  var shop =
+    Shop(level_of("{top_row}/.....", [visit(1, 2, "RRRR", 0, enough), visit(1, 2, "RRRR", 1, 1)]))
   shop.walk()
   shop
 }
@@ -39,7 +40,7 @@ test "a shopper who sees just enough bags takes one, and only once" {
 
 test "bags behind a rack or a screen aren't counted" {
   var shop = after_one_step(each(".2.#3", ".2.S3"), 5)
-  expect shop.look(0) == :few_bags([Shelf { cell: at(1, 0), bags: 2 }])
+  expect shop.look(0) == :few_bags([Shelf { cell: tile(2, 1), bags: 2 }])
 }
 
 test "a worried shopper fills her basket, which alarms whoever sees it" {

@@ -2,15 +2,16 @@ import random
 import ./design { Design }
 import ./game { Game }
 import ./grid { Cell }
-import ./helpers { hidden_stock, level_of, walker, with_nerves }
-import ./level { Bags, Customer, Level, Shelf, route }
+import ./level { Bags, Customer, Level, Shelf }
 import ./levels { levels }
 import ./model { Model }
-import ./samples { knottier_shop, random_shop, shop_of, tangled_shop, visit }
+import ./samples {
+  hidden_stock, knottier_shop, level_of, random_shop, shop_of, tangled_shop, visit, with_nerves,
+}
 import ./shop { Shopper }
 
 test "there's no way to win once the sugar has gone" {
-  var game = Game(level_of(".2...\n.....", [walker("Ada", 0, 3), walker("Bea", 2, 1)]))
+  var game = Game(level_of(".2.../.....", [visit(1, 2, "RRRR", 0, 3), visit(1, 2, "RRRR", 2, 1)]))
   game.play(:wait)
   expect best_play(game.shop) is none
 }
@@ -36,9 +37,9 @@ fn cheapest_of_every_game(game: Game) -> Cost? {
 
 test "the search agrees with trying every game" (left: Bags, right: Bags, ada: Bags, bea: Bags) {
   set_time_limit(120s)
-  from_the_right = Customer { name: "Bea", route: route(4, 1, "L"), arrives: 1, enough: bea + 2 }
-  customers: List<Customer> = [walker("Ada", 0, ada + 2, steps: "R"), from_the_right]
-  var game = Game(level_of(".{left}o{right}.\n..S..", customers))
+  from_the_right = visit(5, 2, "L", 1, bea + 2)
+  customers: List<Customer> = [visit(1, 2, "R", 0, ada + 2), from_the_right]
+  var game = Game(level_of(".{left}o{right}./..S..", customers))
   cheapest = cheapest_of_every_game(game)
   moves = best_play(game.shop)
   expect (moves is none) == (cheapest is none)

@@ -1,6 +1,6 @@
 import ./game { Game }
-import ./helpers { at, level_of, walker }
 import ./levels { levels }
+import ./samples { level_of, visit }
 import ./shop { Move }
 
 fn captions(day: Int, moves: [Move]) -> List<Text> {
@@ -20,7 +20,7 @@ expect captions(3, [:stack(2, 0), :wait]) == [
   "Ada sees 2 bags in Bea’s basket, and panics!",
 ]
 
-expect captions(4, [:wait, :screen(0, at(2, 2)), :stack(3, 0), :wait, :wait])[1..] == [
+expect captions(4, [:wait, :screen(0, samples.tile(3, 3)), :stack(3, 0), :wait, :wait])[1..] == [
   "You move a screen.",
   "Ada sees 8 bags, which is plenty.",
   "Ada takes one bag.",
@@ -32,7 +32,7 @@ expect captions(4, [:wait, :screen(0, at(2, 2)), :stack(3, 0), :wait, :wait])[1.
 ]
 
 test "a shop of your own may have one shopper, who needs one bag" {
-  shop = Shop(level_of(".0", [walker("Ada", 0, 1, steps: "R")]))
+  shop = Shop(level_of(".0", [visit(1, 2, "R", 0, 1)]))
   expect sight(shop, 0, :few_bags(shop.shelves)) == "0 of the 1 bag she hoped for"
   expect shoppers(1) == "1 shopper"
 }
