@@ -1,5 +1,7 @@
 import test_tabs { BrowserTab, css, open_tab, wait }
-import ./steps { carry, expect_to_fit, line_ends, open_day, stacks, wait_turns, win_first_day }
+import ./steps {
+  carry, expect_to_fit, line_ends, open_day, stacks, wait_to_the_end, wait_turns, win_first_day,
+}
 
 with test_tabs
 
@@ -164,8 +166,7 @@ test "every day fits any window from 320 wide, in play, lost and replayed" {
   open_day(tab, each(1..=12))
   tab.click(css(".roster .who-0"))
   expect_to_fit(tab)
-  while tab.is_enabled("Wait") { tab.click("Wait") }
-  wait(1m)
+  wait_to_the_end(tab)
   expect_to_fit(tab)
   tab.click("Replay")
   expect_to_fit(tab)

@@ -1,11 +1,11 @@
 // Whatever is open when a link comes, and whatever the player does during its check, the page is
 // held against a twin in another browser that never got the link.
-import test_tabs { BrowserTab, css, open_blank_tab, wait }
+import test_tabs { BrowserTab, css, wait }
 import ./editor/editor_steps { edit_shop, new_shop, put }
 import ./rules/code { code_of }
 import ./rules/design { Design }
 import ./rules/samples { corner_shop, long_queue, shop_of, visit }
-import ./steps { open_day, open_shop, open_tab_with, wait_turns }
+import ./steps { choose_shop, open_day, open_shop, open_tab_with, wait_turns }
 
 with test_tabs
 
@@ -33,19 +33,9 @@ fn design_for(link: Link) -> Design {
   }
 }
 
-fn choose_corner_shop(tab: BrowserTab) {
-  tab.click("Days")
-  tab.click(css(".your-shops .choice", showing: "Corner Shop"))
-}
-
 fn set_up(browser: Str, before: Before) -> BrowserTab {
-  tab = open_blank_tab(browser: browser)
+  tab = open_tab_with([corner_shop(), long_queue()], browser: browser)
   tab.set_frame_rate(4)
-  for id, design in [corner_shop(), long_queue()] {
-    tab.store(:local, "plenty-of-sugar/shop/{id}", code_of(design))
-  }
-
-  tab.visit("/")
   open_day(tab, 4)
   tab.press("w")
   wait(1s)
@@ -58,7 +48,7 @@ fn set_up(browser: Str, before: Before) -> BrowserTab {
       tab.click(css(".entry", showing: "Ada, on turn 2"))
     }
     :shop => {
-      choose_corner_shop(tab)
+      choose_shop(tab, "Corner Shop")
       wait(1s)
       tab.press("w")
     }
@@ -82,7 +72,7 @@ fn carry_out(tab: BrowserTab, step: Meanwhile, has_link: Bool) {
     :deleting => steps.delete_shop(tab, "Corner Shop")
     :same_day => open_day(tab, 4)
     :another_day => open_day(tab, 2)
-    :shop => choose_corner_shop(tab)
+    :shop => choose_shop(tab, "Corner Shop")
     :editor => edit_shop(tab, "Corner Shop")
     :new_shop => new_shop(tab)
     :reloaded_editor => {

@@ -1,31 +1,22 @@
 // Shops with a nervous shopper, from the editor's switch to the trace.
 import test_tabs { BrowserTab, css, open_tab, wait }
-import ./editor/editor_steps { edit_shop, par, put }
+import ./editor/editor_steps { edit_shop, par, play_shop, put }
 import ./reading { lines_from, lines_in, trace_rows }
 import ./rules/design { Design }
 import ./rules/samples { corner_shop, long_queue, made_nervous, shop_of, tile, visit }
 import ./steps {
-  carry, expect_to_fit, follow_hints, open_shop, open_tab_with, shared_address, stacks, wait_turns,
-  win_corner_shop, your_shops,
+  carry, expect_to_fit, follow_hints, open_shop, open_tab_with, shared_address, stacks,
+  wait_to_the_end, wait_turns, win_corner_shop, your_shops,
 }
 
 with test_tabs
-
-fn play(tab: BrowserTab) {
-  wait(1s)
-  tab.click("Play")
-}
 
 fn play_with_nervous(name: Str, shop: Design) -> BrowserTab {
   tab = open_tab_with([shop])
   edit_shop(tab, shop.title)
   tab.click("Nervous: {name}")
-  play(tab)
+  play_shop(tab)
   tab
-}
-
-fn wait_to_the_end(tab: BrowserTab) {
-  while tab.is_visible("Wait") { wait_turns(tab, 1) }
 }
 
 fn stars_won(tab: BrowserTab) -> Int { tab.count(css(".counter .earned")) }
@@ -104,7 +95,7 @@ test "the replay draws a line to each bare shelf that frightened her, and none p
 
   tab.click("Edit")
   put(tab, "Floor", 2, 3)
-  play(tab)
+  play_shop(tab)
   wait_turns(tab, 1)
   expect trace_rows(tab) == ["Ada, on turn 1 saw a bare shelf"]
   tab.click(css(".entry"))
@@ -127,7 +118,7 @@ test "the par, the stars and the kept game follow the switch" {
 
   tab.click("Nervous: Ada")
   expect par(tab) == "2 moves, no panic" and your_shops(tab) == ["Test, 0 of 3 stars"]
-  play(tab)
+  play_shop(tab)
   expect tab.texts(css(".due")) == ["in 7"]
   wait_turns(tab, 1)
   tab.reload()
@@ -136,7 +127,7 @@ test "the par, the stars and the kept game follow the switch" {
 
   tab.click("Edit")
   tab.click("Nervous: Ada")
-  play(tab)
+  play_shop(tab)
   expect tab.texts(css(".due")) == ["in 5"] and trace_rows(tab) == []
 }
 
@@ -164,7 +155,7 @@ test "with seven nervous shoppers, the editor and the game fit any window from 3
   tab = open_tab_with([made_nervous(long_queue(), [0, 1, 2, 3, 4, 5, 6])])
   edit_shop(tab, "Long Queue")
   expect_to_fit(tab, parts: ".brief, .tools, .visits")
-  play(tab)
+  play_shop(tab)
   expect tab.texts(css(".roster small")) == List.filled(7, Text("Nervous"))
   expect_to_fit(tab)
   wait_to_the_end(tab)

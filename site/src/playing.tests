@@ -1,6 +1,6 @@
 // Playing a shop of your own, and going between it, its editor and the days.
 import test_tabs { BrowserTab, css, wait }
-import ./editor/editor_steps { edit_shop, par, put }
+import ./editor/editor_steps { edit_shop, par, play_shop, put }
 import ./reading { trace_rows }
 import ./rules/design { Design, bare_shop, copy_of }
 import ./rules/levels { levels }
@@ -8,16 +8,11 @@ import ./rules/playable { opening_of }
 import ./rules/samples { corner_shop, random_shop, tangled_shop }
 import ./rules/solver { solve }
 import ./steps {
-  delete_shop, open_day, open_shop, open_tab_with, saved_stars, stacks, wait_turns, win_corner_shop,
-  win_first_day, your_shops,
+  choose_shop, delete_shop, open_day, open_shop, open_tab_with, saved_stars, stacks,
+  wait_to_the_end, wait_turns, win_corner_shop, win_first_day, your_shops,
 }
 
 with test_tabs
-
-fn play(tab: BrowserTab) {
-  wait(1s)
-  tab.click("Play")
-}
 
 fn expect_at_opening(tab: BrowserTab, bags: Str) {
   expect stacks(tab) == bags and tab.is_disabled("Undo") and tab.is_disabled("Restart")
@@ -32,7 +27,7 @@ test "Corner Shop is won with one star by waiting, and with three by one move" {
     "Ada, on turn 2 saw 1 of the 4 bags she hoped for",
     "Bea, on turn 4 saw 0 of the 3 bags she hoped for",
   ]
-  while tab.is_visible("Wait") { wait_turns(tab, 1) }
+  wait_to_the_end(tab)
   expect tab.is_visible("Sugar for everyone!") and tab.count(css(".counter .earned")) == 1
   tab.click("Replay")
   expect tab.is_visible("Replay, turn 1 of 11")
@@ -54,13 +49,13 @@ test "stars and a game belong to the tiles and shoppers, and not to the title" {
   tab.click("Edit")
   tab.type("Bags that Ada needs", "6")
   expect par(tab) == "1 move, 1 panic" and your_shops(tab) == ["Corner Shop, 0 of 3 stars"]
-  play(tab)
+  play_shop(tab)
   expect_at_opening(tab, "1 4")
 
   tab.click("Edit")
   tab.type("Bags that Ada needs", "4")
   tab.type("Title", "Opening Time")
-  play(tab)
+  play_shop(tab)
   for _ in 0..2 {
     expect your_shops(tab) == ["Opening Time, 3 of 3 stars"]
     expect tab.texts(css(".news")) == ["Worried, has 1 bag", "Needs to see 3 bags"]
@@ -127,15 +122,14 @@ test "a shop can't be played until its own par is known, and edits outlast playi
   wait(1s)
   put(tab, "Rack", 1, 6)
   expect tab.is_disabled("Play")
-  play(tab)
+  play_shop(tab)
   tab.click("Edit")
   expect tab.is_enabled("Undo")
 }
 
 test "a day that's chosen while a shop is opening stays open" {
   tab = open_tab_with([corner_shop()])
-  tab.click("Days")
-  tab.click(css(".your-shops .choice"))
+  choose_shop(tab, "Corner Shop")
   expect tab.is_visible("Finding the best play…")
   tab.press("w")
   open_day(tab, 1)
@@ -172,7 +166,7 @@ test "a shop made at random can be played to its end, and replayed" {
   tab = open_tab_with([shop])
   open_shop(tab, "My shop")
   tab.click(css(".roster .who-0"))
-  while tab.is_visible("Wait") { wait_turns(tab, 1) }
+  wait_to_the_end(tab)
   expect tab.texts(css(".ledger b"))[..3].sum(bags => bags.to_int() else -99)
     == shop.layout.floor().stock()
   tab.click("Replay")

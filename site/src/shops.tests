@@ -1,4 +1,5 @@
 import test_tabs { css, open_tab }
+import ./editor/editor_steps { copy_day, new_shop }
 import ./rules/samples { corner_shop, long_queue }
 import ./steps { delete_shop, open_tab_with, your_shops }
 
@@ -7,11 +8,8 @@ with test_tabs
 test "a new shop and a copy of a day are listed in order, and outlast a reload" {
   tab = open_tab("/")
   expect your_shops(tab) == []
-  tab.click("Days")
-  tab.click("New shop")
-  tab.click("Days")
-  tab.type("Day to copy", "4. Behind the Screen")
-  tab.click("Copy day")
+  new_shop(tab)
+  copy_day(tab, 4)
   tab.reload()
   expect your_shops(tab) == ["My shop, 0 of 3 stars", "Behind the Screen, 0 of 3 stars"]
 

@@ -31,6 +31,11 @@ pub fn wait_turns(tab: BrowserTab, turns: Int) {
   wait(30s)
 }
 
+// Waits until the day is won or lost, and the board has shown that.
+pub fn wait_to_the_end(tab: BrowserTab) {
+  while tab.is_visible("Wait") { wait_turns(tab, 1) }
+}
+
 pub fn stacks(tab: BrowserTab) -> Text { tab.texts(css(".stack-size")).join(" ") }
 
 pub fn open_day(tab: BrowserTab, day: Int) {
@@ -57,12 +62,20 @@ pub fn line_ends(tab: BrowserTab, selector: Str) -> Text {
 }
 
 // A tab whose browser already has these shops.
-pub fn open_tab_with(designs: [Design]) -> BrowserTab {
-  tab = open_blank_tab()
+pub fn open_tab_with(designs: [Design], browser: Str = "tab") -> BrowserTab {
+  tab = open_blank_tab(browser: browser)
   for id, design in designs {
     tab.store(:local, "plenty-of-sugar/shop/{id}", code_of(design))
   }
 
+  tab.visit("/")
+  tab
+}
+
+pub fn open_phone(width: Int, height: Int) -> BrowserTab {
+  tab = open_blank_tab()
+  tab.add_touch_screen()
+  tab.resize(width, height)
   tab.visit("/")
   tab
 }
@@ -79,9 +92,14 @@ pub fn your_shops(tab: BrowserTab) -> List<Text> {
   listed
 }
 
-pub fn open_shop(tab: BrowserTab, title: Str) {
+// This lets no time pass, so the shop may still be opening.
+pub fn choose_shop(tab: BrowserTab, title: Str) {
   tab.click("Days")
   tab.click(css(".your-shops .choice", showing: title))
+}
+
+pub fn open_shop(tab: BrowserTab, title: Str) {
+  choose_shop(tab, title)
   wait(1s)
 }
 

@@ -1,5 +1,5 @@
-import test_tabs { BrowserTab, css, open_blank_tab, open_tab, wait }
-import ../steps { open_day, stacks }
+import test_tabs { BrowserTab, css, open_tab, wait }
+import ../steps { open_day, open_phone, stacks }
 
 with test_tabs
 
@@ -32,10 +32,7 @@ test "a drag that's canceled, or dropped on the floor, costs nothing" {
 }
 
 test "a finger can drag a stack, or tap it across" {
-  tab = open_blank_tab()
-  tab.add_touch_screen()
-  tab.resize(390, 700)
-  tab.visit("/")
+  tab = open_phone(390, 700)
   tab.finger_down("Shelf 2, 4 bags", 20.0, 20.0)
   tab.finger_move("Shelf 1, 2 bags", 30.0, 30.0)
   tab.finger_move("Shelf 1, 2 bags", 20.0, 20.0)

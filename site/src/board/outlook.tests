@@ -10,7 +10,9 @@ import ../rules/playable { Playable, opening_of }
 import ../rules/samples { made_nervous, random_shop, shop_of, visit }
 import ../rules/shop { Shop }
 import ../rules/solver { best_play }
-import ../steps { carry, make_move, open_day, open_shop, open_tab_with, wait_turns }
+import ../steps {
+  carry, make_move, open_day, open_shop, open_tab_with, wait_to_the_end, wait_turns,
+}
 
 with test_tabs
 
@@ -146,9 +148,8 @@ fn expect_true_views_all_day(tab: BrowserTab, level: Level) {
   }
 
   // The day's end has its own words, and a replay has the shelves and screens as they were.
-  while tab.is_visible("Wait") and tab.is_enabled("Wait") { tab.click("Wait") }
+  wait_to_the_end(tab)
   while outcome(game.shop) == :open { game.play(:wait) }
-  wait(1m)
   expect_true_views(tab, game.shop)
   tab.click("Replay")
   tab.type("Scene", "2")

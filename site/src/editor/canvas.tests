@@ -1,5 +1,6 @@
-import test_tabs { BrowserTab, css, open_blank_tab, open_tab }
-import ./editor_steps { drawn_route, new_shop, square, what_is_on }
+import test_tabs { BrowserTab, css, open_tab }
+import ../steps { open_phone }
+import ./editor_steps { copy_day, drawn_route, new_shop, square, what_is_on }
 
 with test_tabs
 
@@ -35,7 +36,7 @@ test "a route is drawn by the keys, which stop at the board's edge" {
 
 test "the arrows don't go round the editor's board, and do nothing with Ctrl" {
   tab = open_tab("/")
-  for button in ["Days", "Copy day"] { tab.click(button) }
+  copy_day(tab, 1)
   tab.focus("(1, 2), Floor")
   for (key, column) in [("left", 1), ("ctrl+right", 1), ("right", 2)] {
     tab.press(key)
@@ -63,10 +64,7 @@ test "a route is drawn by dragging, which ends wherever the pointer is let go" {
 }
 
 test "a finger puts things on tiles, and draws a route by sliding or tapping" {
-  tab = open_blank_tab()
-  tab.add_touch_screen()
-  tab.resize(320, 640)
-  tab.visit("/")
+  tab = open_phone(320, 640)
   new_shop(tab)
   for target in ["Shelf of 3", square(3, 1), "Add a shopper"] { tab.tap(target) }
   expect what_is_on(tab, 3, 1) == "Shelf of 3"

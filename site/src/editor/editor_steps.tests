@@ -1,11 +1,28 @@
 // Steps that the editor's tests share. Tiles count from (1, 1), as a player's do.
 import test_tabs { BrowserTab, css, wait }
+import ../rules/levels { levels }
 
 pub fn square(column: Int, row: Int) -> Text { css("#square-{column - 1}-{row - 1}") }
 
 pub fn new_shop(tab: BrowserTab) {
   tab.click("Days")
   tab.click("New shop")
+}
+
+pub fn copy_day(tab: BrowserTab, day: Int, is_by_touch: Bool = false) {
+  press(tab, "Days", is_by_touch)
+  tab.type("Day to copy", "{day}. {levels[day - 1].title}")
+  press(tab, "Copy day", is_by_touch)
+}
+
+fn press(tab: BrowserTab, button: Str, is_by_touch: Bool) {
+  if is_by_touch { tab.tap(button) } else { tab.click(button) }
+}
+
+// Play is disabled until the search has had its time.
+pub fn play_shop(tab: BrowserTab) {
+  wait(1s)
+  tab.click("Play")
 }
 
 pub fn edit_shop(tab: BrowserTab, title: Str) {

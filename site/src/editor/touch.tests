@@ -1,21 +1,16 @@
 // Drawing a route on a touch screen, where a finger also has to be able to scroll.
 import random
-import test_tabs { BoundingBox, BrowserTab, css, open_blank_tab, wait }
-import ../rules/levels { levels }
-import ./editor_steps { drawn_route, par }
+import test_tabs { BoundingBox, BrowserTab, css, wait }
+import ../steps { open_phone }
+import ./editor_steps { copy_day, drawn_route, par }
 
 with test_tabs
 
 data Phone { tab: BrowserTab, width: F64, height: F64 }
 
-fn copy_day(day: Int, width: Int, height: Int) -> Phone {
-  tab = open_blank_tab()
-  tab.add_touch_screen()
-  tab.resize(width, height)
-  tab.visit("/")
-  tab.tap("Days")
-  tab.type("Day to copy", "{day}. {levels[day - 1].title}")
-  tab.tap("Copy day")
+fn phone_with_copy_of(day: Int, width: Int, height: Int) -> Phone {
+  tab = open_phone(width, height)
+  copy_day(tab, day, is_by_touch: true)
   wait(1s)
   Phone { tab, width: F64(width), height: F64(height) }
 }
@@ -36,7 +31,7 @@ fn Phone.swipe(self, x: F64, y: F64, distance: F64) {
 test "on a small phone, a route's tiles are all in view, and a swipe off them reaches Play" {
   set_time_limit(120s)
   (width, height) = each((667, 375), (568, 320), (640, 360), (740, 360), (844, 390), (320, 568))
-  phone = copy_day(1, width, height)
+  phone = phone_with_copy_of(1, width, height)
   tab = phone.tab
   route = drawn_route(tab, 0)
   tab.tap("Draw Ada’s route")
@@ -100,7 +95,7 @@ test "on any touch screen, choosing a route shows every tile, and leaves room to
   short = 320 + rng.below(1 + 15 * size * size)
   long = max(short, 568) + rng.below(1 + 100 * size)
   (width, height) = each((short, long), (long, short))
-  phone = copy_day(1 + rng.below(11), width, height)
+  phone = phone_with_copy_of(1 + rng.below(11), width, height)
 
   // A link's notice stays on the screen as the page scrolls.
   if size % 2 == 0 { phone.tab.visit("/#sugar") }

@@ -2,7 +2,7 @@ import test_tabs { BrowserTab, css, open_tab, wait }
 import ../rules/levels { levels }
 import ../rules/samples { corner_shop, knottier_shop, knotty_shop, tangled_shop }
 import ../steps { open_day, open_tab_with }
-import ./editor_steps { edit_shop, par, put, square }
+import ./editor_steps { copy_day, edit_shop, par, put, square }
 
 with test_tabs
 
@@ -54,12 +54,6 @@ test "a shop that nobody can win says so" {
     and tab.is_disabled("Share")
   put(tab, "Shelf of 5", 3, 1)
   expect par(tab) == "0 moves, no panic"
-}
-
-fn copy_day(tab: BrowserTab, day: Int) {
-  tab.click("Days")
-  tab.type("Day to copy", "{day}. {levels[day - 1].title}")
-  tab.click("Copy day")
 }
 
 test "a copy of each day has its par, and changing the copy leaves the day alone" {
