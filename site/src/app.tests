@@ -1,6 +1,10 @@
 import test_tabs { BrowserTab, css, open_tab, wait }
+import ./reading { due, lines_from, lines_in, news, stacks }
+import ./rules/design { names }
+import ./rules/samples { tile }
 import ./steps {
-  carry, expect_to_fit, line_ends, open_day, stacks, wait_to_the_end, wait_turns, win_first_day,
+  carry, choose_panic, choose_shopper, expect_to_fit, open_day, wait_to_the_end, wait_turns,
+  win_first_day,
 }
 
 with test_tabs
@@ -72,7 +76,7 @@ test "the grocer can still move while there's a panic left to prevent" {
   carry(tab, "Stand 2, screen", "Stand 1, empty")
   carry(tab, "Shelf 4, 6 bags", "Shelf 1, 0 bags")
   wait_turns(tab, 2)
-  expect tab.texts(css(".news")) == ["Has her bag", "Worried, has 1 bag", "Has her bag"]
+  expect news(tab) == ["Has her bag", "Worried, has 1 bag", "Has her bag"]
   expect tab.is_enabled("Wait")
 
   carry(tab, "Shelf 1, 5 bags", "Shelf 4, 0 bags")
@@ -85,11 +89,11 @@ test "the board points to the shelf or the basket that frightened a shopper" {
   wait_turns(tab, 2)
   tab.click("Wait")
   wait(1s)
-  expect line_ends(tab, ".glance.alarming") == "300,100 to 300,0"
+  expect lines_in(tab, ".glance.alarming") == lines_from(tile(4, 2), [tile(4, 1)])
   expect tab.count(css(`.blind-spots [x="650"][y="-50"]`)) == 1
   expect tab.count(css(`.blind-spots [x="250"][y="-50"]`)) == 0
   wait(2s)
-  expect line_ends(tab, ".glance.alarming") == "100,100 to 300,100"
+  expect lines_in(tab, ".glance.alarming") == lines_from(tile(2, 2), [tile(4, 2)])
 }
 
 test "the forecast warns of a panic, and follows the move that's being aimed" {
@@ -101,7 +105,7 @@ test "the forecast warns of a panic, and follows the move that's being aimed" {
   tab.click("Shelf 2, 4 bags")
   tab.hover("Shelf 1, 2 bags")
   expect tab.is_visible("If you put it there, Ada will take one bag.") and stacks(tab) == "6 0"
-  expect line_ends(tab, ".foresight") == "300,100 to 300,0"
+  expect lines_in(tab, ".foresight") == lines_from(tile(4, 2), [tile(4, 1)])
 
   tab.hover("Wait")
   expect tab.is_visible("If you wait, Ada and Bea will panic.") and stacks(tab) == "2 4"
@@ -110,7 +114,7 @@ test "the forecast warns of a panic, and follows the move that's being aimed" {
 test "the keys do what the rules say, but not while those are open" {
   tab = open_tab("/")
   for key in ["w", "w", "z", "h"] { tab.press(key) }
-  expect tab.texts(css(".due")) == ["in 2", "in 4"]
+  expect due(tab) == ["in 2", "in 4"]
   expect not tab.is_visible("Pick up a stack of sugar, or wait.")
   tab.press("r")
   tab.click("Rules")
@@ -140,9 +144,9 @@ test "in a small window, whatever is asked of the board can be seen" {
   // The trace is under the shoppers during play, and over them once the day is lost.
   wait_turns(tab, each(4, 6))
   for who in 0..7 {
-    tab.click(css(".roster .who-{who}"))
+    choose_shopper(tab, who)
     expect_board_on_screen(tab, height)
-    tab.click(css(":nth-child({who + 1} of [role=treeitem]) .entry"))
+    choose_panic(tab, names[who])
     expect_board_on_screen(tab, height)
   }
 
@@ -164,7 +168,7 @@ test "every day fits any window from 320 wide, in play, lost and replayed" {
   set_time_limit(120s)
   tab = open_tab("/")
   open_day(tab, each(1..=12))
-  tab.click(css(".roster .who-0"))
+  choose_shopper(tab, 0)
   expect_to_fit(tab)
   wait_to_the_end(tab)
   expect_to_fit(tab)

@@ -1,7 +1,8 @@
 // Each day keeps its own game.
 import test_tabs { BrowserTab, css, open_blank_tab, open_tab, wait }
-import ./reading { trace_rows }
-import ./steps { carry, line_ends, open_day, saved_stars, stacks, wait_turns, win_first_day }
+import ./reading { due, lines_from, lines_in, news, stacks, trace_rows }
+import ./rules/samples { tile }
+import ./steps { carry, choose_panic, open_day, saved_stars, wait_turns, win_first_day }
 
 with test_tabs
 
@@ -19,7 +20,7 @@ fn expect_both_panics(tab: BrowserTab) {
 test "a stray R in the trace can be undone" {
   tab = open_tab("/")
   wait_turns(tab, 3)
-  tab.click(css(".entry b", text: "Ada, on turn 3"))
+  choose_panic(tab, "Ada, on turn 3")
   for key in ["c", "o", "r"] { tab.press(key) }
   expect stacks(tab) == "2 4" and tab.is_enabled("Undo")
   tab.click("Undo")
@@ -35,10 +36,10 @@ test "pressing R twice loses nothing, and Undo then goes on back" {
   expect_both_panics(tab)
   tab.press("z")
   expect stacks(tab) == "2 4" and score(tab) == "0 moves, no panic"
-  expect tab.texts(css(".due")) == ["in 1", "in 3"]
+  expect due(tab) == ["in 1", "in 3"]
 
   for button in ["Restart", "Wait", "Undo"] { tab.click(button) }
-  expect tab.texts(css(".due")) == ["in 3", "in 5"] and tab.is_disabled("Undo")
+  expect due(tab) == ["in 3", "in 5"] and tab.is_disabled("Undo")
 }
 
 test "a restart can be undone after a hint or choosing the same day, and that's kept" {
@@ -94,7 +95,7 @@ test "a game is kept while its turn is still on show, and Undo reaches back to i
   tab.reload()
   expect tab.is_visible("Day 5 of 12") and tab.is_visible("Pick up a stack of sugar, or wait.")
   expect stacks(tab) == "0 0 4 3" and score(tab) == "2 moves, no panic"
-  expect tab.texts(css(".news"))[..2] == ["Has her bag", "Has her bag"]
+  expect news(tab)[..2] == ["Has her bag", "Has her bag"]
   tab.click("Undo")
   expect stacks(tab) == "0 5 0 3"
   tab.click("Undo")
@@ -111,8 +112,8 @@ test "each day keeps its own game, even if the browser can't save" {
   open_day(tab, 1)
   expect_both_panics(tab)
   expect tab.is_visible("Pick up a stack of sugar, or wait.")
-  tab.click(css(".entry b", text: "Bea, on turn 3"))
-  expect line_ends(tab, ".alarming") == "100,100 to 300,100"
+  choose_panic(tab, "Bea, on turn 3")
+  expect lines_in(tab, ".alarming") == lines_from(tile(2, 2), [tile(4, 2)])
   open_day(tab, 5)
   expect stacks(tab) == "0 5 0 3"
 }

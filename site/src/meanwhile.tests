@@ -5,7 +5,9 @@ import ./editor/editor_steps { edit_shop, new_shop, put }
 import ./rules/code { code_of }
 import ./rules/design { Design }
 import ./rules/samples { corner_shop, long_queue, shop_of, visit }
-import ./steps { choose_shop, open_day, open_shop, open_tab_with, wait_turns }
+import ./steps {
+  choose_panic, choose_shop, choose_shopper, open_day, open_shop, open_tab_with, wait_turns,
+}
 
 with test_tabs
 
@@ -40,12 +42,12 @@ fn set_up(browser: Str, before: Before) -> BrowserTab {
   tab.press("w")
   wait(1s)
   match before {
-    :day => tab.click(css(".roster .who-1"))
+    :day => choose_shopper(tab, 1)
     :restarted_day => tab.click("Restart")
     :replay => {
       tab.press("w")
       wait(5s)
-      tab.click(css(".entry", showing: "Ada, on turn 2"))
+      choose_panic(tab, "Ada, on turn 2")
     }
     :shop => {
       choose_shop(tab, "Corner Shop")

@@ -1,12 +1,12 @@
 // Shops with a nervous shopper, from the editor's switch to the trace.
 import test_tabs { BrowserTab, css, open_tab, wait }
 import ./editor/editor_steps { edit_shop, par, play_shop, put }
-import ./reading { lines_from, lines_in, trace_rows }
+import ./reading { due, lines_from, lines_in, news, stacks, trace_rows }
 import ./rules/design { Design }
 import ./rules/samples { corner_shop, long_queue, made_nervous, shop_of, tile, visit }
 import ./steps {
-  carry, expect_to_fit, follow_hints, open_shop, open_tab_with, shared_address, stacks,
-  wait_to_the_end, wait_turns, win_corner_shop, your_shops,
+  carry, choose_panic, choose_shopper, expect_to_fit, follow_hints, open_shop, open_tab_with,
+  shared_address, wait_to_the_end, wait_turns, win_corner_shop, your_shops,
 }
 
 with test_tabs
@@ -25,7 +25,7 @@ test "in Corner Shop, a nervous Ada sees the shelf that's left bare, unless it's
   tab = play_with_nervous("Ada", corner_shop())
   carry(tab, "Shelf 1, 1 bag", "Shelf 2, 4 bags")
   expect trace_rows(tab) == ["Ada, on turn 1 saw a bare shelf"]
-  tab.click(css(".entry"))
+  choose_panic(tab, "Ada, on turn 1")
   expect tab.is_visible("Ada sees a bare shelf, and panics!")
   expect lines_in(tab, ".alarming") == lines_from(tile(2, 2), [tile(3, 1)])
   tab.click("Done")
@@ -53,7 +53,7 @@ test "a bare shelf two rows away is forecast to frighten her, and turns her view
   wait_turns(tab, 1)
   expect tab.texts(css(".forecast.danger")) == ["If you wait, Ada will panic."]
   expect lines_in(tab, ".foresight .alarming") == lines_from(tile(3, 2), [tile(5, 4)])
-  tab.click(css(".roster .who-0"))
+  choose_shopper(tab, 0)
   expect tab.texts(css(".prompt")) == [
     "From her next shelf, Ada can see 6 bags, and needs 1. She will see a bare shelf in 1 turn.",
   ]
@@ -61,7 +61,7 @@ test "a bare shelf two rows away is forecast to frighten her, and turns her view
 
   wait_to_the_end(tab)
   expect trace_rows(tab) == ["Ada, on turn 2 saw a bare shelf"]
-  expect tab.texts(css(".news")) == ["Left with 4 bags"]
+  expect news(tab) == ["Left with 4 bags"]
 
   tab.click("Edit")
   put(tab, "Floor", 5, 4)
@@ -75,7 +75,7 @@ test "a shelf that's emptied after her first look frightens her at her second" {
   ]))
   expect par(tab) == "1 move, no panic"
   wait_turns(tab, 2)
-  expect stacks(tab) == "0 3" and tab.texts(css(".news")) == ["Worried, has nothing", "Has her bag"]
+  expect stacks(tab) == "0 3" and news(tab) == ["Worried, has nothing", "Has her bag"]
   expect trace_rows(tab) == ["Ada, on turn 2 saw a bare shelf"]
 }
 
@@ -90,7 +90,7 @@ test "the replay draws a line to each bare shelf that frightened her, and none p
     visit(1, 2, "RRRRRRRR", 0, 1),
   ]))
   wait_turns(tab, 1)
-  tab.click(css(".entry"))
+  choose_panic(tab, "Ada, on turn 1")
   expect lines_in(tab, ".alarming") == lines_from(tile(2, 2), [tile(4, 1)])
 
   tab.click("Edit")
@@ -98,7 +98,7 @@ test "the replay draws a line to each bare shelf that frightened her, and none p
   play_shop(tab)
   wait_turns(tab, 1)
   expect trace_rows(tab) == ["Ada, on turn 1 saw a bare shelf"]
-  tab.click(css(".entry"))
+  choose_panic(tab, "Ada, on turn 1")
   expect lines_in(tab, ".alarming") == lines_from(tile(2, 2), [tile(4, 1), tile(2, 4)])
 }
 
@@ -119,7 +119,7 @@ test "the par, the stars and the kept game follow the switch" {
   tab.click("Nervous: Ada")
   expect par(tab) == "2 moves, no panic" and your_shops(tab) == ["Test, 0 of 3 stars"]
   play_shop(tab)
-  expect tab.texts(css(".due")) == ["in 7"]
+  expect due(tab) == ["in 7"]
   wait_turns(tab, 1)
   tab.reload()
   wait(1s)
@@ -128,7 +128,7 @@ test "the par, the stars and the kept game follow the switch" {
   tab.click("Edit")
   tab.click("Nervous: Ada")
   play_shop(tab)
-  expect tab.texts(css(".due")) == ["in 5"] and trace_rows(tab) == []
+  expect due(tab) == ["in 5"] and trace_rows(tab) == []
 }
 
 test "Undo gives back the stars, and she's nervous after a reload and in a link" {

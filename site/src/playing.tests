@@ -1,14 +1,14 @@
 // Playing a shop of your own, and going between it, its editor and the days.
 import test_tabs { BrowserTab, css, wait }
 import ./editor/editor_steps { edit_shop, par, play_shop, put }
-import ./reading { trace_rows }
+import ./reading { due, news, stacks, trace_rows }
 import ./rules/design { Design, bare_shop, copy_of }
 import ./rules/levels { levels }
 import ./rules/playable { opening_of }
 import ./rules/samples { corner_shop, random_shop, tangled_shop }
 import ./rules/solver { solve }
 import ./steps {
-  choose_shop, delete_shop, open_day, open_shop, open_tab_with, saved_stars, stacks,
+  choose_shop, choose_shopper, delete_shop, open_day, open_shop, open_tab_with, saved_stars,
   wait_to_the_end, wait_turns, win_corner_shop, win_first_day, your_shops,
 }
 
@@ -58,8 +58,8 @@ test "stars and a game belong to the tiles and shoppers, and not to the title" {
   play_shop(tab)
   for _ in 0..2 {
     expect your_shops(tab) == ["Opening Time, 3 of 3 stars"]
-    expect tab.texts(css(".news")) == ["Worried, has 1 bag", "Needs to see 3 bags"]
-    expect stacks(tab) == "0 4" and tab.texts(css(".due")) == ["in 4", "in 2"]
+    expect news(tab) == ["Worried, has 1 bag", "Needs to see 3 bags"]
+    expect stacks(tab) == "0 4" and due(tab) == ["in 4", "in 2"]
     tab.reload()
     wait(1s)
   }
@@ -165,7 +165,7 @@ test "a shop made at random can be played to its end, and replayed" {
   shop = playable_shop(each(1, 3, 5, 7))
   tab = open_tab_with([shop])
   open_shop(tab, "My shop")
-  tab.click(css(".roster .who-0"))
+  choose_shopper(tab, 0)
   wait_to_the_end(tab)
   expect tab.texts(css(".ledger b"))[..3].sum(bags => bags.to_int() else -99)
     == shop.layout.floor().stock()

@@ -1,5 +1,6 @@
 import test_tabs { BrowserTab, css, open_tab, wait }
-import ./steps { carry, open_day, saved_stars, wait_turns, win_first_day }
+import ./reading { news }
+import ./steps { carry, choose_panic, open_day, saved_stars, wait_turns, win_first_day }
 
 with test_tabs
 
@@ -46,7 +47,7 @@ test "going on to another day while the shoppers walk out keeps the stars" {
   wait_turns(tab, 3)
   tab.click("Wait")
   wait(2s)
-  expect tab.texts(css(".news")) == ["Has her bag", "Has her bag"] and tab.is_disabled("Wait")
+  expect news(tab) == ["Has her bag", "Has her bag"] and tab.is_disabled("Wait")
   open_day(tab, 2)
   expect saved_stars(tab, 1) == "3 of 3 stars"
 }
@@ -59,7 +60,7 @@ fn interrupt(tab: BrowserTab, how: Interruption) {
     :restart => tab.click("Restart")
     :undo => tab.click("Undo")
     :other_day => open_day(tab, 2)
-    :replay => tab.click(css(".entry b", text: "Ada, on turn 3"))
+    :replay => choose_panic(tab, "Ada, on turn 3")
   }
 }
 

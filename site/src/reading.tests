@@ -1,12 +1,12 @@
-// Reads the board back, as tiles. Things are found where the browser has really put them, so let
-// them stop moving first.
+// Reads back what the page shows.
 import test_tabs { BrowserTab, css }
 import ./rules/grid { Cell }
 
 pub data Line { from: Cell, to: Cell }
 
-// The tile under the middle of each thing that matches. The board is ten tiles wide, and the middle
-// of the first is one tile in from its corner.
+// The tile under the middle of each thing that matches, where the browser has really put it, so let
+// it stop moving first. The board is ten tiles wide, and the middle of the first is one tile in
+// from its corner.
 pub fn tiles_under(tab: BrowserTab, selector: Str) -> List<Cell> {
   things = css("#board {selector}")
   if tab.count(things) == 0 { return [] }
@@ -37,6 +37,15 @@ pub fn lines_in(tab: BrowserTab, glance: Str) -> List<Line> {
 pub fn lines_from(eye: Cell, targets: [Cell]) -> List<Line> {
   targets.map(target => Line { from: eye, to: target })
 }
+
+// The shelves' counts, as in "2 4".
+pub fn stacks(tab: BrowserTab) -> Text { tab.texts(css(".stack-size")).join(" ") }
+
+// How each shopper in the list is getting on, as in "Has her bag".
+pub fn news(tab: BrowserTab) -> List<Text> { tab.texts(css(".news")) }
+
+// The tags in the list of shoppers, as in "in 3".
+pub fn due(tab: BrowserTab) -> List<Text> { tab.texts(css(".due")) }
 
 // The rows of "How the panic spread", each with a dash for every shopper that it's under.
 pub fn trace_rows(tab: BrowserTab) -> List<Text> {

@@ -1,10 +1,10 @@
 // What's open, and the ways from one thing to another.
 import test_tabs { BrowserTab, css, open_tab, wait }
 import ./editor/editor_steps { par }
-import ./reading { trace_rows }
+import ./reading { stacks, trace_rows }
 import ./rules/code { code_of }
 import ./rules/samples { corner_shop }
-import ./steps { delete_shop, follow_hints, open_tab_with, saved_stars, stacks, wait_turns }
+import ./steps { delete_shop, follow_hints, open_tab_with, saved_stars, wait_turns }
 
 with test_tabs
 

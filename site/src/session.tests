@@ -1,6 +1,6 @@
 import test_tabs { BrowserTab, css, open_tab, wait }
-import ./reading { trace_rows }
-import ./steps { carry, open_day, stacks, wait_turns }
+import ./reading { news, stacks, trace_rows }
+import ./steps { carry, choose_panic, open_day, wait_turns }
 
 with test_tabs
 
@@ -22,8 +22,8 @@ test "once the day is settled, the grocer has no more moves" {
 test "nothing moves the game on during a replay, and Escape ends that" {
   tab = open_tab("/")
   if each(true, false) { settle_after_a_panic(tab) } else { wait_turns(tab, 5) }
-  tab.click(css(".entry b", text: "Ada, on turn 3"))
-  expect tab.texts(css(".news")) == ["Worried, has nothing", "Needs to see 4 bags"]
+  choose_panic(tab, "Ada, on turn 3")
+  expect news(tab) == ["Worried, has nothing", "Needs to see 4 bags"]
 
   for key in ["w", "h"] { tab.press(key) }
   expect tab.is_visible("Replay, turn 3 of 5") and stacks(tab) == "2 4"
@@ -52,7 +52,7 @@ test "a lost day names only those who have left with nothing" {
   tab = open_tab("/")
   open_day(tab, 12)
   wait_turns(tab, 6)
-  expect tab.texts(css(".news")).has("Worried, has nothing")
+  expect news(tab).has("Worried, has nothing")
   expect tab.is_visible("Dot left without sugar.")
 }
 

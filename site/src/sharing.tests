@@ -1,10 +1,11 @@
 import test_tabs { BrowserTab, css, open_tab, wait }
 import ./editor/editor_steps { edit_shop, new_shop, par }
+import ./reading { due, stacks }
 import ./rules/design { bare_shop }
 import ./rules/samples { corner_shop, knotty_shop, long_queue, tangled_shop, tile }
 import ./steps {
-  delete_shop, expect_to_fit, open_day, open_shop, open_tab_with, shared_address, stacks,
-  wait_turns, win_corner_shop, your_shops,
+  delete_shop, expect_to_fit, open_day, open_shop, open_tab_with, shared_address, wait_turns,
+  win_corner_shop, your_shops,
 }
 
 with test_tabs
@@ -85,7 +86,7 @@ test "a link that's cut short, unreadable or can't be played says so, and change
   wait(1s)
   for tab in [first, second] {
     expect tab.is_visible(refusal) and all_that_is_kept(tab) == kept
-    expect your_shops(tab) == ["Long Queue, 0 of 3 stars"] and tab.texts(css(".due"))[0] == "in 6"
+    expect your_shops(tab) == ["Long Queue, 0 of 3 stars"] and due(tab)[0] == "in 6"
   }
 
   first.click("Dismiss")
@@ -106,14 +107,14 @@ test "while a link is checked, no board is on show, and the keys leave the last 
   tab = open_tab("/")
   open_day(tab, 4)
   wait_turns(tab, 1)
-  due = tab.texts(css(".due"))
+  before = due(tab)
   tab.visit(address_of(knotty_shop()))
   tab.press(each("w", "z", "r"))
   expect tab.is_visible("Checking the shop in that link…") and tab.count(css("#board")) == 0
   wait(1s)
   expect tab.texts(css(".brief h2")) == ["Knotty"] and tab.count(css("#board")) == 1
   open_day(tab, 4)
-  expect tab.texts(css(".due")) == due
+  expect due(tab) == before
 }
 
 test "an editor that's opened during a link's check stays open, and keeps the focus" {

@@ -36,7 +36,10 @@ pub fn wait_to_the_end(tab: BrowserTab) {
   while tab.is_visible("Wait") { wait_turns(tab, 1) }
 }
 
-pub fn stacks(tab: BrowserTab) -> Text { tab.texts(css(".stack-size")).join(" ") }
+pub fn choose_shopper(tab: BrowserTab, who: Int) { tab.click(css(".roster .who-{who}")) }
+
+// `words` pick out one line of the trace, as in "Ada, on turn 3".
+pub fn choose_panic(tab: BrowserTab, words: Str) { tab.click(css(".entry b", showing: words)) }
 
 pub fn open_day(tab: BrowserTab, day: Int) {
   tab.click("Days")
@@ -53,12 +56,6 @@ pub fn saved_stars(tab: BrowserTab, day: Int) -> Text? {
 pub fn win_first_day(tab: BrowserTab) {
   carry(tab, "Shelf 2, 4 bags", "Shelf 1, 2 bags")
   wait_turns(tab, 4)
-}
-
-// The ends of the one line that matches, as in "300,100 to 300,0".
-pub fn line_ends(tab: BrowserTab, selector: Str) -> Text {
-  ends = ["x1", "y1", "x2", "y2"].map(name => tab.attribute(css("{selector} line"), name) else "?")
-  "{ends[0]},{ends[1]} to {ends[2]},{ends[3]}"
 }
 
 // A tab whose browser already has these shops.

@@ -2,7 +2,7 @@
 // a plain model of "What's kept" in README.md, in which a game is simply never put away.
 import random
 import test_tabs { BrowserTab, css, open_tab, wait }
-import ./reading { trace_rows }
+import ./reading { news, trace_rows }
 import ./rules/game { Game, is_settled, outcome }
 import ./rules/levels { levels }
 import ./rules/solver { best_play }
@@ -52,7 +52,7 @@ fn expect_on_show(tab: BrowserTab, game: Game) {
   expect tab.texts(css(".brief h2")) == [shop.level.title]
   expect tab.texts(css(".stack-size")) == shop.shelves.map(shelf => "{shelf.bags}")
   expect shop.screens.all(cell => tab.name_of(handle(cell)).ends_with("screen"))
-  expect tab.texts(css(".news")) == shop.everyone().map(who => story.news(shop, who))
+  expect news(tab) == shop.everyone().map(who => story.news(shop, who))
   expect tab.texts(css(".score dd"))[0] == story.cost(game.cost())
   expect tab.count(css("#board [aria-pressed=true]")) == 0
   expect trace_rows(tab).map(row => Text(row.replace("- ", ""))).sorted()

@@ -1,5 +1,6 @@
 import test_tabs { BrowserTab, css, open_tab, wait }
-import ../steps { open_day, open_phone, stacks }
+import ../reading { stacks }
+import ../steps { open_day, open_phone }
 
 with test_tabs
 

@@ -1,14 +1,16 @@
 // The tags, the numbers and the routes' ends, where the browser has really put them.
 import test_tabs { BoundingBox, BrowserTab, css, open_tab, wait }
 import ../editor/editor_steps { edit_shop, square, what_is_on }
-import ../reading { tiles_under }
+import ../reading { due, tiles_under }
 import ../rules/game { Game, is_settled, outcome }
 import ../rules/levels { levels }
 import ../rules/samples { long_queue, made_nervous, shop_of, tile, visit }
 import ../rules/shop { Move, Shop }
 import ../rules/solver { best_play }
 import ../rules/stops { next_stop }
-import ../steps { handle, make_move, open_day, open_shop, open_tab_with, wait_turns }
+import ../steps {
+  choose_panic, choose_shopper, handle, make_move, open_day, open_shop, open_tab_with, wait_turns,
+}
 
 with test_tabs
 
@@ -57,8 +59,8 @@ test "when seven will stop at one tile, the list has all their tags, and the boa
   tab = open_tab_with([long_queue()])
   open_shop(tab, "Long Queue")
   expect tab.texts(css(".score dd"))[1] == "1 move, no panic"
-  expect tab.texts(css(".due")) == List.filled_by(7, who => "in {7 + who}")
-  expect tab.texts(css(".stop")) == tab.texts(css(".due"))[..5]
+  expect due(tab) == List.filled_by(7, who => "in {7 + who}")
+  expect tab.texts(css(".stop")) == due(tab)[..5]
   expect_nothing_over(tab, ".stop rect, .hope")
   for at, words in boxes(tab, ".stop text") {
     expect is_within(words, boxes(tab, ".stop rect")[at])
@@ -78,10 +80,10 @@ test "on day 4, Ada's red outline is under her shelf's count, in her view and in
   tab = open_tab("/")
   open_day(tab, 4)
   if each(true, false) {
-    tab.click(css(".roster .who-0"))
+    choose_shopper(tab, 0)
   } else {
     wait_turns(tab, 2)
-    tab.click(css(".entry b", text: "Ada, on turn 2"))
+    choose_panic(tab, "Ada, on turn 2")
   }
 
   wait(1s)
@@ -93,7 +95,7 @@ test "a nervous Ada's view has no outline or line over the 6 or the 0" {
   shop = shop_of(".......6./././....0", [visit(1, 2, "RRRRRRRR", 0, 1)])
   tab = open_tab_with([made_nervous(shop, [0])])
   open_shop(tab, "Test")
-  tab.click(css(".roster .who-0"))
+  choose_shopper(tab, 0)
   wait(1s)
   expect tiles_under(tab, ".alarming > rect") == [tile(8, 1), tile(5, 4)]
   expect_counts_to_be_clear(tab)
@@ -144,7 +146,7 @@ test "the marks are as clear in a replay that's paused at a panic, or with a vie
   tab.click("Replay")
   for index, scene in game.scenes {
     tab.type("Scene", "{index}")
-    if index % 3 == 0 { tab.click(css(".roster .who-6")) }
+    if index % 3 == 0 { choose_shopper(tab, 6) }
     wait(3s)
     expect_marks_to_be_clear(tab, scene.shop)
   }
@@ -156,9 +158,13 @@ test "on every day, no view, hint or aimed move draws over a shelf's count" {
   tab = open_tab("/")
   open_day(tab, day)
   shelves = levels[day - 1].floor.shelves
-  views = List.filled_by(levels[day - 1].customers.size, who => css(".roster .who-{who}"))
-  for target in views
-      + [Text("Hint"), handle(shelves.max_by(it => it.bags)?.cell else panic("no shelf"))] {
+  for who in 0..levels[day - 1].customers.size {
+    choose_shopper(tab, who)
+    wait(250ms)
+    expect_counts_to_be_clear(tab)
+  }
+
+  for target in [Text("Hint"), handle(shelves.max_by(it => it.bags)?.cell else panic("no shelf"))] {
     tab.click(target)
     wait(250ms)
     expect_counts_to_be_clear(tab)

@@ -11,14 +11,14 @@ import ../rules/samples { made_nervous, random_shop, shop_of, visit }
 import ../rules/shop { Shop }
 import ../rules/solver { best_play }
 import ../steps {
-  carry, make_move, open_day, open_shop, open_tab_with, wait_to_the_end, wait_turns,
+  carry, choose_shopper, make_move, open_day, open_shop, open_tab_with, wait_to_the_end, wait_turns,
 }
 
 with test_tabs
 
 // What the page says, and whether the view is red.
 fn view_of(tab: BrowserTab, who: Int) -> (List<Text>, Bool) {
-  tab.click(css(".roster .who-{who}"))
+  choose_shopper(tab, who)
   (tab.texts(css(".prompt")), tab.count(css(".blind-spots + .glance.alarming")) == 1)
 }
 

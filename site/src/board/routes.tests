@@ -1,5 +1,5 @@
 import test_tabs { css, open_tab }
-import ../reading { tiles_under }
+import ../reading { news, tiles_under }
 import ../rules/samples { tile }
 import ../steps { open_day, wait_turns }
 
@@ -9,7 +9,7 @@ test "each shopper has her own hope, and a tag on the tile where she'll next cou
   tab = open_tab("/")
   open_day(tab, 9)
   expect tab.texts(css(".walker.who-0 .hope, .walker.who-1 .hope")) == ["8", "6"]
-  expect tab.texts(css(".news")) == [8, 6, 8, 6, 5].map(bags => "Needs to see {bags} bags")
+  expect news(tab) == [8, 6, 8, 6, 5].map(bags => "Needs to see {bags} bags")
 
   // Ada starts beside a shelf, but nobody looks before the first step.
   expect tab.texts(css(".stop")) == ["in 2", "in 6", "in 2", "in 9", "in 6"]
@@ -20,7 +20,7 @@ test "a worried shopper has a tag until her basket is full, and her route shorte
   tab = open_tab("/")
   open_day(tab, 11)
   wait_turns(tab, 2)
-  expect tab.texts(css(".news"))[..2] == ["Worried, has 2 bags", "Worried, has 4 bags"]
+  expect news(tab)[..2] == ["Worried, has 2 bags", "Worried, has 4 bags"]
   expect tiles_under(tab, ".stop.who-0") == [tile(2, 4)]
     and tab.texts(css(".stop.who-0")) == ["in 3"]
   expect tab.count(css(".stop.who-1")) == 0

@@ -1,7 +1,7 @@
 import test_tabs { css, open_tab, wait }
 import ../reading { lines_from, lines_in, tiles_under }
 import ../rules/samples { tile }
-import ../steps { carry, open_day, wait_turns }
+import ../steps { carry, choose_panic, choose_shopper, open_day, wait_turns }
 
 with test_tabs
 
@@ -49,15 +49,15 @@ test "the forecast shows only the fright of a shopper who'll be calm at first" {
 test "choosing a shopper shows every shelf in sight of her own next stop, past a moved screen" {
   tab = open_tab("/")
   open_day(tab, 4)
-  tab.click(css(".roster .who-2"))
+  choose_shopper(tab, 2)
   expect lines_in(tab, ".glance") == lines_from(tile(3, 2), [tile(3, 1), tile(3, 5)])
-  tab.click(css(".roster .who-1"))
+  choose_shopper(tab, 1)
   expect lines_in(tab, ".glance") == lines_from(tile(7, 2), [tile(7, 1)])
 
   carry(tab, "Stand 2, screen", "Stand 1, empty")
-  tab.click(css(".roster .who-2"))
+  choose_shopper(tab, 2)
   expect lines_in(tab, ".glance") == lines_from(tile(3, 2), [tile(3, 1)])
-  tab.click(css(".roster .who-1"))
+  choose_shopper(tab, 1)
   expect lines_in(tab, ".glance") == lines_from(tile(7, 2), [tile(7, 1), tile(7, 5)])
   expect tab.is_visible("From her next shelf, Bea can see 8 bags, and needs 7.")
 }
@@ -66,7 +66,7 @@ test "choosing a shopper puts back what's held, so her view is of the shop as it
   tab = open_tab("/")
   open_day(tab, 4)
   tab.click("Stand 2, screen")
-  tab.click(css(".roster .who-1"))
+  choose_shopper(tab, 1)
   tab.hover("Stand 1, empty")
   wait(1s)
   expect tiles_under(tab, ".poster") == [tile(7, 3)]
@@ -76,7 +76,7 @@ test "choosing a shopper puts back what's held, so her view is of the shop as it
 test "a tile's view can be asked for while a replay is paused at a panic" {
   tab = open_tab("/")
   wait_turns(tab, 4)
-  tab.click(css(".entry b", text: "Ada, on turn 3"))
+  choose_panic(tab, "Ada, on turn 3")
   tab.click("The view from row 6, column 6")
   expect lines_in(tab, ".glance") == lines_from(tile(6, 6), [tile(4, 1)])
   expect tab.is_visible("From there, a shopper can see 2 bags.")

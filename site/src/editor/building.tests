@@ -1,5 +1,6 @@
 // Builds Corner Shop from nothing, as a player would.
 import test_tabs { BrowserTab, css, open_tab, wait }
+import ../reading { due }
 import ../rules/code { design_in }
 import ../rules/design { Design, copy_of }
 import ../rules/levels { levels }
@@ -74,7 +75,7 @@ test "Corner Shop can be built and opened by keys alone" {
   tab_to(tab, "Play", key: "shift+tab")
   press(tab, "enter w")
   wait(5s)
-  expect tab.texts(css(".due")) == ["in 1", "in 3"]
+  expect due(tab) == ["in 1", "in 3"]
 }
 
 test "the editor, a shop's game and their dialogs fit any window from 320 wide" {

@@ -1,4 +1,5 @@
 import test_tabs { css, open_tab, role, wait }
+import ../reading { due }
 import ../rules/samples { corner_shop }
 import ../steps { delete_shop, open_day, open_tab_with, your_shops }
 import ./editor_steps { edit_shop, new_shop, put, square, what_is_on }
@@ -57,7 +58,7 @@ test "the game's keys leave it alone while the editor is open, and Z undoes an e
   for key in ["w", "w", "r", "h", "z", "z"] { tab.press(key) }
   expect what_is_on(tab, 2, 2) == "Floor"
   open_day(tab, 1)
-  expect tab.texts(css(".due")) == ["in 2", "in 4"]
+  expect due(tab) == ["in 2", "in 4"]
   tab.reload()
   expect tab.is_visible("Day 1 of 12")
 }

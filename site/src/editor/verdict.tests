@@ -1,4 +1,5 @@
 import test_tabs { BrowserTab, css, open_tab, wait }
+import ../reading { news }
 import ../rules/levels { levels }
 import ../rules/samples { corner_shop, knottier_shop, knotty_shop, tangled_shop }
 import ../steps { open_day, open_tab_with }
@@ -70,8 +71,7 @@ test "a copy of each day has its par, and changing the copy leaves the day alone
   }
 
   open_day(tab, 12)
-  expect tab.texts(css(".who-6 .news")) == ["Needs to see 8 bags"]
-    and par(tab) == "6 moves, 1 panic"
+  expect news(tab)[6] == "Needs to see 8 bags" and par(tab) == "6 moves, 1 panic"
 }
 
 test "hard shops get their pars, and one that's past the limit says so" {

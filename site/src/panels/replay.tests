@@ -1,19 +1,22 @@
 import test_tabs { css, open_tab, wait }
-import ../steps { carry, line_ends, stacks, wait_turns, win_first_day }
+import ../reading { lines_from, lines_in, stacks, trace_rows }
+import ../rules/samples { tile }
+import ../steps { carry, choose_panic, wait_turns, win_first_day }
 
 with test_tabs
 
 test "the trace says who alarmed whom, and goes back to what each of them saw" {
   tab = open_tab("/")
   wait_turns(tab, 6)
-  expect tab.texts(css(`[aria-level="1"] .entry`))
-    == ["Ada, on turn 3 saw 2 of the 4 bags she hoped for"]
-  expect tab.texts(css(`[aria-level="2"] .entry`)) == ["Bea, on turn 3 saw 2 bags in Ada’s basket"]
+  expect trace_rows(tab) == [
+    "Ada, on turn 3 saw 2 of the 4 bags she hoped for",
+    "- Bea, on turn 3 saw 2 bags in Ada’s basket",
+  ]
 
-  tab.click(css(`[aria-level="1"] .entry`))
-  expect line_ends(tab, ".alarming") == "300,100 to 300,0" and stacks(tab) == "2 4"
-  tab.click(css(`[aria-level="2"] .entry`))
-  expect line_ends(tab, ".alarming") == "100,100 to 300,100" and stacks(tab) == "0 4"
+  choose_panic(tab, "Ada, on turn 3")
+  expect lines_in(tab, ".alarming") == lines_from(tile(4, 2), [tile(4, 1)]) and stacks(tab) == "2 4"
+  choose_panic(tab, "Bea, on turn 3")
+  expect lines_in(tab, ".alarming") == lines_from(tile(2, 2), [tile(4, 2)]) and stacks(tab) == "0 4"
   expect tab.is_visible("Replay, turn 3 of 6")
 
   expect tab.is_disabled("Shelf 2, 4 bags")
@@ -47,7 +50,7 @@ test "shoppers who were leaving go on after a replay" {
   wait_turns(tab, 3)
   carry(tab, "Shelf 2, 4 bags", "Shelf 1, 0 bags")
   tab.click("Wait")
-  tab.click(css(`[aria-level="1"] .entry`))
+  choose_panic(tab, "Ada, on turn 3")
   tab.click("Done")
   wait(30s)
   expect tab.is_visible("Sugar for everyone!")
@@ -56,6 +59,6 @@ test "shoppers who were leaving go on after a replay" {
 test "in a replay, a shelf is named for what it held then" {
   tab = open_tab("/")
   wait_turns(tab, 4)
-  tab.click(css(".entry b", text: "Ada, on turn 3"))
+  choose_panic(tab, "Ada, on turn 3")
   expect stacks(tab) == "2 4" and tab.name_of(css(".handle[x='251']")) == "Shelf 1, 2 bags"
 }

@@ -1,28 +1,29 @@
 import test_tabs { css, open_tab }
-import ../rules/samples { corner_shop, made_nervous }
-import ../steps { line_ends, open_shop, open_tab_with, wait_turns }
+import ../reading { due, lines_from, lines_in, news }
+import ../rules/samples { corner_shop, made_nervous, tile }
+import ../steps { choose_shopper, open_shop, open_tab_with, wait_turns }
 
 with test_tabs
 
 test "the roster and the ledger follow the bags from shelf to basket to door" {
   tab = open_tab("/")
-  expect tab.texts(css(".news")) == ["Needs to see 4 bags", "Needs to see 4 bags"]
-  expect tab.texts(css(".due")) == ["in 3", "in 5"]
+  expect news(tab) == ["Needs to see 4 bags", "Needs to see 4 bags"]
+  expect due(tab) == ["in 3", "in 5"]
   expect tab.texts(css(".ledger b")) == ["6", "0", "0", "6"]
   wait_turns(tab, 3)
-  expect tab.texts(css(".news")) == ["Worried, has 2 bags", "Worried, has nothing"]
+  expect news(tab) == ["Worried, has 2 bags", "Worried, has nothing"]
   expect tab.texts(css(".ledger b")) == ["4", "2", "0", "6"]
   expect tab.count(css(".walker.who-0 .basket .bag")) == 2
   wait_turns(tab, 9)
-  expect tab.texts(css(".news")) == ["Left with 2 bags", "Left with nothing"]
+  expect news(tab) == ["Left with 2 bags", "Left with nothing"]
   expect tab.texts(css(".ledger b")) == ["4", "0", "2", "6"]
 }
 
 test "choosing a shopper or a tile shows what can be seen from there" {
   tab = open_tab("/")
-  tab.click(css(".roster .who-1"))
+  choose_shopper(tab, 1)
   expect tab.is_visible("From her next shelf, Bea can see 2 bags, and needs 4.")
-  expect line_ends(tab, ".glance") == "300,100 to 300,0"
+  expect lines_in(tab, ".glance") == lines_from(tile(4, 2), [tile(4, 1)])
   tab.click(css(`.aisle[x="450"][y="450"]`))
   expect tab.is_visible("From there, a shopper can see 2 bags.")
   tab.click(css(`.aisle[x="-50"][y="50"]`))

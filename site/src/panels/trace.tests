@@ -1,12 +1,12 @@
 import test_tabs { BrowserTab, css, open_tab, wait }
-import ../reading { lines_from, lines_in, tiles_under, trace_rows }
+import ../reading { lines_from, lines_in, news, tiles_under, trace_rows }
 import ../rules/samples { tile }
-import ../steps { carry, open_day, wait_turns }
+import ../steps { carry, choose_panic, open_day, wait_turns }
 
 with test_tabs
 
 fn go_back_to(tab: BrowserTab, row: Str) {
-  tab.click(css(".entry b", text: row))
+  choose_panic(tab, row)
   wait(1s)
 }
 
@@ -62,7 +62,7 @@ test "Z undoes a turn just after a line of the trace was chosen" {
   wait_turns(tab, 3)
   go_back_to(tab, "Ada, on turn 3")
   tab.press("z")
-  expect tab.texts(css(".news")) == ["Needs to see 4 bags", "Needs to see 4 bags"]
+  expect news(tab) == ["Needs to see 4 bags", "Needs to see 4 bags"]
 }
 
 test "on a phone, choosing a line of the trace shows the board" {
