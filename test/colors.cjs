@@ -1,7 +1,7 @@
 #!/usr/bin/env node
 // Checks the colors by the pixels that Chromium paints, so it doesn't matter which style sets them.
 const { Tab, expect, withTab } = require("./chromium.cjs");
-const { contrast, dot, linear } = require("./pixels.cjs");
+const { contrast, dot, linear, photograph, shadesIn } = require("./pixels.cjs");
 
 const names = ["Ada", "Bea", "Cora", "Dot", "Edie", "Flo", "Gwen"];
 
@@ -46,22 +46,8 @@ class ColorTab extends Tab {
       const { x, y, width, height } = (element.textContent ? text : element).getBoundingClientRect();
       return { x: x + scrollX, y: y + scrollY, width: Math.max(width, 2), height: Math.max(height, 2), scale: 4 };
     }, selector);
-    const { data } = await this.send("Page.captureScreenshot", { clip });
-    return this.run(async png => {
-      const picture = await createImageBitmap(new Blob([Uint8Array.from(atob(png), it => it.charCodeAt(0))]));
-      const pen = new OffscreenCanvas(picture.width, picture.height).getContext("2d");
-      pen.drawImage(picture, 0, 0);
-      const bytes = pen.getImageData(0, 0, picture.width, picture.height).data;
-      const counts = new Map();
-      for (let at = 0; at < bytes.length; at += 4) {
-        const color = bytes.slice(at, at + 3).join();
-        counts.set(color, (counts.get(color) ?? 0) + 1);
-      }
-      return [...counts]
-        .filter(([, count]) => count > 0.03 * picture.width * picture.height)
-        .sort((a, b) => b[1] - a[1])
-        .map(([color]) => color.split(",").map(Number));
-    }, data);
+    const colors = (await photograph(this, clip))();
+    return shadesIn(colors).filter(shade => shade.length > 0.03 * colors.length).map(shade => shade[0]);
   }
 }
 

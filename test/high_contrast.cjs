@@ -1,7 +1,7 @@
 #!/usr/bin/env node
 // Reads the page with forced colors, as a contrast theme gives. A page test can't turn those on.
 const { Tab, expect, withTab } = require("./chromium.cjs");
-const { contrast, photograph } = require("./pixels.cjs");
+const { contrast, photograph, shadesIn } = require("./pixels.cjs");
 
 // Shelves of 6 are at (3, 1) and (7, 1), with a rack between. Ada arrives on turn 0 and needs 12,
 // and Bea arrives on turn 2 and needs 1.
@@ -34,7 +34,7 @@ async function checkTexts(tab, when, colorsIn) {
   const texts = await tab.run(findTexts);
   expect(texts.length > 0, `${when}, there's no text`);
   for (const { words, box } of texts) {
-    const shades = [...Map.groupBy(colorsIn(box), String).values()].sort((a, b) => b.length - a.length);
+    const shades = shadesIn(colorsIn(box));
     const ratio = Math.max(...shades.map(shade => contrast(shade[0], shades[0][0])));
     expect(ratio >= 4.5, `${when}, "${words}" has a contrast of ${ratio.toFixed(2)}`);
   }

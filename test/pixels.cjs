@@ -18,21 +18,23 @@ function guess(filter, left, up, corner) {
   return off(left) <= Math.min(off(up), off(corner)) ? left : off(up) <= off(corner) ? up : corner;
 }
 
-// Takes a picture of the window, and gives a function that lists the color of each pixel in a box.
-async function photograph(tab) {
-  const { data } = await tab.send("Page.captureScreenshot", { optimizeForSpeed: true });
+// Takes a picture of the window, or of just the part of the page in `clip`. It gives a function that
+// lists the color of each pixel in a box of that picture, or in all of it.
+async function photograph(tab, clip) {
+  const { data } = await tab.send("Page.captureScreenshot", { optimizeForSpeed: true, clip });
   const png = Buffer.from(data, "base64"), parts = [];
   for (let at = 8; at < png.length; at += png.readUInt32BE(at) + 12) {
     if (png.toString("latin1", at + 4, at + 8) === "IDAT") parts.push(png.subarray(at + 8, at + 8 + png.readUInt32BE(at)));
   }
-  const bytes = inflateSync(Buffer.concat(parts)), size = png[25] === 6 ? 4 : 3, row = 1 + png.readUInt32BE(16) * size;
+  const whole = { x: 0, y: 0, width: png.readUInt32BE(16), height: png.readUInt32BE(20) };
+  const bytes = inflateSync(Buffer.concat(parts)), size = png[25] === 6 ? 4 : 3, row = 1 + whole.width * size;
   for (let start = 0; start < bytes.length; start += row) {
     for (let at = start + 1; at < start + row; at++) {
       const before = back => at - start > size ? bytes[at - back] ?? 0 : 0;
       bytes[at] += guess(bytes[start], before(size), bytes[at - row] ?? 0, before(row + size));
     }
   }
-  return ({ x, y, width, height }) => {
+  return ({ x, y, width, height } = whole) => {
     const colors = [];
     for (let down = Math.ceil(y); down < Math.floor(y + height); down++) {
       for (let across = Math.ceil(x); across < Math.floor(x + width); across++) {
@@ -44,4 +46,7 @@ async function photograph(tab) {
   };
 }
 
-module.exports = { contrast, dot, linear, photograph };
+// Puts like colors together, with the commonest first.
+const shadesIn = colors => [...Map.groupBy(colors, String).values()].sort((a, b) => b.length - a.length);
+
+module.exports = { contrast, dot, linear, photograph, shadesIn };
