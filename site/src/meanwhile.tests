@@ -136,7 +136,7 @@ test "a link's check never changes another game, or takes away what has been ope
 }
 
 // This is apart from the rest because its trace needs Chromium, which is far slower.
-test "nor does it disturb a paused replay" {
+test "a link's check doesn't disturb a paused replay" {
   set_time_limit(120s)
   expect_to_match_twin(:replay, Meanwhile.all[each(0..Meanwhile.all.size)])
 }

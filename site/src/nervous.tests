@@ -79,7 +79,7 @@ test "a shelf that's emptied after her first look frightens her at her second" {
   expect trace_rows(tab) == ["Ada, on turn 2 saw a bare shelf"]
 }
 
-test "she stays calm when she takes the last bag herself" {
+test "a nervous shopper stays calm when she takes the last bag herself" {
   tab = play_with_nervous("Ada", shop_of("..1", [visit(1, 2, "RRRRRRRR", 0, 1)]))
   wait_to_the_end(tab)
   expect stacks(tab) == "0" and trace_rows(tab) == [] and stars_won(tab) == 3

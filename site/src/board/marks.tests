@@ -136,7 +136,7 @@ test "whenever the shop stands still, nothing is over a tag, a bubble's number o
   }
 }
 
-test "the marks are as clear in a replay that's paused at a panic, or with a view on show" {
+test "nothing is over a tag, a number or a count in a paused replay, with or without a view" {
   set_time_limit(120s)
   var game = Game(Frozen.of(levels[11]))
   for _ in 0..6 { game.play(:wait) }
@@ -176,7 +176,7 @@ test "on every day, no view, hint or aimed move draws over a shelf's count" {
   }
 }
 
-test "nor does the editor, with a route, a problem's mark or the focus on a shelf" {
+test "in the editor, no route, problem's mark or focus ring is over a shelf's count" {
   tab = open_tab_with([long_queue()])
   edit_shop(tab, "Long Queue")
   tab.click("Draw Gwen’s route")

@@ -55,13 +55,13 @@ test "a nervous Ada's view is red, and counts down to the bare shelf that she'll
   expect view_of(tab, 0) == (["{plenty} She will see a bare shelf in 4 turns."], true)
 }
 
-test "that counts the turns before she comes in, and the tile beside her shelf" {
+test "the countdown to a bare shelf takes in the turns before she comes, and her shelf's tile" {
   (plan, arrives, turns) = each((".......6./././....0", 3, 5), ("..6/././....0", 0, 2))
   expect view_of(open_with_ada(plan, arrives: arrives), 0)
     == (["{plenty} She will see a bare shelf in {turns} turns."], true)
 }
 
-test "it's green if she isn't nervous, or the bare shelf is far, hidden or after her own" {
+test "Ada's view is green if she isn't nervous, or the bare shelf is far, hidden or after hers" {
   (plan, is_nervous) = each(
     (".......6./././....0", false),
     (".......6././././....0", true),
@@ -164,7 +164,7 @@ test "on every day, a view is red just when a calm shopper will see too few bags
   expect_true_views_all_day(tab, levels[day - 1])
 }
 
-test "in random shops, it's also red when a nervous one will see a bare shelf by then" {
+test "in random shops, a view is red just for too few bags, or a nervous shopper's bare shelf" {
   set_time_limit(120s)
   var seed = u32(100 * each(1..=8))
   loop {

@@ -70,7 +70,7 @@ test "Corner Shop's code and name never change" {
     == "layout/gu4A3KGiA7kbg0wEjQAEqQKLrfiyAAEBAQIBAwEEAQUBBgEHAQgBAgOpAout-LIAAQEBAgEDAQQBBQEGAQcBCAF4NhguGC4YMRguGCMYLhg0GC4YLhguGC4YLhguGC4YLhguGC4YLhguGC4YLhguGC4YLhguGC4YLhguGC4YLhguGC4YLhguGC4YLhguGC4YLhguGC4YLhguGC4YLhguGC4YLhguGC4YLhguGC4YLg"
 }
 
-test "nor do they with a nervous shopper" {
+test "the code and name of Corner Shop with a nervous Bea never change" {
   shop = made_nervous(corner_shop(), [1])
   expect code_of(shop)
     == "gmwtPrZLQ29ybmVyIFNob3CC7gDcoaIEuRuDTAqJBI0ABACpAout-LIAAQEBAgEDAQQBBQEGAQcBCAECAwGpAout-LIAAQEBAgEDAQQBBQEGAQcBCAF4NhguGC4YMRguGCMYLhg0GC4YLhguGC4YLhguGC4YLhguGC4YLhguGC4YLhguGC4YLhguGC4YLhguGC4YLhguGC4YLhguGC4YLhguGC4YLhguGC4YLhguGC4YLhguGC4YLhguGC4YLhguGC4YLlk8fWk"

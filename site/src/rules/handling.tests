@@ -9,7 +9,7 @@ test "every legal move can be made by pointing at its two tiles" {
   }
 }
 
-test "nothing else can be lifted, or put down" {
+test "only a stack or a screen can be lifted, and put down only where a move allows" {
   shop = Shop(level_of("2.0SSo", []))
   expect [1, 2, 3, 4, 5, 6].filter(x => can_lift(shop, tile(x, 1))) == [1, 4, 5]
   expect [1, 2, 3, 4, 5, 6].filter_map(x => move_between(shop, tile(1, 1), tile(x, 1)))
