@@ -4,7 +4,7 @@
 .markings { transition: opacity 200ms; }
 .markings.faded { opacity: 0.15; }
 
-.screen, .walker { transition: translate 340ms ease-in-out, opacity 340ms, scale 340ms; }
+#board :global(.screen), .walker { transition: translate 340ms ease-in-out, opacity 340ms, scale 340ms; }
 .walker.outside { opacity: 0; scale: 0.6; }
 .walker.next-in { opacity: 1; }
 

@@ -5,13 +5,13 @@ import ../play/playback
 import ../play/watching
 import ../rules/shop { Shop }
 import ./carrying { Load }
-import ./figures { Counts, DisplayScreen, Lady, Shelving, Thought }
+import ./figures { Counts, Lady, Stock, Thought }
 import ./flight { Flight }
 import ./handles { Handles }
 import ./hint { HintArrow }
-import ./layout { frame, is_next_in, middle, place_of }
+import ./layout { frame, is_next_in, place_of }
 import ./routes { Routes, Stops }
-import ./scenery { At, Scenery }
+import ./scenery { Scenery }
 import ./sightlines { BlindSpots, Foresight, Outlook, Sightlines, glance_in }
 
 // In a small window, the panels that ask things of the board may be a long way from it.
@@ -36,7 +36,7 @@ pub view Board() {
     <Handles/>
     <g class="actors" aria-hidden="true">
       <g class="markings" class.faded={is_panic}><Routes shop={shop}/></g>
-      <Stock shop={arranged}/>
+      <Stock shelves={arranged.shelves} screens={arranged.screens}/>
       if watching.viewpoint is some(eye) {
         <Outlook shop={shop} eye={eye} is_alarming={watching.prospect?.is_alarming() else false}/>
       } else if glance_in(scene) is some(glance) {
@@ -60,16 +60,6 @@ pub view Board() {
       <Load/>
     </g>
   </svg>
-}
-
-view Stock(shop: Shop) {
-  for shelf in shop.shelves key shelf.cell {
-    <At point={middle(shelf.cell)} class="shelf"><Shelving bags={shelf.bags}/></At>
-  }
-  for which, cell in shop.screens key which {
-    point = middle(cell)
-    <g class="screen" style.translate="{point.x}px {point.y}px"><DisplayScreen/></g>
-  }
 }
 
 // Draws something that goes wherever a shopper does.

@@ -73,7 +73,7 @@ fn expect_to_point_to_her_sight(tab: BrowserTab, scene: Scene, who: Int) {
   her = shop.level.customers[who]
   eye = tiles_under(tab, ".walker.who-{who} .skin")[0]
   obstacles = tiles_under(tab, racks) + tiles_under(tab, ".screen .poster")
-  hidden = layout.tiles(shop.level.floor)
+  hidden = shop.level.floor.cells()
     .filter(cell => obstacles.any(tile => is_touched_on_foot(tile, eye, cell)))
   shelves = shop.shelves.filter(shelf => not hidden.has(shelf.cell))
   count = shelves.sum(shelf => shelf.bags)

@@ -6,7 +6,7 @@ import ../play/hand
 import ../rules/grid { Cell }
 import ../session
 import ./figures { Bag, DisplayScreen }
-import ./layout { Point, cell_at, frame }
+import ./layout { Point, cell_at, point_under }
 import ./scenery { At }
 
 live drag = dragging.drag<Cell>(
@@ -25,12 +25,10 @@ pub live is_pressed = @drag.is_pressed
 
 fn follow() {
   box = page.rect("#board") else return
-  outer = frame(current.game.shop.level.floor)
-  scale = F64(outer.width) / box.width
-  x = ((@drag.pointer.x - box.x) * scale).to_int() else return
-  y = ((@drag.pointer.y - box.y) * scale).to_int() else return
-  @pointer = Point { x: outer.left + x, y: outer.top + y }
-  hand.aim_at(@pointer.map(cell_at))
+  (x, y) = (@drag.pointer.x - box.x, @drag.pointer.y - box.y)
+  point = point_under(current.game.shop.level.floor, x, y, box.width) else return
+  @pointer = point
+  hand.aim_at(cell_at(point))
 }
 
 fn put_down() {

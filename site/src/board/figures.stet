@@ -1,4 +1,5 @@
 // The things that move. Each is drawn around the origin, to fit one tile.
+import ../rules/grid { Cell }
 import ../rules/level { Shelf, shelf_capacity }
 import ../rules/shop { Shopper }
 import ./layout { middle }
@@ -16,7 +17,7 @@ pub view SugarShelf(bags: Int) {
   <Shelving bags={bags}/><Count bags={bags}/>
 }
 
-pub view Shelving(bags: Int) {
+view Shelving(bags: Int) {
   <rect class="shade" x="-44" y="34" width="88" height="14" rx="6"/>
   <rect class="shelf-back" x="-44" y="-42" width="88" height="84" rx="7"/>
   <path class="plank" d="M-43 -2H43M-43 36H43"/>
@@ -27,6 +28,17 @@ pub view Shelving(bags: Int) {
     } else {
       <rect class="gap" x={x - 9} y={y - 10} width="18" height="22" rx="3"/>
     }
+  }
+}
+
+// A screen is placed by its style, so that a board's stylesheet can have it slide.
+pub view Stock(shelves: [Shelf], screens: [Cell]) {
+  for shelf in shelves key shelf.cell {
+    <At point={middle(shelf.cell)} class="shelf"><Shelving bags={shelf.bags}/></At>
+  }
+  for which, cell in screens key which {
+    point = middle(cell)
+    <g class="screen" style.translate="{point.x}px {point.y}px"><DisplayScreen/></g>
   }
 }
 

@@ -58,8 +58,8 @@ view Handle(cell: Cell, label: Str) {
 
 // The routes' tiles, a row at a time or a column at a time.
 fn aisles(level: Level, axis: Axis) -> List<Cell> {
-  cells = layout.tiles(level.floor)
-    .filter(cell => level.customers.any(customer => customer.route.has(cell)))
+  cells =
+    level.floor.cells().filter(cell => level.customers.any(customer => customer.route.has(cell)))
   if axis == :column { cells.sorted_by(cell => cell.x) } else { cells }
 }
 

@@ -26,8 +26,12 @@ pub fn frame(floor: Floor) -> Frame {
   }
 }
 
-pub fn tiles(floor: Floor) -> List<Cell> {
-  List.filled_by(floor.width * floor.height, i => Cell { x: i % floor.width, y: i / floor.width })
+// What's under a pointer that's `x` and `y` pixels from the corner of a board, which is `width`
+// pixels wide.
+pub fn point_under(floor: Floor, x: F64, y: F64, width: F64) -> Point? {
+  outer = frame(floor)
+  scale = F64(outer.width) / width
+  Point { x: outer.left + try (x * scale).to_int(), y: outer.top + try (y * scale).to_int() }
 }
 
 // The point that's this far from the middle of a tile, toward the wall that it's next to.

@@ -4,19 +4,16 @@ import ../rules/grid { Cell }
 import ../rules/level { Floor }
 import ../rules/shop { Shop }
 import ../rules/stops { next_stop }
+import ./lanes { Lane, lane_of, points_along }
 import ./layout { Point, middle, toward_wall }
 import ./scenery { At }
 import ./tags
-
-// Each shopper has her own lane, so that routes down one aisle run side by side.
-pub fn lane_of(who: Int, shoppers: Int) -> Int { (2 * who + 1 - shoppers) * 4 }
 
 fn points_ahead(shop: Shop, who: Int) -> List<Point> {
   customer = shop.level.customers[who]
   cells = customer.route[max(shop.turn - customer.arrives, 0)..]
   lane = lane_of(who, shop.shoppers.size)
-  cells.map(cell => middle(cell).plus(lane, lane))
-    + [end_of_lane(shop.level.floor, cells[cells.size - 1], lane)]
+  points_along(cells, lane) + [end_of_lane(shop.level.floor, cells[cells.size - 1], lane)]
 }
 
 // A mat is wide enough for every lane, but not deep enough.
@@ -28,16 +25,14 @@ fn end_of_lane(floor: Floor, door: Cell, lane: Int) -> Point {
 pub view Routes(shop: Shop) {
   for who, customer in shop.level.customers key who {
     if customer.has_left_by(shop.turn) { continue }
-    points = points_ahead(shop, who)
-    exit = points[points.size - 1]
-    <g
-      class="route who-{who}"
+    <Lane
+      who={who}
+      points={points_ahead(shop, who)}
+      dot_radius={6}
+      class="route"
       class.expected={shop.turn < customer.arrives}
       class.watched={watching.watched == :shopper(who)}
-    >
-      <polyline points={points.map(point => "{point.x},{point.y}").join(" ")}/>
-      <circle cx={exit.x} cy={exit.y} r="6"/>
-    </g>
+    />
   }
 }
 

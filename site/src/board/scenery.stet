@@ -2,7 +2,7 @@
 import ../rules/grid { Cell }
 import ../rules/level { Customer, Floor }
 import ../rules/problems { has_room_for_door }
-import ./layout { Point, frame, middle, tile, tiles, toward_wall }
+import ./layout { Point, frame, middle, tile, toward_wall }
 
 pub view At(point: Point, children: view(), ...g) {
   <g transform="translate({point.x} {point.y})" ...>children()</g>
@@ -28,7 +28,7 @@ pub view Scenery(floor: Floor, customers: [Customer]) {
       rx="22"
     />
     <rect class="skirting" x="-50" y="-50" width={floor.width * tile} height={floor.height * tile}/>
-    for cell in tiles(floor) key cell {
+    for cell in floor.cells() key cell {
       <At point={middle(cell)}>
         <rect class="tile-{(cell.x + cell.y) % 2}" x="-50" y="-50" width="100" height="100"/>
       </At>

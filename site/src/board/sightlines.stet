@@ -4,7 +4,7 @@ import ../rules/grid { Cell }
 import ../rules/level { Shelf }
 import ../rules/shop { Shop }
 import ../rules/turn { Scene }
-import ./layout { middle, tiles }
+import ./layout { middle }
 
 // A shopper's look at some tiles, from the tile `eye`.
 pub data Glance { eye: Cell, targets: List<Cell>, is_alarming: Bool }
@@ -100,7 +100,7 @@ pub view Outlook(shop: Shop, eye: Cell, is_alarming: Bool) {
 // Darkens the tiles that can't be seen from `eye`.
 pub view BlindSpots(shop: Shop, eye: Cell) {
   <g class="blind-spots">
-    for cell in tiles(shop.level.floor) key cell {
+    for cell in shop.level.floor.cells() key cell {
       if shop.is_in_sight(eye, cell) { continue }
       point = middle(cell)
       <rect x={point.x - 50} y={point.y - 50} width="100" height="100"/>

@@ -4,9 +4,8 @@
 /* A finger scrolls the page, unless it's on a tile and is drawing a route. */
 #canvas.drawing { touch-action: none; pointer-events: none; }
 
-.route polyline { fill: none; stroke: var(--coat); stroke-width: 5; stroke-linecap: round; stroke-linejoin: round; }
-.route .end { fill: var(--coat); }
-.route.chosen polyline { stroke-width: 11; }
+.route :global(polyline) { stroke-width: 5; }
+.route.chosen :global(polyline) { stroke-width: 11; }
 .route.faded { opacity: 0.35; }
 
 .fault rect { fill: none; stroke: var(--alarm); stroke-width: 7; }

@@ -1,7 +1,7 @@
 // The editor's board, on which each tile is a button.
-import ../board/figures { Counts, DisplayScreen, Face, Shelving }
-import ../board/layout { Point, cell_at, frame, middle }
-import ../board/routes { lane_of }
+import ../board/figures { Counts, Face, Stock }
+import ../board/lanes { Lane, lane_of, points_along }
+import ../board/layout { Point, cell_at, frame, middle, point_under }
 import ../board/scenery { At, Scenery }
 import ../rules/design { Square, squares }
 import ../rules/grid { Cell }
@@ -40,10 +40,7 @@ fn follow(event: PointerEvent) {
 
 // This is none near a tile's edge, so that an unsteady hand takes no stray step.
 fn square_under(event: PointerEvent) -> Square? {
-  outer = frame(editing.floor)
-  scale = F64(outer.width) / event.width
-  x = outer.left + try (event.x * scale).to_int()
-  y = outer.top + try (event.y * scale).to_int()
+  Point { x, y } = try point_under(editing.floor, event.x, event.y, event.width)
   square = try Square.of(cell_at(Point { x, y }))
   if max((x - middle(square).x).abs(), (y - middle(square).y).abs()) > 40 { return none }
   square
@@ -84,10 +81,7 @@ pub view Canvas() {
   >
     <Scenery floor={floor} customers={editing.customers}/>
     <g aria-hidden="true">
-      for shelf in floor.shelves key shelf.cell {
-        <At point={middle(shelf.cell)} class="shelf"><Shelving bags={shelf.bags}/></At>
-      }
-      for cell in floor.screens key cell { <At point={middle(cell)}><DisplayScreen/></At> }
+      <Stock shelves={floor.shelves} screens={floor.screens}/>
       for who, customer in editing.customers key who { <Route who={who} customer={customer}/> }
       for cell in marked key cell { <At point={middle(cell)} class="fault"><Fault/></At> }
       // The problems name each tile by these numbers.
@@ -106,20 +100,21 @@ pub view Canvas() {
 // Her face is on her first tile, and a dot is on her last.
 view Route(who: Int, customer: Customer) {
   lane = lane_of(who, editing.customers.size)
-  points = customer.route.map(cell => middle(cell).plus(lane, lane))
-  (some(start), some(end)) = (points.first(), points.last()) else return
+  points = points_along(customer.route, lane)
+  start = points.first() else return
 
-  <g
-    class="route who-{who}"
+  <Lane
+    who={who}
+    points={points}
+    dot_radius={11}
+    class="route"
     class.chosen={editing.tool == :route(who)}
     class.faded={editing.tool is :route(other) and other != who}
   >
-    <polyline points={points.map(point => "{point.x},{point.y}").join(" ")}/>
-    <circle class="end" cx={end.x} cy={end.y} r="11"/>
     <At point={start.plus(lane / 3, lane / 3)}>
       <Face who={who} shopper={Shopper { cell: none }}/>
     </At>
-  </g>
+  </Lane>
 }
 
 view Fault() {

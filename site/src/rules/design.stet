@@ -49,9 +49,7 @@ pub Layout is Bytes
 pub data Design { title: Title, layout: Layout }
 pub Design is Bytes
 
-pub fn squares() -> List<Square> {
-  List.filled_by(columns * rows, at => Cell { x: at % columns, y: at / columns })
-}
+pub fn squares() -> List<Square> { grid.cells(columns, rows).map(cell => Square(cell)) }
 
 pub fn bare_shop() -> Design {
   tiles = List.filled(columns * rows, Tile.floor)

@@ -6,6 +6,11 @@ import ./geometry
 pub data Cell { x: Int, y: Int }
 pub Cell is Json
 
+// Every tile of a floor, a row at a time from the top.
+pub fn cells(width: Int, height: Int) -> List<Cell> {
+  List.filled_by(width * height, at => Cell { x: at % width, y: at / width })
+}
+
 pub spec fn Cell.shares_an_edge_with(self, other: Cell) -> Bool {
   (@x == other.x and (@y == other.y - 1 or @y == other.y + 1))
     or (@y == other.y and (@x == other.x - 1 or @x == other.x + 1))

@@ -34,6 +34,8 @@ pub data Floor {
 // `par` is the cost of the best play.
 pub data Level { title: Text, brief: Text, floor: Floor, customers: List<Customer>, par: Cost }
 
+pub fn Floor.cells(self) -> List<Cell> { grid.cells(@width, @height) }
+
 pub fn Floor.stock(self) -> Int { @shelves.sum(shelf => shelf.bags) }
 
 // Reads a floor plan that has a character for each tile. A digit is a shelf with that many bags,

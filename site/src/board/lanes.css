@@ -1,0 +1,2 @@
+polyline { fill: none; stroke: var(--coat); stroke-linecap: round; stroke-linejoin: round; }
+circle { fill: var(--coat); }
