@@ -10,6 +10,7 @@ import ../rules/story { bags }
 import ../session
 import ./carrying
 import ./layout { middle }
+import ./tile_buttons { TileButton }
 
 pub view Handles() {
   shop = playback.scene.shop
@@ -74,31 +75,23 @@ fn aisle_after(key: Str, level: Level, from: Cell) -> Cell? {
   none
 }
 
-// Tab stops at just one of these, and the arrow keys go to the rest.
 view Aisles(level: Level) {
   var tab_stop = aisles(level, :row)[0]
 
   for cell in aisles(level, :row) key cell {
-    point = middle(cell)
-    <rect
+    <TileButton
+      cell={cell}
+      is_tab_stop={cell == @tab_stop}
       id="aisle-{cell.x}-{cell.y}"
       class="aisle"
-      x={point.x - 50}
-      y={point.y - 50}
-      width="100"
-      height="100"
-      role="button"
-      tabindex={if cell == @tab_stop { 0 } else { -1 }}
       aria-label="The view from row {cell.y + 1}, column {cell.x + 1}"
       aria-pressed={watching.watched == :tile(cell)}
       on.focus={@tab_stop = cell}
       on.click={session.watch(:tile(cell))}
-      on.keydown.enter.prevent={session.watch(:tile(cell))}
-      on.keydown.space.prevent={session.watch(:tile(cell))}
-      on.keydown={
-        if event.alt or event.ctrl or event.meta { return }
-        next = aisle_after(event.key, level, cell) else return
-        event.prevent_default()
+      on.choose={session.watch(:tile(cell))}
+      on.key={
+        next = aisle_after(value.key, level, cell) else return
+        value.prevent_default()
         Window.focus("aisle-{next.x}-{next.y}")
       }
     />

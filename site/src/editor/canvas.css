@@ -14,8 +14,7 @@
 
 .ruler { fill: white; stroke: #27463d; stroke-width: 6; paint-order: stroke; font-size: 26px; font-weight: 700; text-anchor: middle; }
 
-.square { fill: transparent; pointer-events: all; outline: none; cursor: pointer; -webkit-tap-highlight-color: transparent; }
-.square:focus-visible { stroke: #f08c00; stroke-width: 8; }
+.square { pointer-events: all; cursor: pointer; }
 
 @media (hover: hover) {
   .square:hover { fill: #2f6bd833; }

@@ -1,16 +1,18 @@
 // The editor's board, on which each tile is a button.
 import ../board/figures { Counts, Face, Stock }
 import ../board/lanes { Lane, lane_of, points_along }
-import ../board/layout { Point, cell_at, frame, middle, point_under }
+import ../board/layout { frame, middle }
 import ../board/scenery { At, Scenery }
+import ../board/tile_buttons { TileButton }
 import ../rules/design { Square, squares }
 import ../rules/grid { Cell }
 import ../rules/level { Customer }
 import ../rules/shop { Shopper }
 import ../rules/story
 import ./editing
+import ./strokes
 
-// Tab stops at just this tile, and the arrow keys go to the rest.
+// This outlasts the board, so that a new route begins where the focus last was.
 var tab_stop = Cell { x: 0, y: 0 }
 
 fn focus(cell: Cell) { Window.focus("square-{cell.x}-{cell.y}") }
@@ -19,43 +21,6 @@ pub fn draw_route(who: Int) {
   editing.take_up(:route(who))
   focus(editing.customers[who].route.last() else @tab_stop)
   Window.scroll_into_view("canvas")
-}
-
-// A drag begins as a press on one tile, and the click that ends it mustn't go back there.
-type Stroke = lifted | pressed(Square) | dragging | dragged
-
-var stroke = Stroke.lifted
-
-fn follow(event: PointerEvent) {
-  if editing.tool is not :route(_) or @stroke is :lifted | :dragged { return }
-  square = square_under(event) else return
-  if @stroke is :pressed(start) {
-    if square == start { return }
-    editing.use_tool(start)
-    @stroke = :dragging
-  }
-
-  editing.use_tool(square)
-}
-
-// This is none near a tile's edge, so that an unsteady hand takes no stray step.
-fn square_under(event: PointerEvent) -> Square? {
-  Point { x, y } = try point_under(editing.floor, event.x, event.y, event.width)
-  square = try Square.of(cell_at(Point { x, y }))
-  if max((x - middle(square).x).abs(), (y - middle(square).y).abs()) > 40 { return none }
-  square
-}
-
-// A drag may end anywhere in the window.
-task end_stroke {
-  run while @stroke is :pressed(_) | :dragging
-
-  await Window.wait_for(["pointerup", "pointercancel"])
-  @stroke = if @stroke == :dragging { :dragged } else { :lifted }
-}
-
-fn click(square: Square) {
-  if replace(edit @stroke, :lifted) != :dragged { editing.use_tool(square) }
 }
 
 table step_for(key: Str) -> (Int, Int)? {
@@ -77,7 +42,7 @@ pub view Canvas() {
     role="group"
     aria-label="The shop’s tiles"
     class.drawing={editing.tool is :route(_)}
-    on.pointermove={follow(event)}
+    on.pointermove={strokes.follow(event)}
   >
     <Scenery floor={floor} customers={editing.customers}/>
     <g aria-hidden="true">
@@ -124,29 +89,22 @@ view Fault() {
 }
 
 view SquareButton(square: Square, is_marked: Bool) {
-  point = middle(square)
   tile = editing.design.layout.tile_at(square)
 
-  <rect
+  <TileButton
+    cell={square}
+    is_tab_stop={square == @tab_stop}
     id="square-{square.x}-{square.y}"
     class="square"
-    x={point.x - 50}
-    y={point.y - 50}
-    width="100"
-    height="100"
-    role="button"
-    tabindex={if square == @tab_stop { 0 } else { -1 }}
     aria-label="{story.tile(square)}, {tile.label}{if is_marked { ", has a problem" } else { "" }}"
     on.focus={@tab_stop = square}
-    on.pointerdown={if event.button == 0 { @stroke = :pressed(square) }}
-    on.click={click(square)}
+    on.pointerdown={if event.button == 0 { strokes.press(square) }}
+    on.click={strokes.click(square)}
+    on.choose={editing.use_tool(square)}
     on.keydown.backspace.prevent={editing.step_back()}
-    on.keydown.enter.prevent={editing.use_tool(square)}
-    on.keydown.space.prevent={editing.use_tool(square)}
-    on.keydown={
-      if event.alt or event.ctrl or event.meta { return }
-      (across, down) = step_for(event.key) else return
-      event.prevent_default()
+    on.key={
+      (across, down) = step_for(value.key) else return
+      value.prevent_default()
       focus(Square.of(Cell { x: square.x + across, y: square.y + down }) else return)
     }
   />
