@@ -10,7 +10,7 @@ import ./editor/tools { Tools }
 import ./editor/visits { Visits }
 import ./keys
 import ./panels/counter { Counter }
-import ./panels/days { Days }
+import ./panels/days_dialog { Days }
 import ./panels/help { Help }
 import ./panels/ledger { Ledger }
 import ./panels/links { LinkNotice, ShareButton, ShareDialog }
@@ -18,8 +18,8 @@ import ./panels/roster { Roster }
 import ./panels/trace { Trace }
 import ./play/current
 import ./play/playback
+import ./rules/days { days }
 import ./rules/game { outcome }
-import ./rules/levels { levels }
 import ./rules/story
 import ./screens
 import ./shops
@@ -114,7 +114,7 @@ view Brief() {
 
   <section class="brief">
     <p class="day">
-      if screens.screen is :day(index) { "Day {index + 1} of {levels.size}" } else { "Your shop" }
+      if screens.screen is :day(index) { "Day {index + 1} of {days.size}" } else { "Your shop" }
     </p>
     <h2>{level.title}</h2>
     <p>{level.brief}</p>

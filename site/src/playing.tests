@@ -2,8 +2,8 @@
 import test_tabs { BrowserTab, css, wait }
 import ./editor/editor_steps { edit_shop, par, play_shop, put }
 import ./reading { due, news, stacks, trace_rows }
+import ./rules/days { days }
 import ./rules/design { Design, bare_shop, copy_of }
-import ./rules/levels { levels }
 import ./rules/playable { opening_of }
 import ./rules/samples { corner_shop, random_shop, tangled_shop }
 import ./rules/solver { solve }
@@ -70,7 +70,7 @@ test "stars and a game belong to the tiles and shoppers, and not to the title" {
 }
 
 test "an exact copy of a day shares neither stars nor a game with it" {
-  tab = open_tab_with([copy_of(levels[0])])
+  tab = open_tab_with([copy_of(days[0])])
   wait_turns(tab, 3)
   open_shop(tab, "Opening Time")
   expect_at_opening(tab, "2 4")

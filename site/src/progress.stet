@@ -1,10 +1,10 @@
 // What the browser remembers between visits.
 import json { Json }
 import storage
+import ./rules/days { days }
 import ./rules/game { Game, is_settled }
 import ./rules/kept
 import ./rules/level { Level }
-import ./rules/levels { levels }
 import ./rules/sitting { Sitting }
 
 type Stars = Int where 0 <= it <= 3
@@ -21,8 +21,8 @@ live saved = storage.slot("plenty-of-sugar", Progress {})
 
 pub fn stars_for(name: Str) -> Int { @saved.value.stars.get(name) else 0 }
 
-pub fn latest_level() -> Int {
-  levels.find_where(level => level.title == @saved.value.latest) else 0
+pub fn latest_day() -> Int {
+  days.find_where(day => day.title == @saved.value.latest) else 0
 }
 
 pub fn latest_shop() -> OpenShop? { @saved.value.shop }

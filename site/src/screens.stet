@@ -6,10 +6,10 @@ import ./play/current
 import ./play/playback
 import ./progress { OpenShop }
 import ./rules/code { name_of }
+import ./rules/days { days }
 import ./rules/design { Design }
 import ./rules/game { is_settled }
 import ./rules/level { Level }
-import ./rules/levels { levels }
 import ./searching
 import ./session
 import ./shops
@@ -31,7 +31,7 @@ pub fn Screen.shop_id(self) -> Int? {
 }
 
 // The day that's open, or else the last that was.
-pub var last_day = progress.latest_level()
+pub var last_day = progress.latest_day()
 
 // This is a day, a shop or an editor. The other two screens are waits, which only hide it.
 var opened = Screen.day(@last_day)
@@ -47,8 +47,8 @@ pub live screen = if address.asks_to_open {
 
 pub fn open_day(index: Int) {
   @last_day = index
-  progress.record_visit(levels[index].title)
-  show_game(:day(index), levels[index].title, levels[index])
+  progress.record_visit(days[index].title)
+  show_game(:day(index), days[index].title, days[index])
 }
 
 // A shop that can't be played opens in the editor, which says why.

@@ -26,26 +26,22 @@ pub fn close_offer() {
 }
 
 // What became of the latest link, if it didn't open its shop.
-pub type Outcome = refused | under_days(id: Int)
+pub type Notice = refused | under_days(id: Int)
 
-pub var outcome: Outcome? = none
+pub var notice: Notice? = none
 
-pub fn dismiss_notice() { @outcome = none }
+pub fn dismiss_notice() { @notice = none }
 
 task open_link {
   run while address.has_link
   restart on address.code
 
-  @outcome = none
+  @notice = none
   if await playable_shop_in(address.code) is some(design) {
     id = shops.find(design) else shops.add(design)
-    if screens.screen == :checking_link {
-      screens.open_shop(id)
-    } else {
-      @outcome = :under_days(id)
-    }
+    if screens.screen == :checking_link { screens.open_shop(id) } else { @notice = :under_days(id) }
   } else {
-    @outcome = :refused
+    @notice = :refused
   }
 
   // Otherwise a reload would open the link again, and not what was last open.

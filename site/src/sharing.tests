@@ -119,7 +119,7 @@ test "while a link is checked, no board is on show, and the keys leave the last 
 
 test "an editor that's opened during a link's check stays open, and keeps the focus" {
   set_time_limit(120s)
-  (shop, notice, titles) = each(
+  (shop, words, titles) = each(
     (knotty_shop(), "“Knotty”, from that link, is under Days.", "Corner Shop/Knotty"),
     (tangled_shop(), refusal, "Corner Shop"),
   )
@@ -130,7 +130,7 @@ test "an editor that's opened during a link's check stays open, and keeps the fo
   wait(1s)
   expect tab.is_visible("Editing your shop") and tab.is_focused("Title")
   for key in ["h", "o", "p"] { tab.press(key) }
-  expect tab.value("Title") == "Corner Shop" and tab.is_visible(notice)
+  expect tab.value("Title") == "Corner Shop" and tab.is_visible(words)
   expect your_shops(tab) == titles.split('/').list().map(title => "{title}, 0 of 3 stars")
   tab.reload()
   expect tab.value("Title") == "Corner Shop" and tab.count(css(".notice")) == 0

@@ -3,8 +3,8 @@
 import random
 import test_tabs { BrowserTab, css, open_tab, wait }
 import ./reading { news, trace_rows }
+import ./rules/days { days }
 import ./rules/game { Game, is_settled, outcome }
-import ./rules/levels { levels }
 import ./rules/solver { best_play }
 import ./rules/story
 import ./steps { handle, make_move, open_day }
@@ -14,7 +14,7 @@ with test_tabs
 // Days count from 0 here. `offer` is the game that Undo would bring back after a restart.
 data Player { games: List<Game>, stars: List<Int>, day: Int = 0, offer: Game? = none }
 
-fn opening(day: Int) -> Game { Game(Frozen.of(levels[day])) }
+fn opening(day: Int) -> Game { Game(Frozen.of(days[day])) }
 
 fn Player.game(self) -> Game { @games[@day] }
 
@@ -70,8 +70,8 @@ test "no slip, reload or change of day loses a game or a star" {
   set_time_limit(120s)
   var rng = random.new(each(1, 2, 3, 4))
   var player = Player {
-    games: List.filled_by(levels.size, opening),
-    stars: List.filled(levels.size, 0),
+    games: List.filled_by(days.size, opening),
+    stars: List.filled(days.size, 0),
   }
 
   tab = open_tab("/")

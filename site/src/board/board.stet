@@ -12,7 +12,7 @@ import ./hint { HintArrow }
 import ./layout { frame, is_next_in, place_of }
 import ./routes { Routes, Stops }
 import ./scenery { Scenery }
-import ./sightlines { BlindSpots, Foresight, Outlook, Sightlines, glance_in }
+import ./sightlines { BlindSpots, Foresight, ViewFrom, Sightlines, glance_in }
 
 // In a small window, the panels that ask things of the board may be a long way from it.
 pub fn bring_into_view() { Window.scroll_into_view("board") }
@@ -37,8 +37,8 @@ pub view Board() {
     <g class="actors" aria-hidden="true">
       <g class="markings" class.faded={is_panic}><Routes shop={shop}/></g>
       <Stock shelves={arranged.shelves} screens={arranged.screens}/>
-      if watching.viewpoint is some(eye) {
-        <Outlook shop={shop} eye={eye} is_alarming={watching.prospect?.is_alarming() else false}/>
+      if watching.eye is some(eye) {
+        <ViewFrom shop={shop} eye={eye} is_alarming={watching.prospect?.is_alarming() else false}/>
       } else if glance_in(scene) is some(glance) {
         if glance.is_alarming { <BlindSpots shop={shop} eye={glance.eye}/> }
         <Sightlines glance={glance}/>
@@ -46,7 +46,7 @@ pub view Board() {
       for who, shopper in shop.shoppers key who {
         <Walker shop={shop} who={who}><Lady who={who} shopper={shopper}/></Walker>
       }
-      if forecast is some(next) and watching.viewpoint is none { <Foresight forecast={next}/> }
+      if forecast is some(next) and watching.eye is none { <Foresight forecast={next}/> }
       <Flight key={scene.event} scene={scene}/>
       if hinting.hint is some(:best(move)) { <HintArrow shop={shop} move={move}/> }
       // What has to be read is drawn over everything that stands in the shop.
@@ -54,7 +54,7 @@ pub view Board() {
       <g class="markings" class.faded={is_panic and playback.is_rolling}><Stops shop={shop}/></g>
       for who, shopper in shop.shoppers key who {
         <Walker shop={shop} who={who}>
-          <Thought enough={shop.level.customers[who].enough} shopper={shopper}/>
+          <Thought needs={shop.level.customers[who].needs} shopper={shopper}/>
         </Walker>
       }
       <Load/>

@@ -2,8 +2,8 @@
 import random
 import test_tabs { BrowserTab, css, open_tab, wait }
 import ../reading { lines_from, lines_in, tiles_under, trace_rows }
+import ../rules/days { days }
 import ../rules/game { Game, is_settled, outcome }
-import ../rules/levels { levels }
 import ../rules/model { is_touched_on_foot }
 import ../rules/shop { Shop }
 import ../rules/turn { Scene }
@@ -16,7 +16,7 @@ const racks = ".rack:has(~ g .rack-back)"
 
 // Where there's a screen, it's moved on the first turn and on every third after that.
 fn play_carelessly(tab: BrowserTab, day: Int) -> Game {
-  var game = Game(Frozen.of(levels[day - 1])), rng = random.new(u32(day))
+  var game = Game(Frozen.of(days[day - 1])), rng = random.new(u32(day))
   open_day(tab, day)
   while outcome(game.shop) == :open and not is_settled(game.shop) {
     choices = game.shop.legal_moves().filter(move => match move {
@@ -84,7 +84,7 @@ fn expect_to_point_to_her_sight(tab: BrowserTab, scene: Scene, who: Int) {
       "{shop.shoppers[owner].basket} bags in {shop.level.customers[owner].name}’s basket, and panics!",
     )
     :panicked(_, _) =>
-      (shelves.map(it => it.cell), "{count} of the {her.enough} bags she hoped for, and panics!")
+      (shelves.map(it => it.cell), "{count} of the {her.needs} bags she hoped for, and panics!")
     else => (shelves.map(it => it.cell), "{count} bags, which is plenty.")
   }
 

@@ -29,8 +29,8 @@ path { stroke-linecap: round; stroke-linejoin: round; }
 .wicker { fill: #e0b068; stroke: #8a5d24; stroke-width: 2; }
 
 .bubble { fill: white; stroke: var(--coat); stroke-width: 2.5; }
-.hope { fill: #2b2018; font-size: 23px; }
-.hope.two-digits { font-size: 18px; translate: -1.5px -1.5px; }
+.need { fill: #2b2018; font-size: 23px; }
+.need.two-digits { font-size: 18px; translate: -1.5px -1.5px; }
 .burst { fill: var(--alarm); stroke: white; stroke-width: 2; }
 .exclamation { fill: white; font-size: 23px; }
 

@@ -112,8 +112,8 @@ view Basket(bags: Int) {
   <path class="wicker" d="M-19 0H19L15 17H-15ZM-17 8H17M-6 0V17M6 0V17"/>
 }
 
-// How many bags she hopes to see, or that she's past hoping.
-pub view Thought(enough: Int, shopper: Shopper) {
+// How many bags she needs to see, or that she has panicked.
+pub view Thought(needs: Int, shopper: Shopper) {
   if shopper.is_worried {
     <g transform="translate(32 -40)">
       <path
@@ -126,7 +126,7 @@ pub view Thought(enough: Int, shopper: Shopper) {
     <g transform="translate(36 -44)">
       <circle class="bubble" cx="-12" cy="22" r="4"/>
       <rect class="bubble" x="-23" y="-16" width="50" height="32" rx="16"/>
-      <text class="hope" class.two-digits={enough > 9} x="-7" y="8">"{enough}"</text>
+      <text class="need" class.two-digits={needs > 9} x="-7" y="8">"{needs}"</text>
       <g transform="translate(12 0) scale(0.65)"><Bag/></g>
     </g>
   }

@@ -1,5 +1,5 @@
 import test_tabs { BrowserTab, css, open_tab }
-import ../rules/levels { levels }
+import ../rules/days { days }
 import ../steps { open_day }
 
 with test_tabs
@@ -35,7 +35,7 @@ test "the arrows go round from a route's first tile to its last, but not with Ct
 test "on every day, the keys can choose every tile that the mouse can" {
   set_time_limit(120s)
   tab = open_tab("/")
-  open_day(tab, each(1..=levels.size))
+  open_day(tab, each(1..=days.size))
   tab_to_the_routes(tab)
 
   tiles = tab.count(css(".aisle"))

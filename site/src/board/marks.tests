@@ -2,8 +2,8 @@
 import test_tabs { BoundingBox, BrowserTab, css, open_tab, wait }
 import ../editor/editor_steps { edit_shop, square, what_is_on }
 import ../reading { due, tiles_under }
+import ../rules/days { days }
 import ../rules/game { Game, is_settled, outcome }
-import ../rules/levels { levels }
 import ../rules/samples { long_queue, made_nervous, shop_of, tile, visit }
 import ../rules/shop { Move, Shop }
 import ../rules/solver { best_play }
@@ -52,7 +52,7 @@ test "every tag and number can be read as days 9 and 12 open" {
   open_day(tab, day)
   wait(1s)
   expect tab.count(css(".stop")) == tags
-  expect_nothing_over(tab, ".stop rect, .hope")
+  expect_nothing_over(tab, ".stop rect, .need")
 }
 
 test "when seven will stop at one tile, the list has all their tags, and the board the soonest" {
@@ -61,7 +61,7 @@ test "when seven will stop at one tile, the list has all their tags, and the boa
   expect tab.texts(css(".score dd"))[1] == "1 move, no panic"
   expect due(tab) == List.filled_by(7, who => "in {7 + who}")
   expect tab.texts(css(".stop")) == due(tab)[..5]
-  expect_nothing_over(tab, ".stop rect, .hope")
+  expect_nothing_over(tab, ".stop rect, .need")
   for at, words in boxes(tab, ".stop text") {
     expect is_within(words, boxes(tab, ".stop rect")[at])
   }
@@ -72,8 +72,8 @@ test "a need of two digits can be read in its bubble" {
   for who in 0..2 { shop.apply(:set_need(who, 12 - 2 * who)) }
   tab = open_tab_with([shop])
   open_shop(tab, "Long Queue")
-  expect tab.texts(css(".hope"))[..2] == ["12", "10"]
-  expect_nothing_over(tab, ".hope")
+  expect tab.texts(css(".need"))[..2] == ["12", "10"]
+  expect_nothing_over(tab, ".need")
 }
 
 test "on day 4, Ada's red outline is under her shelf's count, in her view and in the replay" {
@@ -108,7 +108,7 @@ test "Gwen's route ends on the board" {
 }
 
 fn expect_marks_to_be_clear(tab: BrowserTab, shop: Shop) {
-  expect_nothing_over(tab, ".stop rect, .hope")
+  expect_nothing_over(tab, ".stop rect, .need")
   expect_counts_to_be_clear(tab)
   expect tab.count(css(".faded .stop")) == 0
 
@@ -120,8 +120,8 @@ fn expect_marks_to_be_clear(tab: BrowserTab, shop: Shop) {
 
 test "whenever the shop stands still, nothing is over a tag, a bubble's number or a count" {
   set_time_limit(120s)
-  day = each(1..=levels.size)
-  var game = Game(Frozen.of(levels[day - 1]))
+  day = each(1..=days.size)
+  var game = Game(Frozen.of(days[day - 1]))
   tab = open_tab("/")
   open_day(tab, day)
 
@@ -138,7 +138,7 @@ test "whenever the shop stands still, nothing is over a tag, a bubble's number o
 
 test "nothing is over a tag, a number or a count in a paused replay, with or without a view" {
   set_time_limit(120s)
-  var game = Game(Frozen.of(levels[11]))
+  var game = Game(Frozen.of(days[11]))
   for _ in 0..6 { game.play(:wait) }
   tab = open_tab("/")
   open_day(tab, 12)
@@ -154,11 +154,11 @@ test "nothing is over a tag, a number or a count in a paused replay, with or wit
 
 test "on every day, no view, hint or aimed move draws over a shelf's count" {
   set_time_limit(120s)
-  day = each(1..=levels.size)
+  day = each(1..=days.size)
   tab = open_tab("/")
   open_day(tab, day)
-  shelves = levels[day - 1].floor.shelves
-  for who in 0..levels[day - 1].customers.size {
+  shelves = days[day - 1].floor.shelves
+  for who in 0..days[day - 1].customers.size {
     choose_shopper(tab, who)
     wait(250ms)
     expect_counts_to_be_clear(tab)
@@ -194,7 +194,7 @@ test "in the editor, no route, problem's mark or focus ring is over a shelf's co
 
 test "on every day, each route ends on the mat at her own door" {
   tab = open_tab("/")
-  for index, level in levels {
+  for index, level in days {
     open_day(tab, index + 1)
     (board, mats) = (tab.bounding_box(css("#board")), boxes(tab, ".mat"))
     doors = tiles_under(tab, ".mat")

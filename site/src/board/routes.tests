@@ -5,10 +5,10 @@ import ../steps { open_day, wait_turns }
 
 with test_tabs
 
-test "each shopper has her own hope, and a tag on the tile where she'll next count" {
+test "each shopper has her own need, and a tag on the tile where she'll next count" {
   tab = open_tab("/")
   open_day(tab, 9)
-  expect tab.texts(css(".walker.who-0 .hope, .walker.who-1 .hope")) == ["8", "6"]
+  expect tab.texts(css(".walker.who-0 .need, .walker.who-1 .need")) == ["8", "6"]
   expect news(tab) == [8, 6, 8, 6, 5].map(bags => "Needs to see {bags} bags")
 
   // Ada starts beside a shelf, but nobody looks before the first step.

@@ -90,7 +90,7 @@ pub view Foresight(forecast: Forecast) {
 }
 
 // What anyone would see who stood at `eye`.
-pub view Outlook(shop: Shop, eye: Cell, is_alarming: Bool) {
+pub view ViewFrom(shop: Shop, eye: Cell, is_alarming: Bool) {
   <BlindSpots shop={shop} eye={eye}/>
   <Sightlines
     glance={Glance { eye, targets: shelf_cells(shop.shelves_in_sight(eye)), is_alarming }}

@@ -1,4 +1,4 @@
-import ../rules/levels { levels }
+import ../rules/days { days }
 import ../rules/playable { opening_of }
 import ../rules/samples { long_queue, random_shop }
 import ../rules/stops { next_stop }
@@ -8,7 +8,7 @@ import ./layout { cell_at }
 // tries every board that there can be.
 test "on every turn of every day, any of the tags have room, and no tag or bubble meets another" {
   set_time_limit(120s)
-  var shop = Shop(Frozen.of(levels[each(0..levels.size)]))
+  var shop = Shop(Frozen.of(days[each(0..days.size)]))
   while shop.level.customers.any(her => not her.has_left_by(shop.turn)) {
     for stops in subsets(shop.everyone().filter_map(who => next_stop(shop, who))) {
       tags = place(shop, stops)

@@ -2,8 +2,8 @@
 import test_tabs { BrowserTab, css, open_tab, wait }
 import ../reading { due }
 import ../rules/code { design_in }
+import ../rules/days { days }
 import ../rules/design { Design, copy_of }
-import ../rules/levels { levels }
 import ../rules/samples { corner_shop }
 import ../steps { expect_to_fit, open_tab_with }
 import ./editor_steps { edit_shop, new_shop, par, put, square }
@@ -81,7 +81,7 @@ test "Corner Shop can be built and opened by keys alone" {
 test "the editor, a shop's game and their dialogs fit any window from 320 wide" {
   set_time_limit(120s)
   title = "W".repeat(30)
-  var shop = Design { ..copy_of(levels[11]), title }
+  var shop = Design { ..copy_of(days[11]), title }
   shop.apply(:place(samples.tile(2, 1), :shelf_2))
   tab = open_tab_with([shop])
   edit_shop(tab, title)

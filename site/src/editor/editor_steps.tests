@@ -1,6 +1,6 @@
 // Steps that the editor's tests share. Tiles count from (1, 1), as a player's do.
 import test_tabs { BrowserTab, css, wait }
-import ../rules/levels { levels }
+import ../rules/days { days }
 
 pub fn square(column: Int, row: Int) -> Text { css("#square-{column - 1}-{row - 1}") }
 
@@ -11,7 +11,7 @@ pub fn new_shop(tab: BrowserTab) {
 
 pub fn copy_day(tab: BrowserTab, day: Int, is_by_touch: Bool = false) {
   press(tab, "Days", is_by_touch)
-  tab.type("Day to copy", "{day}. {levels[day - 1].title}")
+  tab.type("Day to copy", "{day}. {days[day - 1].title}")
   press(tab, "Copy day", is_by_touch)
 }
 

@@ -1,6 +1,6 @@
 import test_tabs { BrowserTab, css, open_tab, wait }
 import ../reading { news }
-import ../rules/levels { levels }
+import ../rules/days { days }
 import ../rules/samples { corner_shop, knottier_shop, knotty_shop, tangled_shop }
 import ../steps { open_day, open_tab_with }
 import ./editor_steps { copy_day, edit_shop, par, put, square }
@@ -60,7 +60,7 @@ test "a shop that nobody can win says so" {
 test "a copy of each day has its par, and changing the copy leaves the day alone" {
   set_time_limit(120s)
   tab = open_tab("/")
-  for index, day in levels {
+  for index, day in days {
     copy_day(tab, index + 1)
     expect tab.value("Title") == day.title and par(tab) == story.cost(day.par)
   }

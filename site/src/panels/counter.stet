@@ -5,8 +5,8 @@ import ../play/hand
 import ../play/hinting
 import ../play/playback
 import ../play/watching
+import ../rules/days { days }
 import ../rules/game { has_left_empty_handed }
-import ../rules/levels { levels }
 import ../rules/shop { Shop, on_shelves }
 import ../rules/story
 import ../screens
@@ -15,8 +15,8 @@ import ./plan { Stars }
 import ./replay { ReplayControls }
 
 live prompt: Text = if watching.prospect is some(prospect) {
-  story.outlook(playback.scene.shop, prospect)
-} else if watching.viewpoint is some(eye) {
+  story.prospect(playback.scene.shop, prospect)
+} else if watching.eye is some(eye) {
   bags = on_shelves(playback.scene.shop.shelves_in_sight(eye))
   "From there, a shopper can see {story.bags(bags)}."
 } else if playback.is_rolling or playback.is_replaying {
@@ -107,7 +107,7 @@ view Won(on.choose_day) {
       <button class="primary" on.click={screens.open_editor(id)}>
         <Icon name={icons.pencil}/>"Edit"
       </button>
-    } else if screens.screen is :day(index) and index + 1 < levels.size {
+    } else if screens.screen is :day(index) and index + 1 < days.size {
       <button class="primary" on.click={screens.open_day(index + 1)}>
         "Next day"<Icon name={icons.arrow_right}/>
       </button>

@@ -42,6 +42,6 @@ view Rule(text: Str, children: view()) {
 
 view Example(who: Int, shopper: Shopper) {
   <g class="who-{who}">
-    <Lady who={who} shopper={shopper}/><Thought enough={4} shopper={shopper}/>
+    <Lady who={who} shopper={shopper}/><Thought needs={4} shopper={shopper}/>
   </g>
 }

@@ -37,11 +37,11 @@ pub view ShareDialog() {
 pub view LinkNotice() {
   if address.has_link {
     <p class="notice alert" role="status">"Checking the shop in that link…"</p>
-  } else if sharing.outcome == :refused {
+  } else if sharing.notice == :refused {
     <div class="notice alert danger" role="alert">
       <span>"That link isn't a shop that can be played."</span><Dismiss/>
     </div>
-  } else if sharing.outcome is some(:under_days(id)) and shops.get(id) is some(design) {
+  } else if sharing.notice is some(:under_days(id)) and shops.get(id) is some(design) {
     <div class="notice alert" role="status">
       <span>"“{design.title}”, from that link, is under Days."</span><Dismiss/>
     </div>

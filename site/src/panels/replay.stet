@@ -1,4 +1,4 @@
-// The controls for going back over the day.
+// The controls for going back over the game.
 import icons { Icon }
 import ../play/playback
 import ../session

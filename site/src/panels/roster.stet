@@ -1,4 +1,4 @@
-// The day's shoppers, and how each of them is getting on.
+// The game's shoppers, and how each of them is getting on.
 import ../board/board
 import ../board/figures { Face }
 import ../play/watching

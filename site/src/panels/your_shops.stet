@@ -3,8 +3,8 @@ import icons { Icon }
 import widgets/dialog
 import ../progress
 import ../rules/code { name_of }
+import ../rules/days { days }
 import ../rules/design { Design, bare_shop, copy_of }
-import ../rules/levels { levels }
 import ../screens
 import ../shops
 import ./plan { Plan, Stars }
@@ -24,7 +24,7 @@ action ask_to_delete(id: Int, title: Str) {
 }
 
 pub view YourShops(on.choose) {
-  var day = screens.last_day
+  var day_to_copy = screens.last_day
 
   fn open_shop(id: Int) {
     screens.open_shop(id)
@@ -42,12 +42,12 @@ pub view YourShops(on.choose) {
     <header>
       <h2>"Your shops"</h2>
       <div class="copying">
-        <select aria-label="Day to copy" value={edit @day}>
-          for index, level in levels key index {
-            <option value={index}>"{index + 1}. {level.title}"</option>
+        <select aria-label="Day to copy" value={edit @day_to_copy}>
+          for index, day in days key index {
+            <option value={index}>"{index + 1}. {day.title}"</option>
           }
         </select>
-        <button on.click={start_from(copy_of(levels[@day]))}>
+        <button on.click={start_from(copy_of(days[@day_to_copy]))}>
           <Icon name={icons.copy_plus}/>"Copy day"
         </button>
       </div>

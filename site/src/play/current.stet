@@ -1,13 +1,13 @@
 // The game that's being played. It's saved whenever the player changes it.
 import ../progress
+import ../rules/days { days }
 import ../rules/level { Level }
-import ../rules/levels { levels }
 import ../rules/shop { Move }
 
 // What the game and its stars are kept under.
-pub var name: Text = levels[progress.latest_level()].title
+pub var name: Text = days[progress.latest_day()].title
 
-pub var sitting = progress.resume(@name, levels[progress.latest_level()])
+pub var sitting = progress.resume(@name, days[progress.latest_day()])
 pub live game = @sitting.game
 
 pub fn resume(name: Str, level: Level) {

@@ -9,7 +9,7 @@ pub type Watch = shopper(Int) | tile(Cell)
 pub var watched: Watch? = none
 
 // For a shopper, the view that matters is the one from her next shelf.
-pub live viewpoint: Cell? = match @watched {
+pub live eye: Cell? = match @watched {
   some(:shopper(who)) =>
     next_stop(playback.scene.shop, who)?.cell else playback.scene.shop.shoppers[who].cell
   some(:tile(cell)) => cell

@@ -1,6 +1,6 @@
+import ./days { days }
 import ./design { bare_shop, copy_of }
 import ./grid
-import ./levels { levels }
 import ./samples { corner_shop, made_nervous, random_shop, tile }
 
 test "a shop comes back from its code, finished or not" (seed: u32, title: Text) {
@@ -13,7 +13,7 @@ test "a shop comes back from its code, finished or not" (seed: u32, title: Text)
 }
 
 test "a code that's cut short anywhere is no shop" {
-  code = code_of(each(corner_shop(), copy_of(levels[11]), made_nervous(corner_shop(), [1])))
+  code = code_of(each(corner_shop(), copy_of(days[11]), made_nervous(corner_shop(), [1])))
   for size in 0..code.size { expect design_in(code[..size]) is none }
 }
 
@@ -83,4 +83,4 @@ test "a shop has a name for each choice of who's nervous" {
   expect Set.of(shops.map(shop => name_of(shop.layout))).size == 4
 }
 
-expect levels.all(day => not day.title.contains("/"))
+expect days.all(day => not day.title.contains("/"))

@@ -35,7 +35,8 @@ pub type Arrival = Int where 0 <= it <= last_arrival
 pub type Need = Int where 1 <= it <= greatest_need
 pub type Square = Cell where 0 <= it.x < columns and 0 <= it.y < rows
 
-// A shopper has no name of her own, but takes the one for her place in the list.
+// A shopper as the editor and a link have her, within limits that a Customer needn't keep. She has
+// no name of her own, but takes the one for her place in the list.
 pub data Visit { route: List<Square>, arrives: Arrival, needs: Need, is_nervous: Bool = false }
 
 // The tiles go a row at a time, from the top.
@@ -61,7 +62,7 @@ pub fn copy_of(day: Level) -> Design {
   visits = day.customers.map(her => Visit {
     route: her.route.map(cell => Square(cell)),
     arrives: her.arrives,
-    needs: her.enough,
+    needs: her.needs,
     is_nervous: her.is_nervous,
   })
 
@@ -94,7 +95,7 @@ pub fn Layout.customers(self) -> List<Customer> {
       name: names[who],
       route: route.map(square => Cell { x: square.x, y: square.y }),
       arrives,
-      enough: needs,
+      needs,
       is_nervous,
     }
   })

@@ -1,9 +1,9 @@
+import ./days { days }
 import ./level { route }
-import ./levels { levels }
 import ./samples { corner_shop, made_nervous, tile }
 
 test "a copy of a day has its title, its floor and its shoppers" {
-  day = levels[each(0..levels.size)]
+  day = days[each(0..days.size)]
   expect copy_of(day).level(day.par) == Level { ..day, brief: "" }
 }
 
@@ -27,7 +27,7 @@ test "Corner Shop can be built from a bare one" {
 test "the shoppers are named in order from Ada, whoever is removed" {
   var shop = corner_shop()
   shop.apply(:remove_shopper(0))
-  expect shop.layout.customers().map(her => (her.name, her.arrives, her.enough)) == [("Ada", 2, 3)]
+  expect shop.layout.customers().map(her => (her.name, her.arrives, her.needs)) == [("Ada", 2, 3)]
 }
 
 test "a shopper stays nervous when the one before her is removed, and a new one isn't" {
@@ -35,7 +35,7 @@ test "a shopper stays nervous when the one before her is removed, and a new one 
   shop.apply(:remove_shopper(0))
   shop.apply(:add_shopper)
   expect shop.layout.customers().map(her => her.is_nervous) == [true, false]
-  expect copy_of(shop.level(levels[0].par)) == shop
+  expect copy_of(shop.level(days[0].par)) == shop
 }
 
 test "a second till takes the place of the first" {

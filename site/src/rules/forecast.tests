@@ -1,9 +1,9 @@
 import ./game { Game }
 import ./samples { level_of, visit }
 
-fn summaries(top_row: Str, enough: Int) -> List<Text> {
+fn summaries(top_row: Str, needs: Int) -> List<Text> {
   var game =
-    Game(level_of("{top_row}/.....", [visit(1, 2, "RRRR", 0, enough), visit(1, 2, "RRRR", 1, 1)]))
+    Game(level_of("{top_row}/.....", [visit(1, 2, "RRRR", 0, needs), visit(1, 2, "RRRR", 1, 1)]))
   var found = List<Text>()
   for _ in 0..6 {
     found.push(Forecast(game.shop, :wait).summary().replace("If you wait, ", ""))

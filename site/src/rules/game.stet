@@ -70,7 +70,7 @@ pub fn is_settled(shop: Shop) -> Bool {
   panics(later) == panics(shop)
 }
 
-// This does nothing if the move isn't allowed, or the day is over.
+// This does nothing if the move isn't allowed, or the game is over.
 pub fn Game.play(edit self, move: Move) {
   spec is_taken = outcome(old @shop) == :open and (old @shop).allows(move)
   claim if is_taken { @moves == old @moves + [move] } else { identical(self, old self) }
@@ -140,7 +140,7 @@ pub fn Game.stars(self) -> Int {
   if cost <= par { 3 } else if cost.panics <= par.panics { 2 } else { 1 }
 }
 
-// The stars that a settled day will end with, or none while the grocer has something to decide.
+// The stars that a settled game will end with, or none while the grocer has something to decide.
 pub fn Game.assured_stars(self) -> Int? {
   if not is_settled(@shop) { return none }
   var later = copy self

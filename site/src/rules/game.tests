@@ -1,5 +1,5 @@
 import random
-import ./levels { levels }
+import ./days { days }
 import ./model { Model }
 import ./samples { days_and_variations, hidden_stock, random_shop, tile, with_nerves }
 import ./shop { on_shelves }
@@ -12,7 +12,7 @@ fn played(moves: [Move]) -> Game {
 
 fn played_out(moves: [Move]) -> Game { played(moves + List.filled(20, Move.wait)) }
 
-fn day(number: Int) -> Game { Game(Frozen.of(levels[number - 1])) }
+fn day(number: Int) -> Game { Game(Frozen.of(days[number - 1])) }
 
 fn has_looked(game: Game, who: Int) -> Bool {
   game.scenes.any(scene => scene.event == :reassured(who) or scene.is_panic_of(who))
@@ -24,7 +24,7 @@ test "nobody looks before the first step, even if she starts beside a shelf" {
   var game = day(number)
   start = game.shop.shoppers[who].cell else panic("she isn't in the shop")
   expect game.shop.shelf_beside(start) is not none
-  expect on_shelves(game.shop.shelves_in_sight(start)) < game.shop.level.customers[who].enough
+  expect on_shelves(game.shop.shelves_in_sight(start)) < game.shop.level.customers[who].needs
   expect game.scenes.map(scene => scene.event) == [:opened]
 
   game.play(:wait)
@@ -106,7 +106,7 @@ test "a game agrees with a plain model of the rules, and undo retraces it" (seed
   var rng = random.new(seed)
   own_shop = random_shop(seed, 1 + seed % 5, seed % 4, 1 + seed % 6)
   own_level = own_shop.level(Cost { panics: 0, moves: 1 })
-  nervous_levels = [own_level, levels[seed % 12]].map(level => with_nerves(level, seed))
+  nervous_levels = [own_level, days[seed % 12]].map(level => with_nerves(level, seed))
   for level in days_and_variations(seed) + [own_level] + nervous_levels {
     var game = Game(Frozen.of(level)), model = Model(level)
     var decisions = List<Game>(), assured = List<Int>()

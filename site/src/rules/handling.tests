@@ -1,8 +1,8 @@
-import ./levels { levels }
+import ./days { days }
 import ./samples { level_of, tile }
 
 test "every legal move can be made by pointing at its two tiles" {
-  shop = Shop(Frozen.of(levels[each(0..levels.size)]))
+  shop = Shop(Frozen.of(days[each(0..days.size)]))
   for move in shop.legal_moves() {
     (from, to) = ends(shop, move) else continue
     expect can_lift(shop, from) and move_between(shop, from, to) == move

@@ -5,8 +5,8 @@ import ./samples { days_and_variations, hidden_stock }
 test "a game comes back as it was, after every turn" (seed: u32) {
   set_time_limit(120s)
   var rng = random.new(seed)
-  days = days_and_variations(seed)
-  opening = Game(Frozen.of(days[rng.below(days.size)]))
+  levels = days_and_variations(seed)
+  opening = Game(Frozen.of(levels[rng.below(levels.size)]))
   var game = copy opening
   while outcome(game.shop) == :open {
     moves = game.shop.legal_moves()

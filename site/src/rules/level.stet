@@ -1,4 +1,5 @@
-// A level is a shop as it stands at opening time, and the customers who'll come that day.
+// A level is a shop as it stands at opening time, and the customers who'll come. It may be one of
+// the twelve days, or be made from a shop of the player's own, and the rules don't know which.
 import ./grid { Cell }
 
 pub const shelf_capacity = 6
@@ -6,17 +7,17 @@ pub const shelf_capacity = 6
 pub type Bags = Int where 0 <= it <= shelf_capacity
 pub data Shelf { cell: Cell, bags: Bags }
 
-// She stands on the first tile of her route on the turn that she `arrives`. `enough` is how many
+// She stands on the first tile of her route on the turn that she `arrives`. `needs` is how many
 // bags she has to see to stay calm. If she's nervous, a bare shelf frightens her too.
 pub data Customer {
   name: Text,
   route: List<Cell>,
   arrives: Int,
-  enough: Int,
+  needs: Int,
   is_nervous: Bool = false,
 }
 
-// What a day cost the grocer. Fewer panics is better, and then fewer moves.
+// What a game cost the grocer. Fewer panics is better, and then fewer moves.
 pub data Cost { panics: Int, moves: Int }
 pub Cost is Ordered
 

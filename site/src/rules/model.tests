@@ -107,7 +107,7 @@ fn Model.fright(self, who: Int) -> Cause? {
   if @shoppers[who].basket > 0 { return none }
   her = @level.customers[who]
   seen = @shelves.filter(shelf => @sees(eye, shelf.cell))
-  if @shelf_by(who) is not none and seen.sum(shelf => shelf.bags) < her.enough {
+  if @shelf_by(who) is not none and seen.sum(shelf => shelf.bags) < her.needs {
     return :few_bags(seen)
   }
 

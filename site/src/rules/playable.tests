@@ -1,5 +1,5 @@
+import ./days { days }
 import ./design { copy_of }
-import ./levels { levels }
 import ./samples { corner_shop, knottier_shop, knotty_shop, long_queue, tile }
 import ./solver { solve }
 import ./story
@@ -34,13 +34,13 @@ test "with one shelf, Ada has to see all that she needs" {
 }
 
 test "a copy of each day has that day's par" {
-  day = levels[each(0..levels.size)]
+  day = days[each(0..days.size)]
   expect par_of(copy_of(day)) == story.cost(day.par)
 }
 
 test "day 12's par follows what Gwen needs" {
   (needs, par) = each((3, "6 moves, no panic"), (4, "5 moves, 1 panic"))
-  var shop = copy_of(levels[11])
+  var shop = copy_of(days[11])
   shop.apply(:set_need(6, needs))
   expect par_of(shop) == par
 }

@@ -1,5 +1,5 @@
+import ./days { days }
 import ./design { Design, bare_shop, copy_of }
-import ./levels { levels }
 import ./samples { corner_shop, shop_of, tile, visit }
 
 fn problems_in(shop: Design) -> List<Problem> {
@@ -13,7 +13,7 @@ expect said_of(bare_shop()) == ["The shop needs a shopper."]
 expect said_of(corner_shop()) == []
 
 test "none of the twelve days has a problem" {
-  expect said_of(copy_of(levels[each(0..levels.size)])) == []
+  expect said_of(copy_of(days[each(0..days.size)])) == []
 }
 
 test "every problem is listed, with its shopper and its tile" {

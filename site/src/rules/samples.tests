@@ -1,10 +1,10 @@
-// Shops and levels that the tests share, and the means to write more. Their tiles count from (1,
-// 1), as a player's do.
+// Shops and levels that the tests share, and the means to write more.
+// Their tiles count from (1, 1), as a player's do.
 import random
+import ./days { days }
 import ./design { Design, Tile, bare_shop, copy_of, names, squares }
 import ./grid { Cell }
 import ./level { Cost, Customer, Level, floor_plan, route }
-import ./levels { levels }
 import ./problems { has_room_for_door, problems }
 import ./shop { Shop }
 
@@ -19,13 +19,7 @@ pub fn visit(
   needs: Int,
   is_nervous: Bool = false,
 ) -> Customer {
-  Customer {
-    name: "",
-    route: route(column - 1, row - 1, steps),
-    arrives,
-    enough: needs,
-    is_nervous,
-  }
+  Customer { name: "", route: route(column - 1, row - 1, steps), arrives, needs, is_nervous }
 }
 
 // The plan's rows have a slash between them. A level needn't keep to the editor's size or limits.
@@ -63,13 +57,13 @@ pub fn hidden_stock() -> Frozen<Level> {
 // but often wins one of those.
 pub fn days_and_variations(seed: u32) -> List<Level> {
   var rng = random.new(seed)
-  var varied = copy levels
+  var varied = copy days
   for edit level in varied {
     for edit shelf in level.floor.shelves { shelf.bags = 2 + rng.below(5) }
-    for edit customer in level.customers { customer.enough = rng.below(7) }
+    for edit customer in level.customers { customer.needs = rng.below(7) }
   }
 
-  levels + varied
+  days + varied
 }
 
 pub fn corner_shop() -> Design {

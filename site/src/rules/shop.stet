@@ -17,6 +17,7 @@ pub type Cause =
   | hoard(owner: Int)
   | bare_shelves(shelves: List<Shelf>)
 
+// How a level's Customer is getting on, which is all that changes about her during a game.
 // `cell` is none while she's outside. Her bags go from `basket` to `bought` when she leaves.
 pub data Shopper { cell: Cell?, basket: Int = 0, bought: Int = 0, is_worried: Bool = false }
 
@@ -186,7 +187,7 @@ pub spec fn Shop.bare_shelves_seen_near(self, eye: Cell) -> [Shelf] {
   )
 }
 
-pub fn Shop.bare_shelves_near(self, eye: Cell) -> List<Shelf> {
+pub fn Shop.bare_shelves_in_sight_near(self, eye: Cell) -> List<Shelf> {
   claim result == @bare_shelves_seen_near(eye)
 
   @shelves.filter(
@@ -231,7 +232,7 @@ pub spec fn Shop.shows(self, who: Int, cause: Cause) -> Bool {
   match cause {
     :few_bags(shelves) => @has_reason_to_count(who)
       and shelves == @shelves.filter(shelf => @has_clear_line(eye, shelf.cell))
-      and shelves.sum(shelf => shelf.bags) < customer.enough
+      and shelves.sum(shelf => shelf.bags) < customer.needs
     :hoard(owner) => owner != who
       and @shoppers.get(owner) is some(other)
       and other.basket >= 2
@@ -260,11 +261,11 @@ fn Shop.cause_for_alarm(self, who: Int) -> Cause? {
   customer = @level.customers[who]
   if @is_counting(who) {
     shelves = @shelves_in_sight(eye)
-    if on_shelves(shelves) < customer.enough { return :few_bags(shelves) }
+    if on_shelves(shelves) < customer.needs { return :few_bags(shelves) }
   }
 
   if not customer.is_nervous or @shoppers[who].has_sugar() { return none }
-  bare = @bare_shelves_near(eye)
+  bare = @bare_shelves_in_sight_near(eye)
   if bare.is_empty() { none } else { :bare_shelves(bare) }
 }
 

@@ -22,9 +22,9 @@ test "a screen goes only to a free stand" {
 }
 
 // Ada has just stepped under the plan's second column, and Bea is in the doorway behind her.
-fn after_one_step(top_row: Str, enough: Int) -> Shop {
+fn after_one_step(top_row: Str, needs: Int) -> Shop {
   var shop =
-    Shop(level_of("{top_row}/.....", [visit(1, 2, "RRRR", 0, enough), visit(1, 2, "RRRR", 1, 1)]))
+    Shop(level_of("{top_row}/.....", [visit(1, 2, "RRRR", 0, needs), visit(1, 2, "RRRR", 1, 1)]))
   shop.walk()
   shop
 }

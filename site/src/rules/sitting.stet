@@ -1,4 +1,4 @@
-// A day's game, from when the player opens that day until she leaves it.
+// The game of a day or a shop, from when the player opens that until she leaves it.
 import ./game { Game, is_settled }
 import ./kept
 import ./level { Level }
@@ -17,7 +17,7 @@ pub type Sitting { opening: Game, pub readonly game: Game, abandoned: Game? = no
       and @opening.after_all(game.moves) == game
   }
 
-// `text` is what was kept of this day's game, if anything.
+// `text` is what was kept of this level's game, if anything.
 pub fn Sitting.new(level: Frozen<Level>, text: Str?) -> Sitting {
   claim result.game.shop.level == level and result.abandoned is none
 

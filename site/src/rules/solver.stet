@@ -17,7 +17,7 @@ data Line { shop: Shop, moves: List<Move>, cost: Cost }
 // `tried` has the lowest cost at which the shoppers have been let loose on each arrangement.
 type Search { lines: Heap<Line> = Heap(), tried: Map<Text, Cost> = Map() }
 
-// The move for each turn from here on, or none if the day can no longer be won.
+// The move for each turn from here on, or none if the game can no longer be won.
 pub fn best_play(shop: Shop, limit: Int = most_positions) -> List<Move>? {
   var search = Search {}
   search.add(Line { shop, moves: [], cost: Cost { panics: panics(shop), moves: 0 } })

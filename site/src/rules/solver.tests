@@ -1,9 +1,9 @@
 import random
+import ./days { days }
 import ./design { Design }
 import ./game { Game }
 import ./grid { Cell }
 import ./level { Bags, Customer, Level, Shelf }
-import ./levels { levels }
 import ./model { Model }
 import ./samples {
   hidden_stock, knottier_shop, level_of, random_shop, shop_of, tangled_shop, visit, with_nerves,
@@ -49,7 +49,7 @@ test "the search agrees with trying every game" (left: Bags, right: Bags, ada: B
 
 // If it did, the search would skip one of them, and a par or a hint could be wrong.
 test "the search never mistakes one position for another" {
-  level = Frozen.of(levels[each(0..levels.size)])
+  level = Frozen.of(days[each(0..days.size)])
   var rng = random.new(1), seen = Map<Text, Shop>()
   for _ in 0..200 {
     var shop = Shop(level)
@@ -137,7 +137,7 @@ test "a shopper who passes no shelf ends the search at once" {
 test "no day has as many positions as the limit" {
   set_time_limit(120s)
   var search = Search {}
-  opening = Shop(Frozen.of(levels[each(0..levels.size)]))
+  opening = Shop(Frozen.of(days[each(0..days.size)]))
   search.add(Line { shop: opening, moves: [], cost: Cost { panics: 0, moves: 0 } })
   while search.lines.pop(is_more_promising) is some(line) {
     if outcome(line.shop) == :won { continue }

@@ -31,6 +31,10 @@ pub fn next_stop(shop: Shop, who: Int) -> Stop? {
 
 // What a shopper would count at her next shelf, if nothing were moved or taken first. If she's
 // nervous and would see a bare shelf by then, `bare_in` is in how many turns.
+//
+// A view is less than this. It's just what's in sight from a tile, its `eye`, and any shopper or
+// tile has one. Only a calm shopper with a count to come has a prospect too, which gives her view
+// its words and its color.
 pub data Prospect { who: Int, eye: Cell, turns: Int, bags: Int, needs: Int, bare_in: Int? }
 
 pub fn Prospect.is_too_few(self) -> Bool { @bags < @needs }
@@ -102,7 +106,7 @@ pub fn prospect_of(shop: Shop, who: Int) -> Prospect? {
   bags = on_shelves(shop.shelves_in_sight(eye))
   customer = shop.level.customers[who]
   bare_in = if customer.is_nervous { turns_to_bare_shelf(shop, customer, turns) } else { none }
-  Prospect { who, eye, turns, bags, needs: customer.enough, bare_in }
+  Prospect { who, eye, turns, bags, needs: customer.needs, bare_in }
 }
 
 fn turns_to_bare_shelf(shop: Shop, customer: Customer, within: Int) -> Int? {
@@ -115,7 +119,7 @@ fn turns_to_bare_shelf(shop: Shop, customer: Customer, within: Int) -> Int? {
 
   for turns in 1..=within {
     cell = customer.cell_on(shop.turn + turns) else continue
-    if not shop.bare_shelves_near(cell).is_empty() { return turns }
+    if not shop.bare_shelves_in_sight_near(cell).is_empty() { return turns }
   }
 
   none

@@ -35,7 +35,7 @@ pub fn bags_in_sight(shop: Shop, who: Int) -> Int {
 pub fn sight(shop: Shop, who: Int, cause: Cause) -> Text {
   match cause {
     :few_bags(shelves) =>
-      "{on_shelves(shelves)} of the {bags(shop.level.customers[who].enough)} she hoped for"
+      "{on_shelves(shelves)} of the {bags(shop.level.customers[who].needs)} she hoped for"
     :hoard(owner) => "{shop.shoppers[owner].basket} bags in {name(shop, owner)}’s basket"
     :bare_shelves(_) => "a bare shelf"
   }
@@ -56,10 +56,10 @@ pub fn caption(scene: Scene) -> Text {
   }
 }
 
-pub fn outlook(shop: Shop, prospect: Prospect) -> Text {
-  her = name(shop, prospect.who)
-  count = "From her next shelf, {her} can see {bags(prospect.bags)}, and needs {prospect.needs}."
-  turns = prospect.bare_in else return count
+pub fn prospect(shop: Shop, ahead: Prospect) -> Text {
+  her = name(shop, ahead.who)
+  count = "From her next shelf, {her} can see {bags(ahead.bags)}, and needs {ahead.needs}."
+  turns = ahead.bare_in else return count
   "{count} She will see a bare shelf in {turns.with_noun("turn", "turns")}."
 }
 
@@ -70,7 +70,7 @@ pub fn news(shop: Shop, who: Int) -> Text {
   } else if shopper.is_worried {
     if shopper.has_sugar() { "Worried, has {bags(shopper.basket)}" } else { "Worried, has nothing" }
   } else {
-    if shopper.has_sugar() { "Has her bag" } else { "Needs to see {bags(customer.enough)}" }
+    if shopper.has_sugar() { "Has her bag" } else { "Needs to see {bags(customer.needs)}" }
   }
 }
 

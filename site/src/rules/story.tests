@@ -1,10 +1,10 @@
+import ./days { days }
 import ./game { Game }
-import ./levels { levels }
 import ./samples { level_of, visit }
 import ./shop { Move }
 
 fn captions(day: Int, moves: [Move]) -> List<Text> {
-  var game = Game(Frozen.of(levels[day - 1]))
+  var game = Game(Frozen.of(days[day - 1]))
   for move in moves { game.play(move) }
   game.scenes.filter(scene => scene.event != :walked).map(caption)
 }

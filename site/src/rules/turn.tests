@@ -3,8 +3,8 @@ import ./level { Customer, Shelf }
 import ./samples { level_of, stacks, tile, visit }
 
 // Ada and Bea come from the two ends of an aisle, and each reaches a shelf on the first turn.
-fn facing_pair(top_row: Str, enough_for_bea: Int) -> Shop {
-  bea = visit(5, 2, "LR", 0, enough_for_bea)
+fn facing_pair(top_row: Str, bea_needs: Int) -> Shop {
+  bea = visit(5, 2, "LR", 0, bea_needs)
   Shop(level_of("{top_row}/.....", [visit(1, 2, "RRRR", 0, 5), bea]))
 }
 

@@ -2,7 +2,7 @@
 import icons { Icon }
 import widgets/dialog { Dialog }
 import ../progress
-import ../rules/levels { levels }
+import ../rules/days { days }
 import ../screens
 import ./plan { Plan, Stars }
 import ./your_shops { YourShops }
@@ -16,7 +16,7 @@ pub view Days(on.close) {
       </button>
     </header>
     <ol class="days choices">
-      for index, level in levels key index {
+      for index, day in days key index {
         <li>
           <button
             class="plain choice"
@@ -26,9 +26,9 @@ pub view Days(on.close) {
               on.close()
             }
           >
-            <Plan floor={level.floor} customers={level.customers}/>
-            <b>"{index + 1}. {level.title}"</b>
-            <Stars earned={progress.stars_for(level.title)}/>
+            <Plan floor={day.floor} customers={day.customers}/>
+            <b>"{index + 1}. {day.title}"</b>
+            <Stars earned={progress.stars_for(day.title)}/>
           </button>
         </li>
       }

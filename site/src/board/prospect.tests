@@ -1,10 +1,10 @@
 // The view that the player gets by choosing a shopper.
 import test_tabs { BrowserTab, css, open_tab, wait }
 import ../reading { trace_rows }
+import ../rules/days { days }
 import ../rules/game { Game, outcome }
 import ../rules/grid { Cell }
 import ../rules/level { Level }
-import ../rules/levels { levels }
 import ../rules/model { is_touched_on_foot }
 import ../rules/playable { Playable, opening_of }
 import ../rules/samples { made_nervous, random_shop, shop_of, visit }
@@ -123,13 +123,13 @@ fn expect_true_views(tab: BrowserTab, shop: Shop) {
         .filter(shelf => not obstacles.any(tile => is_touched_on_foot(tile, eye, shelf.cell)))
         .sum(shelf => shelf.bags)
       bags = count.with_noun("bag", "bags")
-      var expected = "From her next shelf, {her.name} can see {bags}, and needs {her.enough}."
+      var expected = "From her next shelf, {her.name} can see {bags}, and needs {her.needs}."
       bare = turns_to_a_bare_shelf(shop, who, eye)
       if bare is some(turns) {
         expected.add(" She will see a bare shelf in {turns.with_noun("turn", "turns")}.")
       }
 
-      expect words == [expected] and is_red == (count < her.enough or bare is not none)
+      expect words == [expected] and is_red == (count < her.needs or bare is not none)
     } else {
       expect not words.any(line => line.starts_with("From her")) and not is_red
     }
@@ -158,10 +158,10 @@ fn expect_true_views_all_day(tab: BrowserTab, level: Level) {
 
 test "on every day, a view is red just when a calm shopper will see too few bags" {
   set_time_limit(120s)
-  day = each(1..=levels.size)
+  day = each(1..=days.size)
   tab = open_tab("/")
   open_day(tab, day)
-  expect_true_views_all_day(tab, levels[day - 1])
+  expect_true_views_all_day(tab, days[day - 1])
 }
 
 test "in random shops, a view is red just for too few bags, or a nervous shopper's bare shelf" {

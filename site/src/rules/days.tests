@@ -2,17 +2,17 @@ import ./game { Game, outcome }
 import ./grid { Cell }
 import ./solver { best_play }
 
-test "every level can be won, and its par is the best play" {
+test "every day can be won, and its par is the best play" {
   set_time_limit(120s)
-  level = levels[each(0..levels.size)]
+  level = days[each(0..days.size)]
   var game = Game(Frozen.of(level))
   for move in best_play(game.shop) else panic("{level.title} can't be won") { game.play(move) }
   expect outcome(game.shop) == :won
   expect game.cost() == level.par
 }
 
-test "every level has enough sugar for everybody, but is lost by doing nothing" {
-  level = levels[each(0..levels.size)]
+test "every day has enough sugar for everybody, but is lost by doing nothing" {
+  level = days[each(0..days.size)]
   expect level.floor.stock() > level.customers.size
   var game = Game(Frozen.of(level))
   for _ in 0..30 { game.play(:wait) }
@@ -22,7 +22,7 @@ test "every level has enough sugar for everybody, but is lost by doing nothing" 
 fn is_by_one_wall(cell: Cell) -> Bool { (cell.x is 0 | 8) != (cell.y is 0 | 5) }
 
 test "a route goes from door to door over bare floor, and passes one shelf at a time" {
-  level = levels[each(0..levels.size)]
+  level = days[each(0..days.size)]
   floor = level.floor
   expect (floor.width, floor.height) == (9, 6)
   for customer in level.customers {
@@ -37,11 +37,11 @@ test "a route goes from door to door over bare floor, and passes one shelf at a 
 }
 
 test "two shoppers never stand on one tile" {
-  level = levels[each(0..levels.size)]
+  level = days[each(0..days.size)]
   for turn in 0..30 {
     cells = level.customers.filter_map(customer => customer.cell_on(turn))
     expect Set.of(cells).size == cells.size
   }
 }
 
-expect levels.all(day => day.customers.all(her => not her.is_nervous))
+expect days.all(day => day.customers.all(her => not her.is_nervous))
