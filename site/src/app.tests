@@ -157,13 +157,6 @@ test "in a small window, whatever is asked of the board can be seen" {
   }
 }
 
-test "days 9 and 12 don't scroll sideways at 320 wide" {
-  tab = open_tab("/")
-  tab.resize(320, 600)
-  open_day(tab, each(9, 12))
-  expect not tab.overflows_horizontally(css("html"))
-}
-
 test "every day fits any window from 320 wide, in play, lost and replayed" {
   set_time_limit(120s)
   tab = open_tab("/")

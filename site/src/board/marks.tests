@@ -101,12 +101,6 @@ test "a nervous Ada's view has no outline or line over the 6 or the 0" {
   expect_counts_to_be_clear(tab)
 }
 
-test "Gwen's route ends on the board" {
-  tab = open_tab("/")
-  open_day(tab, 12)
-  expect is_within(tab.bounding_box(css(".route.who-6 circle")), tab.bounding_box(css("#board")))
-}
-
 fn expect_marks_to_be_clear(tab: BrowserTab, shop: Shop) {
   expect_nothing_over(tab, ".stop rect, .need")
   expect_counts_to_be_clear(tab)
@@ -198,7 +192,9 @@ test "on every day, each route ends on the mat at her own door" {
     open_day(tab, index + 1)
     (board, mats) = (tab.bounding_box(css("#board")), boxes(tab, ".mat"))
     doors = tiles_under(tab, ".mat")
-    for who, dot in boxes(tab, ".route circle") {
+    dots = boxes(tab, ".route circle")
+    expect dots.size == level.customers.size
+    for who, dot in dots {
       exit = level.customers[who].route.reversed()[0]
       mat = doors.find_where(door => door.is_beside(exit)) else panic("she has no door")
       (x, y) = (dot.x + dot.width / 2.0, dot.y + dot.height / 2.0)

@@ -10,11 +10,8 @@ pub type Game {
   pub readonly moves: List<Move> = [],
   pub readonly scenes: List<Scene>,
 }
-  // Every worried shopper has a scene where she panicked, and in it she can see the cause.
-  claim every who in 0..@shop.shoppers.size {
-    not @shop.shoppers[who].is_worried or @scenes.any(scene => scene.is_panic_of(who))
-  }
-  // The history has no other panic, so the trace has one line for each worried shopper.
+  // The history has one panic for each worried shopper, and no other. In its scene, she can see the
+  // cause.
   claim every who in 0..@shop.shoppers.size {
     @scenes.count(scene => scene.is_panic_of(who))
       == if @shop.shoppers[who].is_worried { 1 } else { 0 }

@@ -51,24 +51,20 @@ spec fn is_steps_on(there: Shop, shop: Shop, who: Int, steps: Int) -> Bool {
 
 // This is none for a shopper who has no count to come.
 pub fn prospect_of(shop: Shop, who: Int) -> Prospect? {
+  // It's from her next stop.
+  claim if result is some(prospect) {
+    next_stop(shop, who) == Stop { who, cell: prospect.eye, turns: prospect.turns }
+  }
+
   // It's too few just when the shelves would frighten her there.
   claim if result is some(prospect) {
     every there: Shop {
-      if (there.level, there.shelves, there.screens) == (shop.level, shop.shelves, shop.screens)
-          and there.shoppers[who] == Shopper { cell: prospect.eye } {
+      if is_steps_on(there, shop, who, prospect.turns) {
         in_sight = there.shelves.filter(shelf => there.has_clear_line(prospect.eye, shelf.cell))
         prospect.bags == in_sight.sum(shelf => shelf.bags)
           and prospect.is_too_few() == there.shows(who, :few_bags(in_sight))
       }
     }
-  }
-
-  // It's from a tile that she has still to reach, beside a shelf.
-  claim if result is some(prospect) {
-    her = shop.level.customers[who]
-    prospect.turns >= 1
-      and her.route.get(shop.turn + prospect.turns - her.arrives) == prospect.eye
-      and any shelf in shop.shelves { shelf.cell.shares_an_edge_with(prospect.eye) }
   }
 
   // If it's green, nothing but a basket can frighten her there, or on the way.
