@@ -22,6 +22,9 @@
 html, body { background: var(--backdrop); }
 h2, h3 { font-family: var(--font-heading); }
 
+/* The frame of each thing that stands beside or under the board. */
+.panel { border: 1px solid var(--rule); border-radius: 14px; background: var(--paper); }
+
 /* A question may quote a shop's title, which may be one long word. */
 dialog.confirm { overflow-wrap: anywhere; }
 

@@ -1,4 +1,4 @@
-.tools { display: flex; flex-wrap: wrap; align-items: center; gap: 0.25rem; padding: 0.4rem 0.6rem; border: 1px solid var(--rule); border-radius: 14px; background: var(--paper); }
+.tools { display: flex; flex-wrap: wrap; align-items: center; gap: 0.25rem; padding: 0.4rem 0.6rem; }
 p { flex: 1 1 12rem; margin: 0; line-height: 1.3; }
 .ghost { padding-inline: 0.5rem; }
 

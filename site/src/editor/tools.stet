@@ -7,7 +7,7 @@ import ../rules/design { Tile, names }
 import ./editing
 
 pub view Tools() {
-  <div class="tools">
+  <div class="tools panel">
     <div class="palette" role="radiogroup" aria-label="What to put on a tile">
       for tile in Tile.all {
         <label>

@@ -29,7 +29,7 @@ pub view Par() {
 pub view Problems() {
   if editing.problems.is_empty() { return }
 
-  <section class="problems">
+  <section class="problems panel">
     <h3>"Problems"</h3>
     <ul>
       for index, problem in editing.problems key index { <li>{problem.sentence()}</li> }

@@ -1,4 +1,4 @@
-.visits { display: grid; grid-template-columns: minmax(0, 1fr); gap: 0.2rem; padding: 0.4rem; border: 1px solid var(--rule); border-radius: 14px; background: var(--paper); outline: none; }
+.visits { display: grid; grid-template-columns: minmax(0, 1fr); gap: 0.2rem; padding: 0.4rem; outline: none; }
 ul { display: grid; grid-template-columns: minmax(0, 1fr); gap: 0.2rem; margin: 0; padding: 0; list-style: none; }
 ul:empty { display: none; }
 

@@ -14,7 +14,7 @@ fn add_shopper() {
 pub view Visits() {
   visits = editing.design.layout.visits
 
-  <section class="visits" tabindex="-1">
+  <section class="visits panel" tabindex="-1">
     if not visits.is_empty() {
       <div class="captions" aria-hidden="true">
         <span>"Route"</span><span>"Arrives"</span><span>"Needs"</span>

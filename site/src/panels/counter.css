@@ -5,9 +5,6 @@
   gap: 0.5rem;
   min-height: 5.25rem;
   padding: 0.5rem 1rem;
-  border: 1px solid var(--rule);
-  border-radius: 14px;
-  background: var(--paper);
 }
 
 .words { flex: 1 1 15rem; }

@@ -54,7 +54,7 @@ table verdict(stars: Int) -> Str {
 }
 
 pub view Counter(on.choose_day) {
-  <div class="counter">
+  <div class="counter panel">
     if playback.is_replaying {
       <Replaying/>
     } else if not playback.is_over {

@@ -1,6 +1,5 @@
-.chooser { width: 50rem; max-width: calc(100vw - 1rem); }
-header { display: flex; align-items: center; justify-content: space-between; }
-h2 { margin: 0; font-size: 1.5rem; }
+.chooser { --width: 50rem; }
+.chooser > :global(header) { flex-wrap: wrap; }
 
 /* The days and the player's shops look alike. */
 .chooser :global(.choices) { display: grid; grid-template-columns: repeat(auto-fill, minmax(min(10rem, 40%), 1fr)); gap: 0.4rem; margin: 0; padding: 0; list-style: none; }

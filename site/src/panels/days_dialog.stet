@@ -1,20 +1,18 @@
 // The dialog for choosing a day, or one of the player's own shops.
-import icons { Icon }
-import widgets/dialog { Dialog }
 import ../progress
 import ../rules/days { days }
 import ../screens
 import ./plan { Plan, Stars }
+import ./titled_dialog { TitledDialog }
 import ./your_shops { YourShops }
 
 pub view Days(on.close) {
-  <Dialog class="chooser" aria-label="Choose a day" on.close={on.close()}>
-    <header>
-      <h2>"Choose a day"</h2>
-      <button class="ghost icon" aria-label="Close" on.click={on.close()}>
-        <Icon name={icons.x}/>
-      </button>
-    </header>
+  <TitledDialog
+    heading="Choose a day"
+    class="chooser"
+    aria-label="Choose a day"
+    on.close={on.close()}
+  >
     <ol class="days choices">
       for index, day in days key index {
         <li>
@@ -34,5 +32,5 @@ pub view Days(on.close) {
       }
     </ol>
     <YourShops on.choose={on.close()}/>
-  </Dialog>
+  </TitledDialog>
 }

@@ -1,19 +1,16 @@
 // The rules, in pictures.
-import icons { Icon }
-import widgets/dialog { Dialog }
 import widgets/shortcuts
 import ../board/figures { DisplayScreen, Lady, SugarShelf, Thought }
 import ../keys
 import ../rules/shop { Shopper }
+import ./titled_dialog { TitledDialog }
 
 pub view Help(on.close) {
-  <Dialog class="help" aria-label="The rules" on.close={on.close()}>
-    <header>
-      <h2>"Send everyone home with sugar"</h2>
-      <button class="ghost icon" aria-label="Close" on.click={on.close()}>
-        <Icon name={icons.x}/>
-      </button>
-    </header>
+  <TitledDialog
+    heading="Send everyone home with sugar"
+    aria-label="The rules"
+    on.close={on.close()}
+  >
     <Rule text="Each turn, move one stack or one screen, or wait. Then every shopper takes a step. A shelf holds six bags, and any that don’t fit stay behind.">
       <SugarShelf bags={4}/>
     </Rule>
@@ -30,7 +27,7 @@ pub view Help(on.close) {
       <DisplayScreen/>
     </Rule>
     <shortcuts.Sheet class="wide-only" commands={keys.commands}/>
-  </Dialog>
+  </TitledDialog>
 }
 
 view Rule(text: Str, children: view()) {

@@ -1,4 +1,4 @@
-.ledger { display: block; margin: 0; padding: 0.5rem 0.9rem; border: 1px solid var(--rule); border-radius: 14px; background: var(--paper); }
+.ledger { display: block; margin: 0; padding: 0.5rem 0.9rem; }
 .ledger div { display: flex; align-items: center; justify-content: space-between; min-height: 1.5rem; }
 dt { margin: 0; font-size: 0.9rem; }
 dd { display: flex; align-items: center; gap: 1px; margin: 0; }

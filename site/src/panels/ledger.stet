@@ -4,7 +4,7 @@ import ../rules/shop { Shop, in_baskets, on_shelves, sold }
 import ../rules/story
 
 pub view Ledger(shop: Shop) {
-  <dl class="ledger" aria-label="Stock">
+  <dl class="ledger panel" aria-label="Stock">
     <Entry label="On shelves" bags={on_shelves(shop.shelves)}/>
     <Entry label="In baskets" bags={in_baskets(shop.shoppers)}/>
     <Entry label="Sold" bags={sold(shop.shoppers)}/>

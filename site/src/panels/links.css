@@ -1,6 +1,3 @@
-.share { width: 36rem; max-width: calc(100vw - 1rem); }
-header { display: flex; flex-wrap: nowrap; align-items: center; justify-content: space-between; }
-h2 { margin: 0; font-size: 1.5rem; }
 textarea { width: 100%; font: 0.8rem monospace; word-break: break-all; }
 
 .notice { position: sticky; top: 0.4rem; z-index: 1; display: flex; align-items: center; justify-content: space-between; gap: 0.5rem; width: min(36rem, 100% - 1rem); margin: 0.4rem auto 0; }

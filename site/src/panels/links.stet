@@ -1,10 +1,10 @@
 // What the page shows of a link that's being shared, or opened.
 import icons { Icon }
-import widgets/dialog { Dialog }
 import ../address
 import ../rules/design { Design }
 import ../sharing { Copying }
 import ../shops
+import ./titled_dialog { TitledDialog }
 
 // `design` is none if the shop can't be played.
 pub view ShareButton(design: Design?) {
@@ -22,16 +22,14 @@ table report(copying: Copying) -> Str {
 pub view ShareDialog() {
   offer = sharing.offer else return
 
-  <Dialog class="share" aria-label="Share this shop" on.close={sharing.close_offer()}>
-    <header>
-      <h2>"Share this shop"</h2>
-      <button class="ghost icon" aria-label="Close" on.click={sharing.close_offer()}>
-        <Icon name={icons.x}/>
-      </button>
-    </header>
+  <TitledDialog
+    heading="Share this shop"
+    aria-label="Share this shop"
+    on.close={sharing.close_offer()}
+  >
     <p role="status">{report(offer.copying)}</p>
     <textarea aria-label="Link" readonly value={offer.link}></textarea>
-  </Dialog>
+  </TitledDialog>
 }
 
 pub view LinkNotice() {

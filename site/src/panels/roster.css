@@ -1,4 +1,4 @@
-.roster { margin: 0; padding: 0.3rem; list-style: none; border: 1px solid var(--rule); border-radius: 14px; background: var(--paper); }
+.roster { margin: 0; padding: 0.3rem; list-style: none; }
 li { margin: 0; }
 
 button { display: flex; align-items: center; gap: 0.5rem; width: 100%; padding: 0.15rem 0.5rem; border-radius: 10px; text-align: left; }

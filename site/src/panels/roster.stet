@@ -8,7 +8,7 @@ import ../rules/story
 import ../session
 
 pub view Roster(shop: Shop) {
-  <ul class="roster" aria-label="Shoppers">
+  <ul class="roster panel" aria-label="Shoppers">
     for who, customer in shop.level.customers key who {
       shopper = shop.shoppers[who]
       <li>

@@ -1,4 +1,4 @@
-.trace { padding: 0.6rem 0.4rem 0.4rem; border: 1px solid var(--alarm); border-radius: 14px; background: var(--paper); }
+.trace { padding: 0.6rem 0.4rem 0.4rem; border-color: var(--alarm); }
 h3 { margin: 0 0.5rem; font-size: 1.1rem; }
 p { margin: 0 0.5rem 0.25rem; font-size: 0.85rem; }
 .trace :global([role="treeitem"]) { height: auto; min-height: 2.6rem; }

@@ -32,7 +32,7 @@ pub view Trace() {
 
   if panics.is_empty() { return }
 
-  <section class="trace">
+  <section class="trace panel">
     <h3>"How the panic spread"</h3>
     <p class="muted">"Choose a line to see what she saw."</p>
     <Tree
